@@ -1,0 +1,15 @@
+# Notes
+
+## Open questions about the spec
+- **Where does a stack come from?** The tasks are simulated, so they have no machine stack. The program reports its calls with `enter` and `leave`, and keeps its own event loop.
+- **What is a retry?** Whatever the program reports with `retry`. Guessing from repeated stacks would miss attempts that fail in different ways. An endless chain of plain `schedule` calls is cut, and not folded.
+- **What does the budget cover?** The fragments, which are all of the history. Unfinished tasks and their present stacks belong to the program, so they're never limited or dropped.
+- **What goes first when the budget is full?** The oldest fragments, even if a waiting task needs them. Refusing to schedule would let a diagnostic stop a payment.
+
+## Rules that must always hold
+1. A task's backtrace shows the work that led to it, in order, including every branch that met at a join.
+2. A task never inherits history from unrelated work, and a finished task's handle never refers to another task.
+3. Folded retries keep their exact count.
+4. Any history that was removed to save space is marked where it was cut.
+5. History never takes more than its budget, and an endless chain of retries doesn't grow.
+6. A fragment is stored once, however many tasks share it, and is freed as soon as no unfinished task leads to it.
