@@ -3,7 +3,14 @@
 
 pub module
 
-// The frames are listed innermost first.
-pub data Stack<Frame: Plain> { frames: List<Frame> }
+// How work was handed on.
+pub type Via = queue | timer | callback
 
-pub data Backtrace<Frame: Plain> { request: Int, stack: Stack<Frame> }
+// The frames are listed innermost first. `cut` counts the outer ones that weren't captured.
+pub data Stack<Frame: Plain> { frames: List<Frame>, cut: Size = 0 }
+
+// A task that had this stack scheduled the work that followed.
+pub type Step<Frame: Plain> = scheduled(Via, Stack<Frame>)
+
+// The steps are listed newest first.
+pub data Backtrace<Frame: Plain> { request: Int, stack: Stack<Frame>, steps: List<Step<Frame>> }

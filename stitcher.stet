@@ -6,7 +6,9 @@
 
 pub module
 
-import ./backtrace { Backtrace, Stack }
+import ./backtrace { Backtrace, Via }
+import ./core/history { History, Link }
+import ./core/stitch { stitch }
 import ./core/tasks { Tasks }
 
 // A handle that can be copied and stored anywhere. Use it only with the stitcher that it came from.
@@ -22,13 +24,20 @@ pub EmptyStack is Shown {
   fn text(self) -> Text { "the task has no function to leave" }
 }
 
-// A Frame is your own name for a place in your program, such as a variant or a number.
-pub type Stitcher<Frame: Plain> { tasks: Tasks<Frame, Int> }
+pub data Budget {
+  // How many of a stack's innermost frames a fragment captures.
+  frames: Size = 8,
+}
 
-pub fn Stitcher.new() -> Stitcher<Frame> { Stitcher { tasks: Tasks.new() } }
+// A Frame is your own name for a place in your program, such as a variant or a number.
+pub type Stitcher<Frame: Plain> { tasks: Tasks<Frame, Link>, history: History<Frame> }
+
+pub fn Stitcher.new(budget: Budget = Budget {}) -> Stitcher<Frame> {
+  Stitcher { tasks: Tasks.new(), history: History.new(budget.frames) }
+}
 
 // Starts a task that has no history. `request` is your own number for what it serves.
-pub fn Stitcher.start(edit self, request: Int) -> Task { @tasks.add(request) }
+pub fn Stitcher.start(edit self, request: Int) -> Task { @tasks.add(Link.start(request)) }
 
 // Records that the task has called a function.
 pub fn Stitcher.enter(edit self, task: Task, frame: Frame) fails Finished {
@@ -55,9 +64,16 @@ pub fn Stitcher.unwind(edit self, task: Task, depth: Size) fails Finished {
   slot.stack.truncate(depth)
 }
 
-// Forgets a task, whatever is on its stack.
+// Captures the task's stack, and returns a new task for the work that it's scheduling.
+pub fn Stitcher.schedule(edit self, task: Task, via: Via) -> Task fails Finished {
+  slot = @tasks.get(task) else fail Finished {}
+  @tasks.add(@history.add(slot.state, :scheduled(via), slot.stack))
+}
+
+// Forgets a task, whatever is on its stack, and frees the history that no other task shares.
 pub fn Stitcher.finish(edit self, task: Task) fails Finished {
-  _ = @tasks.remove(task) else fail Finished {}
+  newest = @tasks.remove(task) else fail Finished {}
+  @history.release(newest.id)
 }
 
 // Every running or waiting task, oldest first.
@@ -66,5 +82,8 @@ pub fn Stitcher.unfinished(self) -> List<Task> { @tasks.list() }
 // The logical backtrace of a running or waiting task.
 pub fn Stitcher.backtrace(self, task: Task) -> Backtrace<Frame> fails Finished {
   slot = @tasks.get(task) else fail Finished {}
-  Backtrace { request: slot.state, stack: Stack { frames: slot.stack.reversed() } }
+  stitch(@history, slot.stack, slot.state)
 }
+
+// How many fragments are stored.
+pub fn Stitcher.fragment_count(self) -> Size { @history.size() }

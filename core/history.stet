@@ -1,0 +1,106 @@
+// The history of all tasks, as a graph of reference-counted fragments in one arena. A fragment is
+// one step of history, and links only to older ones, so there are no cycles.
+
+import ../backtrace { Stack, Via }
+
+// Names one fragment for good. Serial numbers are never reused, so once the fragment has gone, its
+// id finds nothing, even if another has taken its slot.
+pub type Id { index: u32, serial: Int }
+
+pub Id is Equal
+
+const vacant_serial = -1
+const no_fragment = Id { index: 0, serial: 0 }
+
+// Points to the newest step in a line of history.
+pub type Link { pub readonly id: Id, pub readonly request: Int }
+
+// The history of a request that has only just started.
+pub fn Link.start(request: Int) -> Link { Link { id: no_fragment, request } }
+
+pub type Cause = scheduled(Via)
+
+pub type Fragment {
+  serial: Int,
+  references: Int,
+  pub readonly cause: Cause,
+  pub readonly parent: Link,
+  // The size of the whole stack, of which only the innermost frames were captured.
+  stack_size: Size,
+}
+
+// Fragment i has its frames at i * max_frames, outermost first.
+pub type History<Frame: Plain> {
+  max_frames: Size,
+  fragments: List<Fragment>,
+  frames: List<Frame>,
+  vacant: List<u32>,
+  next_serial: Int,
+}
+
+pub fn History.new(max_frames: Size) -> History<Frame> {
+  History { max_frames, fragments: [], frames: [], vacant: [], next_serial: 1 }
+}
+
+// How many fragments are stored.
+pub fn History.size(self) -> Size { @fragments.size - @vacant.size }
+
+pub fn History.get(self, id: Id) -> read Fragment? {
+  fragment = try @fragments.get(id.index)
+  if fragment.serial == id.serial { fragment } else { none }
+}
+
+// The frames that a stored fragment captured.
+pub fn History.stack(self, id: Id) -> Stack<Frame> {
+  size = @fragments[id.index].stack_size
+  kept = min(size, @max_frames)
+  if kept == 0 { return Stack { frames: [], cut: size } }
+  start = Int(id.index) * @max_frames
+  Stack { frames: @frames[start..start + kept].reversed(), cut: size - kept }
+}
+
+// Adds a step after `parent`. The caller owns one reference to it, and has to release that.
+pub fn History.add(edit self, parent: Link, cause: Cause, stack: [Frame]) -> Link {
+  serial = @next_serial
+  @next_serial += 1
+  @retain(parent.id)
+
+  index = @store(Fragment { serial, references: 1, cause, parent, stack_size: stack.size })
+  @capture(index, stack.last_items(@max_frames))
+  Link { ..parent, id: Id { index, serial } }
+}
+
+fn History.store(edit self, fragment: Fragment) -> u32 {
+  if @vacant.pop() is some(index) {
+    @fragments[index] = fragment
+    return index
+  }
+
+  @fragments.push(fragment)
+  u32(@fragments.size - 1)
+}
+
+fn History.capture(edit self, index: u32, frames: [Frame]) {
+  // A Frame has no default value, so any frame will do as padding.
+  padding = frames.first() else return
+  start = Int(index) * @max_frames
+  @frames.grow_to(start + @max_frames, padding)
+  @frames[start..start + frames.size].copy_from(frames)
+}
+
+fn History.retain(edit self, id: Id) {
+  if @get(id) is not none { @fragments[id.index].references += 1 }
+}
+
+// Gives up one reference, and frees every fragment that nothing leads to any more.
+pub fn History.release(edit self, id: Id) {
+  var next = id
+  while @get(next) is not none {
+    edit fragment = @fragments[next.index]
+    fragment.references -= 1
+    if fragment.references > 0 { return }
+    fragment.serial = vacant_serial
+    @vacant.push(next.index)
+    next = fragment.parent.id
+  }
+}
