@@ -9,8 +9,34 @@ pub type Via = queue | timer | callback
 // The frames are listed innermost first. `cut` counts the outer ones that weren't captured.
 pub data Stack<Frame: Plain> { frames: List<Frame>, cut: Size = 0 }
 
-// A task that had this stack scheduled the work that followed.
-pub type Step<Frame: Plain> = scheduled(Via, Stack<Frame>)
+pub type Step<Frame: Plain> =
+  // A task that had this stack scheduled the work that followed.
+  | scheduled(Via, Stack<Frame>)
+  // The branch with this number met the work here.
+  | joined(Size)
 
-// The steps are listed newest first.
-pub data Backtrace<Frame: Plain> { request: Int, stack: Stack<Frame>, steps: List<Step<Frame>> }
+// Where a step is in a backtrace. Both numbers count from 0.
+pub data Position { branch: Size, step: Size }
+
+// What comes before a branch's oldest step.
+pub type End =
+  // Nothing does, since that's where its request started.
+  | start
+  // The rest is shared with an earlier branch, and is listed only there.
+  | shared(Position)
+
+// One line of work, with its newest step first. The stack is the one that it had when it joined, or
+// has now if it's the task's own.
+pub data Branch<Frame: Plain> {
+  request: Int,
+  stack: Stack<Frame>,
+  steps: List<Step<Frame>>,
+  end: End,
+}
+
+// Branch 0 is the task's own. No step is listed twice, so a backtrace is never larger than the
+// history behind it, however often its branches fork and meet.
+pub data Backtrace<Frame: Plain> { branches: List<Branch<Frame>> }
+
+// The line of work that the task itself is on.
+pub fn Backtrace.own(self) -> read Branch<Frame> { @branches[0] }

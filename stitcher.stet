@@ -70,6 +70,17 @@ pub fn Stitcher.schedule(edit self, task: Task, via: Via) -> Task fails Finished
   @tasks.add(@history.add(slot.state, :scheduled(via), slot.stack))
 }
 
+// Records that the task `into` has waited for `branch`, and adds that branch's stack and history to
+// its own. Call it as each branch arrives. Neither task is finished by it.
+pub fn Stitcher.join(edit self, branch: Task, into: Task) fails Finished {
+  arrival = @tasks.get(branch) else fail Finished {}
+  before = @tasks.get(into)?.state else fail Finished {}
+  joined = @history.add(before, :joined(arrival.state), arrival.stack)
+  @history.release(before.id)
+  edit slot = @tasks.get(into) else panic("it was found above")
+  slot.state = joined
+}
+
 // Forgets a task, whatever is on its stack, and frees the history that no other task shares.
 pub fn Stitcher.finish(edit self, task: Task) fails Finished {
   newest = @tasks.remove(task) else fail Finished {}

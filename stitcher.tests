@@ -1,4 +1,4 @@
-import ./backtrace { Stack }
+import ./backtrace { Branch, Position, Stack }
 
 type Frame = accept | route | authorize | send | on_reply | back_off | settle
 
@@ -11,8 +11,8 @@ test "each task has a stack of its own" {
   stitcher.enter(first, :route)
   stitcher.leave(first)
   stitcher.enter(first, :authorize)
-  expect stitcher.backtrace(first).stack.frames == [:authorize, :accept]
-  expect stitcher.backtrace(second).stack.frames == [:settle]
+  expect stitcher.backtrace(first).own().stack.frames == [:authorize, :accept]
+  expect stitcher.backtrace(second).own().stack.frames == [:settle]
 }
 
 test "a task can't leave more functions than it entered" {
@@ -28,7 +28,7 @@ test "unwinding drops the frames that a failure skipped" {
   stitcher.enter(task, :authorize)
   stitcher.enter(task, :send)
   stitcher.unwind(task, depth)
-  expect stitcher.backtrace(task).stack.frames == [:accept]
+  expect stitcher.backtrace(task).own().stack.frames == [:accept]
 }
 
 test "a task isn't mistaken for the finished one whose slot it takes" {
@@ -44,9 +44,11 @@ test "a task isn't mistaken for the finished one whose slot it takes" {
   expect stitcher.unwind(finished, 0) fails Finished {}
   expect stitcher.depth(finished) fails Finished {}
   expect stitcher.schedule(finished, :queue) fails Finished {}
+  expect stitcher.join(finished, into: task) fails Finished {}
+  expect stitcher.join(task, into: finished) fails Finished {}
   expect stitcher.finish(finished) fails Finished {}
   expect stitcher.backtrace(finished) fails Finished {}
-  expect stitcher.backtrace(task).request == 3 and stitcher.depth(task) == 0
+  expect stitcher.backtrace(task).own().request == 3 and stitcher.depth(task) == 0
   expect stitcher.unfinished() == [waiting, task]
 }
 
@@ -66,8 +68,8 @@ test "a backtrace crosses queues, timers and callbacks" {
   task = stitcher.hand_on(task, :route, :queue)
   task = stitcher.hand_on(task, :authorize, :timer)
   task = stitcher.hand_on(task, :send, :callback)
-  expect stitcher.backtrace(task).request == 7
-  expect stitcher.backtrace(task).steps == [
+  expect stitcher.backtrace(task).own().request == 7
+  expect stitcher.backtrace(task).own().steps == [
     :scheduled(:callback, stack([:send])),
     :scheduled(:timer, stack([:authorize])),
     :scheduled(:queue, stack([:route, :accept])),
@@ -81,9 +83,9 @@ test "a deep stack keeps its innermost frames, and counts the rest" {
   frames: List<Frame> = [:send, :authorize, :accept]
   for frame in reverse frames { stitcher.enter(task, frame) }
   next = stitcher.schedule(task, :queue)
-  expect stitcher.backtrace(next).steps
+  expect stitcher.backtrace(next).own().steps
     == [:scheduled(:queue, Stack { frames: copy frames[..kept], cut: 3 - kept })]
-  expect stitcher.backtrace(task).stack == stack(frames)
+  expect stitcher.backtrace(task).own().stack == stack(frames)
 }
 
 test "siblings share their history until the last of them finishes" {
@@ -93,7 +95,7 @@ test "siblings share their history until the last of them finishes" {
   second = stitcher.hand_on(parent, :send, :callback)
   expect stitcher.fragment_count() == 3
   stitcher.finish(first)
-  expect stitcher.fragment_count() == 2 and stitcher.backtrace(second).steps.size == 2
+  expect stitcher.fragment_count() == 2 and stitcher.backtrace(second).own().steps.size == 2
   stitcher.finish(second)
   expect stitcher.fragment_count() == 0
 }
@@ -103,7 +105,64 @@ test "a new request inherits nothing from the work that ran before it" {
   earlier = stitcher.hand_on(stitcher.start(1), :settle, :timer)
   stitcher.finish(stitcher.hand_on(earlier, :send, :callback))
   task = stitcher.start(2)
-  expect stitcher.backtrace(task).steps.is_empty()
-  expect stitcher.backtrace(stitcher.schedule(task, :queue)).steps
+  expect stitcher.backtrace(task).own().steps.is_empty()
+  expect stitcher.backtrace(stitcher.schedule(task, :queue)).own().steps
     == [:scheduled(:queue, stack([]))]
+}
+
+test "a join shows each branch, and lists what they share once" {
+  var stitcher = Stitcher<Frame>.new()
+  task = stitcher.hand_on(stitcher.start(1), :accept, :queue)
+  related = stitcher.schedule(task, :timer)
+  stranger = stitcher.start(2)
+  stitcher.enter(related, :on_reply)
+  stitcher.enter(stranger, :settle)
+  for branch in [related, stranger] {
+    stitcher.join(branch, into: task)
+    stitcher.finish(branch)
+  }
+
+  expect stitcher.backtrace(task).branches == [
+    Branch {
+      request: 1,
+      stack: stack([]),
+      steps: [:joined(1), :joined(2), :scheduled(:queue, stack([:accept]))],
+      end: :start,
+    },
+    Branch { request: 2, stack: stack([:settle]), steps: [], end: :start },
+    Branch {
+      request: 1,
+      stack: stack([:on_reply]),
+      steps: [:scheduled(:timer, stack([]))],
+      end: :shared(Position { branch: 0, step: 2 }),
+    },
+  ]
+
+  stitcher.finish(task)
+  expect stitcher.fragment_count() == 0
+}
+
+test "a join doesn't reach the branch, or work that was scheduled before it" {
+  var stitcher = Stitcher<Frame>.new()
+  task = stitcher.hand_on(stitcher.start(1), :accept, :queue)
+  child = stitcher.schedule(task, :timer)
+  branch = stitcher.hand_on(stitcher.start(2), :settle, :queue)
+  before = (stitcher.backtrace(child), stitcher.backtrace(branch))
+  stitcher.join(branch, into: task)
+  expect (stitcher.backtrace(child), stitcher.backtrace(branch)) == before
+}
+
+// As a tree, this history would have 2^10000 leaves.
+test "branches that fork and meet again and again are listed and freed without recursion" {
+  var stitcher = Stitcher<Frame>.new(), task = stitcher.start(1)
+  for _ in 0..10_000 {
+    side = stitcher.schedule(task, :queue)
+    stitcher.join(task, into: side)
+    stitcher.join(side, into: task)
+    stitcher.finish(side)
+  }
+
+  expect stitcher.backtrace(task).branches.sum(branch => branch.steps.size) == 30_000
+  stitcher.finish(task)
+  expect stitcher.fragment_count() == 0
 }

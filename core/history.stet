@@ -18,7 +18,8 @@ pub type Link { pub readonly id: Id, pub readonly request: Int }
 // The history of a request that has only just started.
 pub fn Link.start(request: Int) -> Link { Link { id: no_fragment, request } }
 
-pub type Cause = scheduled(Via)
+// A join links to the history of the branch that arrived, and captures that branch's stack.
+pub type Cause = scheduled(Via) | joined(Link)
 
 pub type Fragment {
   serial: Int,
@@ -35,11 +36,13 @@ pub type History<Frame: Plain> {
   fragments: List<Fragment>,
   frames: List<Frame>,
   vacant: List<u32>,
+  // The branches that a release has yet to visit. It's a field so that its buffer is reused.
+  unreleased: List<Id>,
   next_serial: Int,
 }
 
 pub fn History.new(max_frames: Size) -> History<Frame> {
-  History { max_frames, fragments: [], frames: [], vacant: [], next_serial: 1 }
+  History { max_frames, fragments: [], frames: [], vacant: [], unreleased: [], next_serial: 1 }
 }
 
 // How many fragments are stored.
@@ -64,6 +67,7 @@ pub fn History.add(edit self, parent: Link, cause: Cause, stack: [Frame]) -> Lin
   serial = @next_serial
   @next_serial += 1
   @retain(parent.id)
+  if cause is :joined(branch) { @retain(branch.id) }
 
   index = @store(Fragment { serial, references: 1, cause, parent, stack_size: stack.size })
   @capture(index, stack.last_items(@max_frames))
@@ -94,6 +98,11 @@ fn History.retain(edit self, id: Id) {
 
 // Gives up one reference, and frees every fragment that nothing leads to any more.
 pub fn History.release(edit self, id: Id) {
+  @release_line(id)
+  while @unreleased.pop() is some(branch) { @release_line(branch) }
+}
+
+fn History.release_line(edit self, id: Id) {
   var next = id
   while @get(next) is not none {
     edit fragment = @fragments[next.index]
@@ -101,6 +110,7 @@ pub fn History.release(edit self, id: Id) {
     if fragment.references > 0 { return }
     fragment.serial = vacant_serial
     @vacant.push(next.index)
+    if fragment.cause is :joined(branch) { @unreleased.push(branch.id) }
     next = fragment.parent.id
   }
 }

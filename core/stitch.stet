@@ -1,7 +1,12 @@
 // Turns the fragments that a task leads to into its backtrace.
 
-import ../backtrace { Backtrace, Stack, Step }
-import ./history { History, Link }
+import ../backtrace { Backtrace, Branch, Position, Stack, Step }
+import ./history { History, Id, Link }
+
+// A branch that has been given its number, but may not have been followed yet.
+type Tip<Frame: Plain> { stack: Stack<Frame>, newest: Link }
+
+type Walk<Frame: Plain> { tips: List<Tip<Frame>>, listed: Map<Id, Position> }
 
 // `stack` is the task's present one, and `newest` is the last step of its history.
 pub fn stitch<Frame: Plain>(
@@ -9,14 +14,36 @@ pub fn stitch<Frame: Plain>(
   stack: [Frame],
   newest: Link,
 ) -> Backtrace<Frame> {
-  var steps = List<Step<Frame>>(), link = newest
+  own = Tip { stack: Stack { frames: stack.reversed() }, newest }
+  var walk = Walk { tips: [own], listed: Map() }, branches = List<Branch<Frame>>()
+
+  // Each branch is followed to its end before the next, so the task's own is always listed whole.
+  while branches.size < walk.tips.size { branches.push(walk.follow(history, branches.size)) }
+  Backtrace { branches }
+}
+
+fn Walk.follow(edit self, history: History<Frame>, number: Size) -> Branch<Frame> {
+  var link = @tips[number].newest
+  var branch = Branch { request: link.request, stack: @tips[number].stack, steps: [], end: :start }
+
   while history.get(link.id) is some(fragment) {
+    if @listed.get(link.id) is some(position) {
+      branch.end = :shared(position)
+      return branch
+    }
+
+    @listed[link.id] = Position { branch: number, step: branch.steps.size }
+    stack = history.stack(link.id)
     match fragment.cause {
-      :scheduled(via) => steps.push(:scheduled(via, history.stack(link.id)))
+      :scheduled(via) => branch.steps.push(:scheduled(via, stack))
+      :joined(newest) => {
+        branch.steps.push(:joined(@tips.size))
+        @tips.push(Tip { stack, newest })
+      }
     }
 
     link = fragment.parent
   }
 
-  Backtrace { request: newest.request, stack: Stack { frames: stack.reversed() }, steps }
+  branch
 }
