@@ -18,12 +18,18 @@ pub type Step<Frame: Plain> =
 // Where a step is in a backtrace. Both numbers count from 0.
 pub data Position { branch: Size, step: Size }
 
+// How much history is missing from one branch. The steps don't include those of branches that
+// joined it there.
+pub data Gap { steps: Int }
+
 // What comes before a branch's oldest step.
 pub type End =
   // Nothing does, since that's where its request started.
   | start
   // The rest is shared with an earlier branch, and is listed only there.
   | shared(Position)
+  // The rest was removed to keep within the budget.
+  | cut(Gap)
 
 // One line of work, with its newest step first. The stack is the one that it had when it joined, or
 // has now if it's the task's own.

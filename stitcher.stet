@@ -24,16 +24,28 @@ pub EmptyStack is Shown {
   fn text(self) -> Text { "the task has no function to leave" }
 }
 
+// From 1 to 2^32 - 2, since fragments are numbered by a u32.
+pub type Capacity = history.Capacity
+
+// How much history to keep. Its memory is reserved when the stitcher is made.
 pub data Budget {
+  // The most fragments that are stored, for all tasks together. Each step of history takes one.
+  fragments: Capacity = 65_536,
   // How many of a stack's innermost frames a fragment captures.
   frames: Size = 8,
+  // The first steps of each chain, up to this many, are cut only if such steps fill more than half
+  // of the budget. That protects ordinary requests from a chain that never ends.
+  short_chain: Size = 64,
 }
 
 // A Frame is your own name for a place in your program, such as a variant or a number.
 pub type Stitcher<Frame: Plain> { tasks: Tasks<Frame, Link>, history: History<Frame> }
 
 pub fn Stitcher.new(budget: Budget = Budget {}) -> Stitcher<Frame> {
-  Stitcher { tasks: Tasks.new(), history: History.new(budget.frames) }
+  Stitcher {
+    tasks: Tasks.new(),
+    history: History.new(budget.fragments, budget.frames, budget.short_chain),
+  }
 }
 
 // Starts a task that has no history. `request` is your own number for what it serves.

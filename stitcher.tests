@@ -1,4 +1,4 @@
-import ./backtrace { Branch, Position, Stack }
+import ./backtrace { Branch, Gap, Position, Stack, Step }
 
 type Frame = accept | route | authorize | send | on_reply | back_off | settle
 
@@ -165,4 +165,50 @@ test "branches that fork and meet again and again are listed and freed without r
   expect stitcher.backtrace(task).branches.sum(branch => branch.steps.size) == 30_000
   stitcher.finish(task)
   expect stitcher.fragment_count() == 0
+}
+
+test "a chain that outgrows the budget keeps its newest steps, and marks the cut" {
+  capacity = each(1, 2, 10)
+  var stitcher = Stitcher<Frame>.new(Budget { fragments: capacity, short_chain: 0 })
+  var task = stitcher.start(7)
+  for _ in 0..capacity { task = stitcher.hand_on(task, :route, :queue) }
+  expect stitcher.backtrace(task).own().end == :start
+
+  for _ in 0..25 { task = stitcher.hand_on(task, :send, :timer) }
+  expect stitcher.backtrace(task).own() == Branch {
+    request: 7,
+    stack: stack([]),
+    steps: List.filled<Step<Frame>>(capacity, :scheduled(:timer, stack([:send]))),
+    end: :cut(Gap { steps: 25 }),
+  }
+}
+
+test "a task whose history was cut doesn't inherit what took its place" {
+  var stitcher = Stitcher<Frame>.new(Budget { fragments: 1 })
+  waiting = stitcher.hand_on(stitcher.start(1), :accept, :queue)
+  other = stitcher.hand_on(stitcher.start(2), :settle, :timer)
+  expect stitcher.backtrace(waiting).own()
+    == Branch { request: 1, stack: stack([]), steps: [], end: :cut(Gap { steps: 1 }) }
+
+  stitcher.finish(waiting)
+  expect stitcher.backtrace(other).own().steps == [:scheduled(:timer, stack([:settle]))]
+}
+
+test "a cut is marked on the branch that it's in" {
+  var stitcher = Stitcher<Frame>.new(Budget { fragments: 2 })
+  branch = stitcher.hand_on(stitcher.start(2), :settle, :queue)
+  task = stitcher.hand_on(stitcher.start(1), :accept, :queue)
+  stitcher.join(branch, into: task)
+  expect stitcher.backtrace(task).branches.map(each => (each.request, each.end))
+    == [(1, :start), (2, :cut(Gap { steps: 1 }))]
+}
+
+test "a runaway chain doesn't push out the history of a waiting request" {
+  var stitcher = Stitcher<Frame>.new(Budget { fragments: 200 })
+  waiting = stitcher.hand_on(stitcher.hand_on(stitcher.start(1), :accept, :queue), :send, :callback)
+  before = stitcher.backtrace(waiting)
+  var runaway = stitcher.start(2)
+  for _ in 0..5000 { runaway = stitcher.hand_on(runaway, :settle, :timer) }
+  expect stitcher.backtrace(waiting) == before
+  expect stitcher.backtrace(runaway).own().end == :cut(Gap { steps: 5000 - 198 })
 }

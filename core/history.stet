@@ -1,7 +1,14 @@
 // The history of all tasks, as a graph of reference-counted fragments in one arena. A fragment is
 // one step of history, and links only to older ones, so there are no cycles.
+//
+// When the arena is full, a fragment is cut out even though others still link to it. Those links
+// are left as they are. They no longer find anything, and they carry what the mark has to say, so a
+// cut needs no memory and no search, and can't go unmarked.
 
 import ../backtrace { Stack, Via }
+import ./ages { Ages, Rank }
+
+pub type Capacity = Int where 1 <= it <= ages.max_capacity
 
 // Names one fragment for good. Serial numbers are never reused, so once the fragment has gone, its
 // id finds nothing, even if another has taken its slot.
@@ -12,11 +19,12 @@ pub Id is Equal
 const vacant_serial = -1
 const no_fragment = Id { index: 0, serial: 0 }
 
-// Points to the newest step in a line of history.
-pub type Link { pub readonly id: Id, pub readonly request: Int }
+// Points to the newest step in a line of history. `steps` counts all that the line has taken since
+// its request started, whether or not they're still stored.
+pub type Link { pub readonly id: Id, pub readonly request: Int, pub readonly steps: Int }
 
 // The history of a request that has only just started.
-pub fn Link.start(request: Int) -> Link { Link { id: no_fragment, request } }
+pub fn Link.start(request: Int) -> Link { Link { id: no_fragment, request, steps: 0 } }
 
 // A join links to the history of the branch that arrived, and captures that branch's stack.
 pub type Cause = scheduled(Via) | joined(Link)
@@ -24,6 +32,7 @@ pub type Cause = scheduled(Via) | joined(Link)
 pub type Fragment {
   serial: Int,
   references: Int,
+  rank: Rank,
   pub readonly cause: Cause,
   pub readonly parent: Link,
   // The size of the whole stack, of which only the innermost frames were captured.
@@ -32,17 +41,37 @@ pub type Fragment {
 
 // Fragment i has its frames at i * max_frames, outermost first.
 pub type History<Frame: Plain> {
+  capacity: Capacity,
   max_frames: Size,
+  short_chain: Size,
   fragments: List<Fragment>,
   frames: List<Frame>,
+  ages: Ages,
   vacant: List<u32>,
   // The branches that a release has yet to visit. It's a field so that its buffer is reused.
   unreleased: List<Id>,
   next_serial: Int,
 }
 
-pub fn History.new(max_frames: Size) -> History<Frame> {
-  History { max_frames, fragments: [], frames: [], vacant: [], unreleased: [], next_serial: 1 }
+// Reserves all the memory that it will ever need.
+pub fn History.new(capacity: Capacity, max_frames: Size, short_chain: Size) -> History<Frame> {
+  var history = History<Frame> {
+    capacity,
+    max_frames,
+    short_chain,
+    fragments: [],
+    frames: [],
+    ages: Ages.new(capacity),
+    vacant: [],
+    unreleased: [],
+    next_serial: 1,
+  }
+
+  history.fragments.reserve(capacity)
+  history.frames.reserve(capacity * max_frames)
+  history.vacant.reserve(capacity)
+  history.unreleased.reserve(capacity)
+  history
 }
 
 // How many fragments are stored.
@@ -64,14 +93,19 @@ pub fn History.stack(self, id: Id) -> Stack<Frame> {
 
 // Adds a step after `parent`. The caller owns one reference to it, and has to release that.
 pub fn History.add(edit self, parent: Link, cause: Cause, stack: [Frame]) -> Link {
+  // This may cut the parent itself, so it comes before any reference is counted.
+  if @size() == @capacity { @release(@discard(@ages.next_to_cut())) }
+
   serial = @next_serial
   @next_serial += 1
   @retain(parent.id)
   if cause is :joined(branch) { @retain(branch.id) }
 
-  index = @store(Fragment { serial, references: 1, cause, parent, stack_size: stack.size })
+  rank: Rank = if parent.steps < @short_chain { :near } else { :far }
+  index = @store(Fragment { serial, references: 1, rank, cause, parent, stack_size: stack.size })
+  @ages.add(index, rank)
   @capture(index, stack.last_items(@max_frames))
-  Link { ..parent, id: Id { index, serial } }
+  Link { ..parent, id: Id { index, serial }, steps: parent.steps + 1 }
 }
 
 fn History.store(edit self, fragment: Fragment) -> u32 {
@@ -108,9 +142,16 @@ fn History.release_line(edit self, id: Id) {
     edit fragment = @fragments[next.index]
     fragment.references -= 1
     if fragment.references > 0 { return }
-    fragment.serial = vacant_serial
-    @vacant.push(next.index)
-    if fragment.cause is :joined(branch) { @unreleased.push(branch.id) }
-    next = fragment.parent.id
+    next = @discard(next.index)
   }
+}
+
+// Empties a slot, and returns the parent for the caller to release. That releases its branch too.
+fn History.discard(edit self, index: u32) -> Id {
+  edit fragment = @fragments[index]
+  fragment.serial = vacant_serial
+  @ages.remove(index, fragment.rank)
+  @vacant.push(index)
+  if fragment.cause is :joined(branch) { @unreleased.push(branch.id) }
+  fragment.parent.id
 }

@@ -1,6 +1,6 @@
 // Turns the fragments that a task leads to into its backtrace.
 
-import ../backtrace { Backtrace, Branch, Position, Stack, Step }
+import ../backtrace { Backtrace, Branch, Gap, Position, Stack, Step }
 import ./history { History, Id, Link }
 
 // A branch that has been given its number, but may not have been followed yet.
@@ -45,5 +45,6 @@ fn Walk.follow(edit self, history: History<Frame>, number: Size) -> Branch<Frame
     link = fragment.parent
   }
 
+  if link.steps > 0 { branch.end = :cut(Gap { steps: link.steps }) }
   branch
 }
