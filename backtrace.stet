@@ -9,18 +9,22 @@ pub type Via = queue | timer | callback
 // The frames are listed innermost first. `cut` counts the outer ones that weren't captured.
 pub data Stack<Frame: Plain> { frames: List<Frame>, cut: Size = 0 }
 
+// Exactly how many steps are missing from one branch, and how many of them were retries. Branches
+// that joined it there are missing too, but only the joins themselves are counted.
+pub data Gap { steps: Int, retries: Int }
+
 pub type Step<Frame: Plain> =
   // A task that had this stack scheduled the work that followed.
   | scheduled(Via, Stack<Frame>)
+  // The same, but as a retry with this number. The first retry is number 1.
+  | retried(Via, Int, Stack<Frame>)
+  // Earlier retries, and all that their attempts did, were folded away here.
+  | folded(Gap)
   // The branch with this number met the work here.
   | joined(Size)
 
 // Where a step is in a backtrace. Both numbers count from 0.
 pub data Position { branch: Size, step: Size }
-
-// How much history is missing from one branch. The steps don't include those of branches that
-// joined it there.
-pub data Gap { steps: Int }
 
 // What comes before a branch's oldest step.
 pub type End =

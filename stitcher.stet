@@ -7,7 +7,7 @@
 pub module
 
 import ./backtrace { Backtrace, Via }
-import ./core/history { History, Link }
+import ./core/history { History, Link, Retries }
 import ./core/stitch { stitch }
 import ./core/tasks { Tasks }
 
@@ -34,12 +34,16 @@ pub data Budget {
   // How many of a stack's innermost frames a fragment captures.
   frames: Size = 8,
   // The first steps of each chain, up to this many, are cut only if such steps fill more than half
-  // of the budget. That protects ordinary requests from a chain that never ends.
+  // of the budget. That protects ordinary requests from a chain that never ends. Attempts between
+  // the first and the present one don't count.
   short_chain: Size = 64,
 }
 
+// A task holds one reference to the newest step of its history.
+data Past { newest: Link, retries: Retries = Retries {} }
+
 // A Frame is your own name for a place in your program, such as a variant or a number.
-pub type Stitcher<Frame: Plain> { tasks: Tasks<Frame, Link>, history: History<Frame> }
+pub type Stitcher<Frame: Plain> { tasks: Tasks<Frame, Past>, history: History<Frame> }
 
 pub fn Stitcher.new(budget: Budget = Budget {}) -> Stitcher<Frame> {
   Stitcher {
@@ -49,7 +53,9 @@ pub fn Stitcher.new(budget: Budget = Budget {}) -> Stitcher<Frame> {
 }
 
 // Starts a task that has no history. `request` is your own number for what it serves.
-pub fn Stitcher.start(edit self, request: Int) -> Task { @tasks.add(Link.start(request)) }
+pub fn Stitcher.start(edit self, request: Int) -> Task {
+  @tasks.add(Past { newest: Link.start(request) })
+}
 
 // Records that the task has called a function.
 pub fn Stitcher.enter(edit self, task: Task, frame: Frame) fails Finished {
@@ -79,24 +85,41 @@ pub fn Stitcher.unwind(edit self, task: Task, depth: Size) fails Finished {
 // Captures the task's stack, and returns a new task for the work that it's scheduling.
 pub fn Stitcher.schedule(edit self, task: Task, via: Via) -> Task fails Finished {
   slot = @tasks.get(task) else fail Finished {}
-  @tasks.add(@history.add(slot.state, :scheduled(via), slot.stack))
+  newest = @history.add(slot.state.newest, :scheduled(via), slot.stack)
+  @tasks.add(Past { ..slot.state, newest })
+}
+
+// Like `schedule`, for work that's being tried again. Any task that the failed attempt led to can
+// call it. The retry's number is one more than the last in that task's own line of history.
+pub fn Stitcher.retry(edit self, task: Task, via: Via) -> Task fails Finished {
+  slot = @tasks.get(task) else fail Finished {}
+  var retries = slot.state.retries
+  newest = @history.add_retry(slot.state.newest, via, slot.stack, edit retries)
+  @tasks.add(Past { newest, retries })
+}
+
+// Says that the task is starting on something else that may be retried. Its next retry, or that of
+// work that it schedules from now on, is number 1, and isn't folded together with earlier ones.
+pub fn Stitcher.begin_retries(edit self, task: Task) fails Finished {
+  edit slot = @tasks.get(task) else fail Finished {}
+  slot.state.retries = Retries {}
 }
 
 // Records that the task `into` has waited for `branch`, and adds that branch's stack and history to
 // its own. Call it as each branch arrives. Neither task is finished by it.
 pub fn Stitcher.join(edit self, branch: Task, into: Task) fails Finished {
   arrival = @tasks.get(branch) else fail Finished {}
-  before = @tasks.get(into)?.state else fail Finished {}
-  joined = @history.add(before, :joined(arrival.state), arrival.stack)
+  before = @tasks.get(into)?.state.newest else fail Finished {}
+  joined = @history.add(before, :joined(arrival.state.newest), arrival.stack)
   @history.release(before.id)
   edit slot = @tasks.get(into) else panic("it was found above")
-  slot.state = joined
+  slot.state.newest = joined
 }
 
 // Forgets a task, whatever is on its stack, and frees the history that no other task shares.
 pub fn Stitcher.finish(edit self, task: Task) fails Finished {
-  newest = @tasks.remove(task) else fail Finished {}
-  @history.release(newest.id)
+  past = @tasks.remove(task) else fail Finished {}
+  @history.release(past.newest.id)
 }
 
 // Every running or waiting task, oldest first.
@@ -105,7 +128,7 @@ pub fn Stitcher.unfinished(self) -> List<Task> { @tasks.list() }
 // The logical backtrace of a running or waiting task.
 pub fn Stitcher.backtrace(self, task: Task) -> Backtrace<Frame> fails Finished {
   slot = @tasks.get(task) else fail Finished {}
-  stitch(@history, slot.stack, slot.state)
+  stitch(@history, slot.stack, slot.state.newest)
 }
 
 // How many fragments are stored.

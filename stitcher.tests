@@ -46,6 +46,8 @@ test "a task isn't mistaken for the finished one whose slot it takes" {
   expect stitcher.schedule(finished, :queue) fails Finished {}
   expect stitcher.join(finished, into: task) fails Finished {}
   expect stitcher.join(task, into: finished) fails Finished {}
+  expect stitcher.retry(finished, :timer) fails Finished {}
+  expect stitcher.begin_retries(finished) fails Finished {}
   expect stitcher.finish(finished) fails Finished {}
   expect stitcher.backtrace(finished) fails Finished {}
   expect stitcher.backtrace(task).own().request == 3 and stitcher.depth(task) == 0
@@ -179,7 +181,7 @@ test "a chain that outgrows the budget keeps its newest steps, and marks the cut
     request: 7,
     stack: stack([]),
     steps: List.filled<Step<Frame>>(capacity, :scheduled(:timer, stack([:send]))),
-    end: :cut(Gap { steps: 25 }),
+    end: :cut(Gap { steps: 25, retries: 0 }),
   }
 }
 
@@ -188,7 +190,7 @@ test "a task whose history was cut doesn't inherit what took its place" {
   waiting = stitcher.hand_on(stitcher.start(1), :accept, :queue)
   other = stitcher.hand_on(stitcher.start(2), :settle, :timer)
   expect stitcher.backtrace(waiting).own()
-    == Branch { request: 1, stack: stack([]), steps: [], end: :cut(Gap { steps: 1 }) }
+    == Branch { request: 1, stack: stack([]), steps: [], end: :cut(Gap { steps: 1, retries: 0 }) }
 
   stitcher.finish(waiting)
   expect stitcher.backtrace(other).own().steps == [:scheduled(:timer, stack([:settle]))]
@@ -200,7 +202,7 @@ test "a cut is marked on the branch that it's in" {
   task = stitcher.hand_on(stitcher.start(1), :accept, :queue)
   stitcher.join(branch, into: task)
   expect stitcher.backtrace(task).branches.map(each => (each.request, each.end))
-    == [(1, :start), (2, :cut(Gap { steps: 1 }))]
+    == [(1, :start), (2, :cut(Gap { steps: 1, retries: 0 }))]
 }
 
 test "a runaway chain doesn't push out the history of a waiting request" {
@@ -210,5 +212,83 @@ test "a runaway chain doesn't push out the history of a waiting request" {
   var runaway = stitcher.start(2)
   for _ in 0..5000 { runaway = stitcher.hand_on(runaway, :settle, :timer) }
   expect stitcher.backtrace(waiting) == before
-  expect stitcher.backtrace(runaway).own().end == :cut(Gap { steps: 5000 - 198 })
+  expect stitcher.backtrace(runaway).own().end == :cut(Gap { steps: 5000 - 198, retries: 0 })
+}
+
+// An attempt sends something, and the callback schedules the next attempt.
+fn fail_attempts(edit stitcher: Stitcher<Frame>, first: Task, count: Int) -> Task {
+  var attempt = first
+  for _ in 0..count {
+    reply = stitcher.hand_on(attempt, :send, :callback)
+    stitcher.enter(reply, :back_off)
+    attempt = stitcher.retry(reply, :timer)
+    stitcher.finish(reply)
+  }
+
+  attempt
+}
+
+// The retries' numbers, newest first.
+fn Stitcher.retry_numbers(self, task: Task) -> List<Int> {
+  @backtrace(task).own().steps.filter_map(step => if step is :retried(_, n, _) { n } else { none })
+}
+
+test "endless retries keep the first attempt, the last, and an exact count of the rest" {
+  var stitcher = Stitcher<Frame>.new(Budget { fragments: 6 })
+  task = fail_attempts(edit stitcher, stitcher.hand_on(stitcher.start(7), :accept, :queue), 10_000)
+  expect stitcher.backtrace(task).own().steps == [
+    :retried(:timer, 10_000, stack([:back_off])),
+    :scheduled(:callback, stack([:send])),
+    :retried(:timer, 9999, stack([:back_off])),
+    :folded(Gap { steps: 2 * 9998, retries: 9998 }),
+    :scheduled(:callback, stack([:send])),
+    :scheduled(:queue, stack([:accept])),
+  ]
+
+  expect stitcher.backtrace(task).own().end == :start
+  stitcher.finish(task)
+  expect stitcher.fragment_count() == 0
+}
+
+test "a straggler from an earlier attempt keeps its own count" {
+  var stitcher = Stitcher<Frame>.new()
+  fifth = fail_attempts(edit stitcher, stitcher.start(1), 5)
+  straggler = stitcher.schedule(fifth, :timer)
+  latest = fail_attempts(edit stitcher, fifth, 95)
+  expect stitcher.retry_numbers(straggler) == [5]
+  expect stitcher.retry_numbers(stitcher.retry(straggler, :queue)) == [6, 5]
+  expect stitcher.retry_numbers(latest) == [100, 99]
+}
+
+test "attempts that fork and join are folded too" {
+  var stitcher = Stitcher<Frame>.new(), attempt = stitcher.start(1)
+  for _ in 0..1000 {
+    for branch in [stitcher.schedule(attempt, :queue), stitcher.schedule(attempt, :timer)] {
+      stitcher.join(branch, into: attempt)
+      stitcher.finish(branch)
+    }
+
+    attempt = fail_attempts(edit stitcher, attempt, 1)
+  }
+
+  expect stitcher.retry_numbers(attempt) == [1000, 999] and stitcher.fragment_count() == 12
+}
+
+test "separate operations count their retries separately" {
+  var stitcher = Stitcher<Frame>.new()
+  authorized = fail_attempts(edit stitcher, stitcher.start(1), 30)
+  settling = stitcher.hand_on(authorized, :settle, :queue)
+  stitcher.begin_retries(settling)
+  task = fail_attempts(edit stitcher, settling, 4)
+  expect stitcher.retry_numbers(task) == [4, 3, 30, 29]
+  expect stitcher.backtrace(task).own().steps.has(:scheduled(:queue, stack([:settle])))
+}
+
+test "a count stays exact even if all of the chain's fragments are cut" {
+  var stitcher = Stitcher<Frame>.new(Budget { fragments: 4 })
+  waiting = fail_attempts(edit stitcher, stitcher.start(1), 50)
+  for request in 2..6 { _ = stitcher.schedule(stitcher.start(request), :queue) }
+  expect stitcher.backtrace(waiting).own().steps.is_empty()
+  expect stitcher.backtrace(waiting).own().end == :cut(Gap { steps: 100, retries: 50 })
+  expect stitcher.retry_numbers(fail_attempts(edit stitcher, waiting, 1)) == [51]
 }

@@ -5,7 +5,7 @@
 // are left as they are. They no longer find anything, and they carry what the mark has to say, so a
 // cut needs no memory and no search, and can't go unmarked.
 
-import ../backtrace { Stack, Via }
+import ../backtrace { Gap, Stack, Via }
 import ./ages { Ages, Rank }
 
 pub type Capacity = Int where 1 <= it <= ages.max_capacity
@@ -19,15 +19,38 @@ pub Id is Equal
 const vacant_serial = -1
 const no_fragment = Id { index: 0, serial: 0 }
 
-// Points to the newest step in a line of history. `steps` counts all that the line has taken since
-// its request started, whether or not they're still stored.
-pub type Link { pub readonly id: Id, pub readonly request: Int, pub readonly steps: Int }
+// Points to the newest step in a line of history.
+pub type Link {
+  pub readonly id: Id,
+  pub readonly request: Int,
+  // All that the line has done since its request started, whether or not that's still stored.
+  pub readonly length: Gap,
+  // Its steps, leaving out every attempt between the first and the present one.
+  folded_steps: Int,
+}
 
 // The history of a request that has only just started.
-pub fn Link.start(request: Int) -> Link { Link { id: no_fragment, request, steps: 0 } }
+pub fn Link.start(request: Int) -> Link {
+  Link { id: no_fragment, request, length: Gap { steps: 0, retries: 0 }, folded_steps: 0 }
+}
+
+// `first_attempt` is where the first attempt ended, which is the parent that folding will give this
+// retry. Until then it isn't counted as a reference, since the parent leads to it.
+pub type Retry { pub readonly via: Via, pub readonly number: Int, first_attempt: Link }
+
+// The retries that have led to a task. The count is kept here, in the task, so that it stays exact
+// even if every fragment is cut. `latest` isn't counted as a reference either.
+pub data Retries { count: Int = 0, latest: Id = no_fragment }
 
 // A join links to the history of the branch that arrived, and captures that branch's stack.
-pub type Cause = scheduled(Via) | joined(Link)
+pub type Cause = scheduled(Via) | retried(Retry) | joined(Link)
+
+// The link to a step after this one, which doesn't have an id yet.
+fn Link.next(self, cause: Cause) -> Link {
+  before = if cause is :retried(retry) { retry.first_attempt } else { self }
+  length = Gap { steps: @length.steps + 1, retries: @length.retries + Int(cause is :retried(_)) }
+  Link { id: no_fragment, request: @request, length, folded_steps: before.folded_steps + 1 }
+}
 
 pub type Fragment {
   serial: Int,
@@ -101,11 +124,39 @@ pub fn History.add(edit self, parent: Link, cause: Cause, stack: [Frame]) -> Lin
   @retain(parent.id)
   if cause is :joined(branch) { @retain(branch.id) }
 
-  rank: Rank = if parent.steps < @short_chain { :near } else { :far }
+  link = parent.next(cause)
+  rank: Rank = if link.folded_steps <= @short_chain { :near } else { :far }
   index = @store(Fragment { serial, references: 1, rank, cause, parent, stack_size: stack.size })
   @ages.add(index, rank)
   @capture(index, stack.last_items(@max_frames))
-  Link { ..parent, id: Id { index, serial }, steps: parent.steps + 1 }
+  Link { ..link, id: Id { index, serial } }
+}
+
+// Adds the retry that follows `retries`, as `add` does, and folds the one before it. So a chain of
+// any length keeps three attempts: the first, the one that has just failed, and the new one.
+pub fn History.add_retry(
+  edit self,
+  parent: Link,
+  via: Via,
+  stack: [Frame],
+  edit retries: Retries,
+) -> Link {
+  // If the last retry has been cut, so has all before it, and there's nothing to fold.
+  first_attempt = @fold(retries.latest) else parent
+  retries.count += 1
+  link = @add(parent, :retried(Retry { via, number: retries.count, first_attempt }), stack)
+  retries.latest = link.id
+  link
+}
+
+// Links a retry straight to the end of the first attempt, and returns that. Other tasks may share
+// the retry, but they share its past too, so the fold is just as true for them.
+fn History.fold(edit self, id: Id) -> Link? {
+  :retried(retry) = (try @get(id)).cause else panic("only a retry is folded")
+  @retain(retry.first_attempt.id)
+  skipped = replace(edit @fragments[id.index].parent, retry.first_attempt)
+  @release(skipped.id)
+  retry.first_attempt
 }
 
 fn History.store(edit self, fragment: Fragment) -> u32 {

@@ -36,6 +36,17 @@ fn Walk.follow(edit self, history: History<Frame>, number: Size) -> Branch<Frame
     stack = history.stack(link.id)
     match fragment.cause {
       :scheduled(via) => branch.steps.push(:scheduled(via, stack))
+      :retried(retry) => {
+        branch.steps.push(:retried(retry.via, retry.number, stack))
+
+        // The link knows how long the line really is, so whatever the parent lacks was folded.
+        gap = Gap {
+          steps: link.length.steps - 1 - fragment.parent.length.steps,
+          retries: link.length.retries - 1 - fragment.parent.length.retries,
+        }
+
+        if gap.steps > 0 { branch.steps.push(:folded(gap)) }
+      }
       :joined(newest) => {
         branch.steps.push(:joined(@tips.size))
         @tips.push(Tip { stack, newest })
@@ -45,6 +56,6 @@ fn Walk.follow(edit self, history: History<Frame>, number: Size) -> Branch<Frame
     link = fragment.parent
   }
 
-  if link.steps > 0 { branch.end = :cut(Gap { steps: link.steps }) }
+  if link.length.steps > 0 { branch.end = :cut(link.length) }
   branch
 }
