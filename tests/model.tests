@@ -1,0 +1,164 @@
+// A plain version of the stitcher. It records every event for good, counts by walking back through
+// them, and works out what's still stored by searching from each task after every change.
+
+import ../backtrace { Backtrace, Branch, Gap, Position, Stack, Step, Via }
+import ../stitcher { Budget }
+
+// Events are named by their place in `Model.events`.
+data Line { request: Int, last: Int? }
+data Retry { via: Via, previous: Int?, first_attempt: Line }
+type Kind = scheduled(Via) | retried(Retry) | joined(Line)
+data Event { kind: Kind, before: Line, stack: List<Int>, is_folded: Bool = false }
+pub data ModelTask { line: Line, last_retry: Int? = none, stack: List<Int> = [] }
+
+pub data Model {
+  budget: Budget,
+  tasks: List<ModelTask> = [],
+  events: List<Event> = [],
+  stored: Set<Int> = Set(),
+}
+
+pub fn Model.start(edit self, request: Int) {
+  @tasks.push(ModelTask { line: Line { request, last: none } })
+}
+
+pub fn Model.schedule(edit self, task: Int, via: Via) {
+  line = @record(:scheduled(via), @tasks[task].line, @tasks[task].stack)
+  @tasks.push(ModelTask { line, last_retry: @tasks[task].last_retry })
+}
+
+pub fn Model.retry(edit self, task: Int, via: Via) {
+  previous = @tasks[task].last_retry
+  var first_attempt = @tasks[task].line
+  if previous is some(id) and @stored.has(id) and @events[id].kind is :retried(retry) {
+    first_attempt = retry.first_attempt
+    @events[id].is_folded = true
+    @sweep()
+  }
+
+  kind: Kind = :retried(Retry { via, previous, first_attempt })
+  line = @record(kind, @tasks[task].line, @tasks[task].stack)
+  @tasks.push(ModelTask { line, last_retry: line.last })
+}
+
+pub fn Model.join(edit self, branch: Int, into: Int) {
+  line = @record(:joined(@tasks[branch].line), @tasks[into].line, @tasks[branch].stack)
+  @tasks[into].line = line
+}
+
+pub fn Model.finish(edit self, task: Int) {
+  _ = @tasks.remove(task)
+  @sweep()
+}
+
+fn Model.record(edit self, kind: Kind, before: Line, stack: [Int]) -> Line {
+  if @stored.size == @budget.fragments { @cut_one() }
+  @stored.add(@events.size)
+  @events.push(Event { kind, before, stack: copy stack })
+  Line { request: before.request, last: @events.size - 1 }
+}
+
+fn Model.cut_one(edit self) {
+  near = @stored.filter(id => @depth(id) <= @budget.short_chain).keys()
+  far = @stored.filter(id => @depth(id) > @budget.short_chain).keys()
+  oldest = (if near.size > far.size { near.min() } else { far.min() }) else panic("it's full")
+  _ = @stored.swap_remove(oldest)
+  @sweep()
+}
+
+// How far down its chain an event is, without the attempts between the first and the present one.
+fn Model.depth(self, id: Int) -> Int {
+  var depth = 0, next: Int? = id
+  while next is some(at) {
+    depth += 1
+    event = @events[at]
+    next = if event.kind is :retried(retry) { retry.first_attempt.last } else { event.before.last }
+  }
+
+  depth
+}
+
+fn Event.shown_before(self) -> Line {
+  if @is_folded and @kind is :retried(retry) { retry.first_attempt } else { @before }
+}
+
+fn Model.sweep(edit self) {
+  var reached = Set<Int>(), lines = @tasks.map(task => task.line)
+  while lines.pop() is some(line) {
+    id = line.last else continue
+    if reached.has(id) or not @stored.has(id) { continue }
+    reached.add(id)
+    lines.push(@events[id].shown_before())
+    if @events[id].kind is :joined(branch) { lines.push(branch) }
+  }
+
+  @stored = reached
+}
+
+// Counts the events from `newest` back to `end`, which isn't included.
+fn Model.between(self, newest: Int?, end: Int?) -> Gap {
+  var gap = Gap { steps: 0, retries: 0 }, next = newest
+  while next != end {
+    event = @events[next else panic("the end isn't on this line")]
+    gap.steps += 1
+    if event.kind is :retried(_) { gap.retries += 1 }
+    next = event.before.last
+  }
+
+  gap
+}
+
+fn Model.retry_number(self, id: Int) -> Int {
+  var number = 0, next: Int? = id
+  while next is some(at) and @events[at].kind is :retried(retry) {
+    number += 1
+    next = retry.previous
+  }
+
+  number
+}
+
+pub fn Model.backtrace(self, task: Int) -> Backtrace<Int> {
+  var tips: List<(Line, Stack<Int>)> = [
+    (@tasks[task].line, Stack { frames: @tasks[task].stack.reversed() }),
+  ]
+  var branches = List<Branch<Int>>(), listed = Map<Int, Position>()
+  while branches.size < tips.size {
+    (line, tip_stack) = tips[branches.size]
+    var branch = Branch<Int> { request: line.request, stack: tip_stack, steps: [], end: :start }
+    var next = line.last
+    while next is some(id) {
+      if listed.get(id) is some(position) {
+        branch.end = :shared(position)
+        break
+      }
+
+      if not @stored.has(id) {
+        branch.end = :cut(@between(id, none))
+        break
+      }
+
+      listed[id] = Position { branch: branches.size, step: branch.steps.size }
+      event = @events[id]
+      frames = copy event.stack.reversed().first_items(@budget.frames)
+      stack = Stack { frames, cut: event.stack.size - frames.size }
+      match event.kind {
+        :scheduled(via) => branch.steps.push(:scheduled(via, stack))
+        :retried(retry) => branch.steps.push(:retried(retry.via, @retry_number(id), stack))
+        :joined(other) => {
+          branch.steps.push(:joined(tips.size))
+          tips.push((other, stack))
+        }
+      }
+
+      next = event.shown_before().last
+      if next != event.before.last {
+        branch.steps.push(:folded(@between(event.before.last, next)))
+      }
+    }
+
+    branches.push(branch)
+  }
+
+  Backtrace { branches }
+}

@@ -1,0 +1,176 @@
+// Runs many tasks' work in any order, and checks every task's backtrace after every action.
+
+import random
+import ../backtrace { Backtrace, Gap, Stack, Via }
+import ../stitcher { Budget, Stitcher, Task }
+import ./model { Model }
+
+// Each u8 picks one of the unfinished tasks.
+type Action =
+  | start
+  | enter(u8)
+  | leave(u8)
+  | schedule(u8, Via)
+  | retry(u8, Via)
+  | begin_retries(u8)
+  | join(u8, u8)
+  | finish(u8)
+
+// What really led to a task. It knows nothing of fragments, folds or budgets. Every frame and every
+// request has a different number, so one that's in the wrong backtrace can't pass for another.
+data Truth { handle: Task, related: Set<Int>, length: Gap, retry_number: Int }
+
+data World { real: Stitcher<Int>, model: Model, tasks: List<Truth> = [], next_number: Int = 0 }
+
+fn World.new(budget: Budget) -> World {
+  World { real: Stitcher.new(budget), model: Model { budget } }
+}
+
+fn World.pick(self, choice: u8) -> Int { Int(choice) % @tasks.size }
+
+fn World.apply(edit self, action: Action) {
+  if @tasks.is_empty() and action != :start { @apply(:start) }
+  @next_number += 1
+  match action {
+    :start => {
+      handle = @real.start(@next_number)
+      @model.start(@next_number)
+      length = Gap { steps: 0, retries: 0 }
+      @tasks.push(Truth { handle, related: Set.of([@next_number]), length, retry_number: 0 })
+    }
+    :enter(choice) => {
+      at = @pick(choice)
+      @real.enter(@tasks[at].handle, @next_number)
+      @model.tasks[at].stack.push(@next_number)
+      @tasks[at].related.add(@next_number)
+    }
+    :leave(choice) => {
+      at = @pick(choice)
+      if @model.tasks[at].stack.pop() is not none { @real.leave(@tasks[at].handle) }
+    }
+    :schedule(choice, via) => {
+      at = @pick(choice)
+      var child = Truth { ..@tasks[at], handle: @real.schedule(@tasks[at].handle, via) }
+      @model.schedule(at, via)
+      child.length.steps += 1
+      @tasks.push(child)
+    }
+    :retry(choice, via) => {
+      at = @pick(choice)
+      var child = Truth { ..@tasks[at], handle: @real.retry(@tasks[at].handle, via) }
+      @model.retry(at, via)
+      child.length.steps += 1
+      child.length.retries += 1
+      child.retry_number += 1
+      newest = @real.backtrace(child.handle).own().steps[0]
+      expect newest is :retried(_, number, _) and number == child.retry_number
+      @tasks.push(child)
+    }
+    :begin_retries(choice) => {
+      at = @pick(choice)
+      @real.begin_retries(@tasks[at].handle)
+      @model.tasks[at].last_retry = none
+      @tasks[at].retry_number = 0
+    }
+    :join(first, second) => {
+      (branch, into) = (@pick(first), @pick(second))
+      @real.join(@tasks[branch].handle, into: @tasks[into].handle)
+      @model.join(branch, into)
+      @tasks[into].related = @tasks[into].related.union(@tasks[branch].related)
+      @tasks[into].length.steps += 1
+    }
+    :finish(choice) => {
+      at = @pick(choice)
+      @real.finish(@tasks.remove(at).handle)
+      @model.finish(at)
+    }
+  }
+}
+
+// Every request and frame that a backtrace names.
+fn mentioned(trace: Backtrace<Int>) -> List<Int> {
+  var numbers = List<Int>()
+  for branch in trace.branches {
+    numbers.push(branch.request)
+    numbers.extend(branch.stack.frames)
+    for step in branch.steps {
+      if step is :scheduled(_, stack) | :retried(_, _, stack) { numbers.extend(stack.frames) }
+    }
+  }
+
+  numbers
+}
+
+// The steps of the task's own branch that are either listed or marked as missing.
+fn accounted_for(trace: Backtrace<Int>) -> Gap {
+  var parts = trace.own().steps.map(step => match step {
+    :scheduled(_, _) | :joined(_) => Gap { steps: 1, retries: 0 }
+    :retried(_, _, _) => Gap { steps: 1, retries: 1 }
+    :folded(gap) => gap
+  })
+
+  if trace.own().end is :cut(gap) { parts.push(gap) }
+  Gap { steps: parts.sum(part => part.steps), retries: parts.sum(part => part.retries) }
+}
+
+fn World.check(self) {
+  expect @real.unfinished() == @tasks.map(task => task.handle)
+  expect @real.fragment_count() == @model.stored.size
+  expect @real.fragment_count() <= @model.budget.fragments
+  for at, task in @tasks {
+    trace = @real.backtrace(task.handle)
+    expect mentioned(trace).all(number => task.related.has(number))
+    expect accounted_for(trace) == task.length
+    expect trace == @model.backtrace(at)
+  }
+}
+
+fn World.run(edit self, action: Action) {
+  @apply(action)
+  @check()
+}
+
+fn World.finish_all(edit self) {
+  while not @tasks.is_empty() { @run(:finish(0)) }
+  expect @real.fragment_count() == 0
+}
+
+type Small = Int where 0 <= it <= 4
+
+test "generated work agrees with the plain version" (
+  actions: List<Action>,
+  fragments: u8,
+  frames: Small,
+  short_chain: Small,
+) {
+  var world = World.new(Budget { fragments: Int(fragments) + 1, frames, short_chain })
+  for action in actions { world.run(action) }
+  world.finish_all()
+}
+
+// With few tasks alive, chains grow long, and their retries and joins run into each other.
+fn busy_action(edit rng: random.Rng, task_count: Int) -> Action {
+  (task, other) = (u8(rng.below(8)), u8(rng.below(8)))
+  via = Via.all[rng.below(3)]
+  if task_count > 5 { return :finish(u8(rng.below(3))) }
+  match rng.below(40) {
+    0 => :start
+    1..=2 => :begin_retries(task)
+    3..=4 => :finish(task)
+    5..=7 => :leave(task)
+    8..=12 => :join(task, other)
+    13..=20 => :enter(task)
+    21..=30 => :schedule(task, via)
+    else => :retry(task, via)
+  }
+}
+
+test "long runs agree with the plain version, whether or not they fill the budget" (seed: u32) {
+  set_time_limit(120s)
+  for fragments in [1, 5, 20, 1000] {
+    var rng = random.new(seed)
+    var world = World.new(Budget { fragments, frames: 2, short_chain: rng.below(12) })
+    for _ in 0..200 { world.run(busy_action(edit rng, world.tasks.size)) }
+    world.finish_all()
+  }
+}
