@@ -50,3 +50,51 @@ pub data Backtrace<Frame: Plain> { branches: List<Branch<Frame>> }
 
 // The line of work that the task itself is on.
 pub fn Backtrace.own(self) -> read Branch<Frame> { @branches[0] }
+
+// The backtrace as lines of text, with every branch after the one that it joined.
+pub fn Backtrace.render<Frame: Plain + Shown>(self) -> Text {
+  var out = ""
+  for number, branch in @branches {
+    if number > 0 { out.add("branch {number}, ") }
+    out.add("request {branch.request}\n")
+    add_stack(edit out, branch.stack)
+    for at, step in branch.steps { add_step(edit out, at, step) }
+    match branch.end {
+      :start => out.add("  start of the request\n")
+      :shared(Position { branch: 0, step }) =>
+        out.add("  continues at #{step} of the task itself\n")
+      :shared(position) => out.add("  continues at #{position.step} of branch {position.branch}\n")
+      :cut(gap) => out.add("  ... cut to save space: {describe(gap)}\n")
+    }
+  }
+
+  out
+}
+
+fn add_step<Frame: Plain + Shown>(edit out: Text, at: Size, step: Step<Frame>) {
+  out.add("  #{at} ")
+  match step {
+    :scheduled(via, stack) => {
+      out.add("scheduled by {via.name}\n")
+      add_stack(edit out, stack)
+    }
+    :retried(via, number, stack) => {
+      out.add("retry {number.with_commas()} by {via.name}\n")
+      add_stack(edit out, stack)
+    }
+    :folded(gap) => out.add("... folded: {describe(gap)}\n")
+    :joined(branch) => out.add("joined by branch {branch}\n")
+  }
+}
+
+fn add_stack<Frame: Plain + Shown>(edit out: Text, stack: Stack<Frame>) {
+  for frame in stack.frames { out.add("       at {frame}\n") }
+  if stack.cut > 0 {
+    out.add("       ... cut: {stack.cut.with_noun("outer frame", "outer frames")}\n")
+  }
+}
+
+fn describe(gap: Gap) -> Text {
+  steps = gap.steps.with_noun("step", "steps")
+  if gap.retries == 0 { steps } else { "{gap.retries.with_noun("retry", "retries")} in {steps}" }
+}

@@ -1,0 +1,51 @@
+type Frame = accept | send(Int)
+
+test "every kind of step and mark is rendered" {
+  empty = Stack<Frame> { frames: [] }
+  trace = Backtrace<Frame> {
+    branches: [
+      Branch {
+        request: 7,
+        stack: Stack { frames: [:send(2), :accept] },
+        steps: [
+          :joined(1),
+          :joined(2),
+          :joined(3),
+          :retried(:timer, 1001, Stack { frames: [:send(1)], cut: 1 }),
+          :folded(Gap { steps: 2000, retries: 1000 }),
+        ],
+        end: :start,
+      },
+      Branch {
+        request: 8,
+        stack: empty,
+        steps: [:scheduled(:queue, empty)],
+        end: :cut(Gap { steps: 1, retries: 0 }),
+      },
+      Branch { request: 7, stack: empty, steps: [], end: :shared(Position { branch: 0, step: 3 }) },
+      Branch { request: 8, stack: empty, steps: [], end: :shared(Position { branch: 1, step: 0 }) },
+    ],
+  }
+
+  expect trace.render() == """
+    request 7
+           at send(2)
+           at accept
+      #0 joined by branch 1
+      #1 joined by branch 2
+      #2 joined by branch 3
+      #3 retry 1,001 by timer
+           at send(1)
+           ... cut: 1 outer frame
+      #4 ... folded: 1,000 retries in 2,000 steps
+      start of the request
+    branch 1, request 8
+      #0 scheduled by queue
+      ... cut to save space: 1 step
+    branch 2, request 7
+      continues at #3 of the task itself
+    branch 3, request 8
+      continues at #0 of branch 1
+
+    """
+}
