@@ -1,0 +1,107 @@
+// Runs long loads through the built package, checks what's left of them, and prints their times.
+
+import backtrace { Gap }
+import stitcher { Budget, Stitcher, Task }
+
+data WrongAnswer { what: Text }
+
+fn check(is_right: Bool, what: Str) {
+  if not is_right { fail WrongAnswer { what } }
+}
+
+fn report(name: Str, steps: Int, start: MonotonicTime) {
+  time = Clock.monotonic() - start
+  each_ns = time.float_seconds() * 1e9 / F64(steps)
+  Console.print("{name}: {steps.with_commas()} steps in {time}, {each_ns.to_fixed(1)} ns each")
+}
+
+// A task enters four functions, schedules its successor, and finishes.
+fn hand_on(edit stitcher: Stitcher<u32>, task: Task, is_retry: Bool = false) -> Task {
+  for frame in 0..4 { stitcher.enter(task, u32(frame)) }
+  next = if is_retry { stitcher.retry(task, :timer) } else { stitcher.schedule(task, :queue) }
+  stitcher.finish(task)
+  next
+}
+
+// Each payment forks, joins and settles, while a thousand others wait between steps.
+fn payments(count: Int) {
+  var stitcher = Stitcher<u32>.new(), waiting = Deque<(Task, Task)>()
+  start = Clock.monotonic()
+  for request in 0..count + 1000 {
+    if request < count {
+      task = hand_on(edit stitcher, stitcher.start(request))
+      waiting.push_back((task, stitcher.schedule(task, :queue)))
+    }
+
+    if request >= 1000 and waiting.pop_front() is some((task, side)) {
+      reply = hand_on(edit stitcher, side)
+      stitcher.join(reply, into: task)
+      stitcher.finish(reply)
+      stitcher.finish(hand_on(edit stitcher, task))
+    }
+  }
+
+  report("payments", count * 5, start)
+  check(stitcher.fragment_count() == 0, "fragments were left after the last payment")
+}
+
+fn retries(count: Int) {
+  var stitcher = Stitcher<u32>.new(), task = stitcher.start(1)
+  start = Clock.monotonic()
+  for _ in 0..count {
+    task = hand_on(edit stitcher, hand_on(edit stitcher, task), is_retry: true)
+  }
+
+  report("retries", count * 2, start)
+
+  steps = stitcher.backtrace(task).own().steps
+  check(steps[0] is :retried(_, number, _) and number == count, "the count of retries")
+  check(steps[3] == :folded(Gap { steps: 2 * (count - 2), retries: count - 2 }), "the fold")
+  check(stitcher.fragment_count() == 4, "the retries took more than four fragments")
+}
+
+// Nearly every step has to cut another, and then the whole budget is listed and freed at once.
+fn runaway(count: Int, fragments: Int) {
+  var stitcher = Stitcher<u32>.new(Budget { fragments }), task = stitcher.start(1)
+  var start = Clock.monotonic()
+  for _ in 0..count { task = hand_on(edit stitcher, task) }
+  report("a runaway chain", count, start)
+
+  start = Clock.monotonic()
+  trace = stitcher.backtrace(task)
+  report("  its backtrace", fragments, start)
+  check(trace.own().end == :cut(Gap { steps: count - fragments, retries: 0 }), "the cut")
+
+  start = Clock.monotonic()
+  stitcher.finish(task)
+  report("  freeing it", fragments, start)
+  check(stitcher.fragment_count() == 0, "fragments were left after the chain")
+}
+
+// All the branches are unfinished at once, and there are more of them than the budget can show.
+fn wide_join(count: Int) {
+  var stitcher = Stitcher<u32>.new(), branches = List<Task>()
+  start = Clock.monotonic()
+  batch = stitcher.start(0)
+  for request in 1..=count {
+    branches.push(hand_on(edit stitcher, stitcher.start(request)))
+  }
+
+  for branch in branches {
+    stitcher.join(branch, into: batch)
+    stitcher.finish(branch)
+  }
+
+  trace = stitcher.backtrace(batch)
+  check(trace.render().contains("branch 1, request {count}\n"), "the last branch to arrive")
+  report("a wide join", count * 2, start)
+  check(trace.own().end is :cut(gap) and gap.steps + trace.branches.size - 1 == count, "the joins")
+}
+
+fn main() {
+  payments(2_000_000)
+  retries(5_000_000)
+  runaway(10_000_000, Budget {}.fragments)
+  runaway(10_000_000, 1_000_000)
+  wide_join(1_000_000)
+}
