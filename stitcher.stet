@@ -44,8 +44,11 @@ data Past { newest: Link, retries: Retries = Retries {} }
 
 // A Frame is your own name for a place in your program, such as a variant or a number.
 pub type Stitcher<Frame: Plain> { tasks: Tasks<Frame, Past>, history: History<Frame> }
+  claim every method { @history.capacity == old @history.capacity }
 
 pub fn Stitcher.new(budget: Budget = Budget {}) -> Stitcher<Frame> {
+  claim result.history.capacity == budget.fragments
+
   Stitcher {
     tasks: Tasks.new(),
     history: History.new(budget.fragments, budget.frames, budget.short_chain),
@@ -59,50 +62,50 @@ pub fn Stitcher.start(edit self, request: Int) -> Task {
 
 // Records that the task has called a function.
 pub fn Stitcher.enter(edit self, task: Task, frame: Frame) fails Finished {
-  edit slot = @tasks.get(task) else fail Finished {}
-  slot.stack.push(frame)
+  edit entry = @tasks.get(task) else fail Finished {}
+  entry.stack.push(frame)
 }
 
 // Records that the task's innermost function has returned.
 pub fn Stitcher.leave(edit self, task: Task) fails Finished | EmptyStack {
-  edit slot = @tasks.get(task) else fail Finished {}
-  _ = slot.stack.pop() else fail EmptyStack {}
+  edit entry = @tasks.get(task) else fail Finished {}
+  _ = entry.stack.pop() else fail EmptyStack {}
 }
 
 // How many functions the task has entered and not left.
 pub fn Stitcher.depth(self, task: Task) -> Size fails Finished {
-  slot = @tasks.get(task) else fail Finished {}
-  slot.stack.size
+  entry = @tasks.get(task) else fail Finished {}
+  entry.stack.size
 }
 
 // Leaves every function beyond `depth`. Call it where you catch a failure that skipped some
 // calls of `leave`.
 pub fn Stitcher.unwind(edit self, task: Task, depth: Size) fails Finished {
-  edit slot = @tasks.get(task) else fail Finished {}
-  slot.stack.truncate(depth)
+  edit entry = @tasks.get(task) else fail Finished {}
+  entry.stack.truncate(depth)
 }
 
 // Captures the task's stack, and returns a new task for the work that it's scheduling.
 pub fn Stitcher.schedule(edit self, task: Task, via: Via) -> Task fails Finished {
-  slot = @tasks.get(task) else fail Finished {}
-  newest = @history.add(slot.state.newest, :scheduled(via), slot.stack)
-  @tasks.add(Past { ..slot.state, newest })
+  entry = @tasks.get(task) else fail Finished {}
+  newest = @history.add(entry.state.newest, :scheduled(via), entry.stack)
+  @tasks.add(Past { ..entry.state, newest })
 }
 
 // Like `schedule`, for work that's being tried again. Any task that the failed attempt led to can
 // call it. The retry's number is one more than the last in that task's own line of history.
 pub fn Stitcher.retry(edit self, task: Task, via: Via) -> Task fails Finished {
-  slot = @tasks.get(task) else fail Finished {}
-  var retries = slot.state.retries
-  newest = @history.add_retry(slot.state.newest, via, slot.stack, edit retries)
+  entry = @tasks.get(task) else fail Finished {}
+  var retries = entry.state.retries
+  newest = @history.add_retry(entry.state.newest, via, entry.stack, edit retries)
   @tasks.add(Past { newest, retries })
 }
 
 // Says that the task is starting on something else that may be retried. Its next retry, or that of
 // work that it schedules from now on, is number 1, and isn't folded together with earlier ones.
 pub fn Stitcher.begin_retries(edit self, task: Task) fails Finished {
-  edit slot = @tasks.get(task) else fail Finished {}
-  slot.state.retries = Retries {}
+  edit entry = @tasks.get(task) else fail Finished {}
+  entry.state.retries = Retries {}
 }
 
 // Records that the task `into` has waited for `branch`, and adds that branch's stack and history to
@@ -112,8 +115,8 @@ pub fn Stitcher.join(edit self, branch: Task, into: Task) fails Finished {
   before = @tasks.get(into)?.state.newest else fail Finished {}
   joined = @history.add(before, :joined(arrival.state.newest), arrival.stack)
   @history.release(before.id)
-  edit slot = @tasks.get(into) else panic("it was found above")
-  slot.state.newest = joined
+  edit entry = @tasks.get(into) else panic("it was found above")
+  entry.state.newest = joined
 }
 
 // Forgets a task, whatever is on its stack, and frees the history that no other task shares.
@@ -127,9 +130,13 @@ pub fn Stitcher.unfinished(self) -> List<Task> { @tasks.list() }
 
 // The logical backtrace of a running or waiting task.
 pub fn Stitcher.backtrace(self, task: Task) -> Backtrace<Frame> fails Finished {
-  slot = @tasks.get(task) else fail Finished {}
-  stitch(@history, slot.stack, slot.state.newest)
+  entry = @tasks.get(task) else fail Finished {}
+  stitch(@history, entry.stack, entry.state.newest)
 }
 
 // How many fragments are stored.
-pub fn Stitcher.fragment_count(self) -> Size { @history.size() }
+pub fn Stitcher.fragment_count(self) -> Size {
+  claim result <= @history.capacity
+
+  @history.size()
+}

@@ -64,7 +64,7 @@ pub type Fragment {
 
 // Fragment i has its frames at i * max_frames, outermost first.
 pub type History<Frame: Plain> {
-  capacity: Capacity,
+  pub readonly capacity: Capacity,
   max_frames: Size,
   short_chain: Size,
   fragments: List<Fragment>,
@@ -75,9 +75,12 @@ pub type History<Frame: Plain> {
   unreleased: List<Id>,
   next_serial: Int,
 }
+  claim @fragments.size <= @capacity
 
 // Reserves all the memory that it will ever need.
 pub fn History.new(capacity: Capacity, max_frames: Size, short_chain: Size) -> History<Frame> {
+  claim result.capacity == capacity and result.size() == 0
+
   var history = History<Frame> {
     capacity,
     max_frames,
@@ -116,6 +119,12 @@ pub fn History.stack(self, id: Id) -> Stack<Frame> {
 
 // Adds a step after `parent`. The caller owns one reference to it, and has to release that.
 pub fn History.add(edit self, parent: Link, cause: Cause, stack: [Frame]) -> Link {
+  claim @get(result.id) is some(added)
+    and identical(added.parent, parent)
+    and identical(added.cause, cause)
+  claim result.request == parent.request and result.length.steps == parent.length.steps + 1
+  claim result.length.retries == parent.length.retries + if cause is :retried(_) { 1 } else { 0 }
+
   // This may cut the parent itself, so it comes before any reference is counted.
   if @size() == @capacity { @release(@discard(@ages.next_to_cut())) }
 
@@ -141,6 +150,11 @@ pub fn History.add_retry(
   stack: [Frame],
   edit retries: Retries,
 ) -> Link {
+  claim retries.count == old retries.count + 1
+  claim @get(result.id) is some(added)
+    and added.cause is :retried(retry)
+    and retry.number == retries.count
+
   // If the last retry has been cut, so has all before it, and there's nothing to fold.
   first_attempt = @fold(retries.latest) else parent
   retries.count += 1
@@ -160,6 +174,8 @@ fn History.fold(edit self, id: Id) -> Link? {
 }
 
 fn History.store(edit self, fragment: Fragment) -> u32 {
+  proved require @fragments.size < @capacity or @vacant.size > 0
+
   if @vacant.pop() is some(index) {
     @fragments[index] = fragment
     return index
@@ -183,11 +199,17 @@ fn History.retain(edit self, id: Id) {
 
 // Gives up one reference, and frees every fragment that nothing leads to any more.
 pub fn History.release(edit self, id: Id) {
+  claim @fragments.size == old @fragments.size and @vacant.size >= old @vacant.size
+  claim @capacity == old @capacity
+
   @release_line(id)
   while @unreleased.pop() is some(branch) { @release_line(branch) }
 }
 
 fn History.release_line(edit self, id: Id) {
+  claim @fragments.size == old @fragments.size and @vacant.size >= old @vacant.size
+  claim @capacity == old @capacity
+
   var next = id
   while @get(next) is not none {
     edit fragment = @fragments[next.index]

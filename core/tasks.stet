@@ -15,43 +15,68 @@ pub Finished is Shown {
 }
 
 // The stack has the outermost frame first.
-pub type Slot<Frame: Plain, State: Plain> { serial: Int?, pub state: State, pub stack: List<Frame> }
+pub data Entry<Frame: Plain, State: Plain> { state: State, stack: List<Frame> }
+
+// A vacant slot has no serial number, and keeps its entry only for the stack's buffer.
+type Slot<Frame: Plain, State: Plain> { serial: Int?, entry: Entry<Frame, State> }
 
 pub type Tasks<Frame: Plain, State: Plain> {
   slots: List<Slot<Frame, State>>,
   vacant: List<Size>,
   next_serial: Int,
 }
+  claim every slot in @slots {
+    if slot.serial is some(serial) { serial < @next_serial }
+  }
+  claim every index in @vacant { index < @slots.size and @slots[index].serial is none }
+  claim every i in 0..@vacant.size {
+    every j in 0..i { @vacant[i] != @vacant[j] }
+  }
 
 pub fn Tasks.new() -> Tasks<Frame, State> { Tasks { slots: [], vacant: [], next_serial: 0 } }
 
 // Adds a task whose stack is empty.
 pub fn Tasks.add(edit self, state: State) -> Task {
+  claim @get(result) is some(added) and identical(added.state, state) and added.stack.is_empty()
+  claim (old self).get(result) is none and not (old self).has_finished(result)
+  claim every other: Task {
+    other == result or identical(@get(other), (old self).get(other))
+  }
+
+  claim every other: Task {
+    if (old self).has_finished(other) { @has_finished(other) }
+  }
+
   serial = @next_serial
   @next_serial += 1
 
   index = @vacant.pop() else {
-    @slots.push(Slot { serial, state, stack: [] })
+    @slots.push(Slot { serial, entry: Entry { state, stack: [] } })
     return Task { index: @slots.size - 1, serial }
   }
 
   edit slot = @slots[index]
   slot.serial = serial
-  slot.state = state
-  slot.stack.clear()
+  slot.entry.state = state
+  slot.entry.stack.clear()
   Task { index, serial }
 }
 
-pub fn Tasks.get(self, task: Task) -> edit Slot<Frame, State>? {
+pub fn Tasks.get(self, task: Task) -> edit Entry<Frame, State>? {
   edit slot = try @slots.get(task.index)
-  if slot.serial == task.serial { slot } else { none }
+  if slot.serial == task.serial { slot.entry } else { none }
 }
 
 // Removes a task, and returns the state that it had.
 pub fn Tasks.remove(edit self, task: Task) -> State? {
-  edit slot = try @get(task)
-  slot.serial = none
-  state = slot.state
+  claim (result is not none) == ((old self).get(task) is not none)
+  claim if result is not none { @has_finished(task) }
+  claim every other: Task {
+    other == task or identical(@get(other), (old self).get(other))
+  }
+
+  state = (try @get(task)).state
+  @slots[task.index].serial = none
   @vacant.push(task.index)
   state
 }
@@ -65,4 +90,9 @@ pub fn Tasks.list(self) -> List<Task> {
 
   found.sort_by_int(task => task.serial)
   found
+}
+
+// The table has given out this handle's number, and the handle finds nothing now.
+pub spec fn Tasks.has_finished(self, task: Task) -> Bool {
+  task.serial < @next_serial and @get(task) is none
 }
