@@ -92,13 +92,20 @@ pub fn Stitcher.schedule(edit self, task: Task, via: Via) -> Task fails Finished
   @tasks.add(Past { ..entry.state, newest })
 }
 
-// Like `schedule`, for work that's being tried again. Any task that the failed attempt led to can
-// call it. The retry's number is one more than the last in that task's own line of history.
+// Like `schedule`, for work that's being tried again. Call it on the failed attempt, on work that
+// the attempt scheduled, or on a task that supervises all the attempts. The retry's number is one
+// more than the last in that task's own line of history.
+//
+// The retry joins the history of `task` too. Otherwise a supervisor would never get past retry 1.
 pub fn Stitcher.retry(edit self, task: Task, via: Via) -> Task fails Finished {
-  entry = @tasks.get(task) else fail Finished {}
-  var retries = entry.state.retries
-  newest = @history.add_retry(entry.state.newest, via, entry.stack, edit retries)
-  @tasks.add(Past { newest, retries })
+  edit entry = @tasks.get(task) else fail Finished {}
+  before = entry.state.newest
+  entry.state.newest = @history.add_retry(before, via, entry.stack, edit entry.state.retries)
+  @history.release(before.id)
+
+  past = entry.state
+  @history.retain(past.newest.id)
+  @tasks.add(past)
 }
 
 // Says that the task is starting on something else that may be retried. Its next retry, or that of

@@ -274,6 +274,21 @@ test "attempts that fork and join are folded too" {
   expect stitcher.retry_numbers(attempt) == [1000, 999] and stitcher.fragment_count() == 12
 }
 
+test "a supervisor that waits for each attempt has its retries counted and folded" {
+  var stitcher = Stitcher<Frame>.new()
+  supervisor = stitcher.start(1)
+  var attempt = stitcher.schedule(supervisor, :queue)
+  for _ in 0..1000 {
+    stitcher.join(attempt, into: supervisor)
+    stitcher.finish(attempt)
+    attempt = stitcher.retry(supervisor, :timer)
+  }
+
+  expect stitcher.retry_numbers(attempt) == [1000, 999]
+  expect stitcher.retry_numbers(supervisor) == [1000, 999]
+  expect stitcher.fragment_count() == 5
+}
+
 test "separate operations count their retries separately" {
   var stitcher = Stitcher<Frame>.new()
   authorized = fail_attempts(edit stitcher, stitcher.start(1), 30)

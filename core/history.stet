@@ -193,7 +193,8 @@ fn History.capture(edit self, index: u32, frames: [Frame]) {
   @frames[start..start + frames.size].copy_from(frames)
 }
 
-fn History.retain(edit self, id: Id) {
+// Counts one more reference, unless the fragment has been cut.
+pub fn History.retain(edit self, id: Id) {
   if @get(id) is not none { @fragments[id.index].references += 1 }
 }
 

@@ -38,6 +38,8 @@ pub fn Model.retry(edit self, task: Int, via: Via) {
 
   kind: Kind = :retried(Retry { via, previous, first_attempt })
   line = @record(kind, @tasks[task].line, @tasks[task].stack)
+  @tasks[task].line = line
+  @tasks[task].last_retry = line.last
   @tasks.push(ModelTask { line, last_retry: line.last })
 }
 

@@ -64,6 +64,7 @@ fn World.apply(edit self, action: Action) {
       child.retry_number += 1
       newest = @real.backtrace(child.handle).own().steps[0]
       expect newest is :retried(_, number, _) and number == child.retry_number
+      @tasks[at] = Truth { ..child, handle: @tasks[at].handle }
       @tasks.push(child)
     }
     :begin_retries(choice) => {
