@@ -13,3 +13,12 @@
 4. Any history that was removed to save space is marked where it was cut.
 5. History never takes more than its budget, and an endless chain of retries doesn't grow.
 6. A fragment is stored once, however many tasks share it, and is freed as soon as no unfinished task leads to it.
+
+## Other rules
+- A retry becomes part of the history of the task that made it, as well as of the new attempt. Two retries made by one task have consecutive numbers.
+- A retry's number counts along the task's own line. Tasks that fork count on separately, and a join doesn't bring in the branch's count.
+- Retries are folded as they happen, even if the budget has room. A fold also shows in the backtraces of stragglers from earlier attempts.
+- A mark counts the missing steps and retries of its own branch. Branches that joined within the missing part go with it, and each counts as one step.
+- The branch that joined last is listed first. A step that several branches share is listed once, and the others say where they continue.
+- A task's present stack is always shown whole.
+- Unwinding to a depth that the stack doesn't reach changes nothing.

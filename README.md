@@ -1,3 +1,78 @@
 # stitcher
 
-Joins stack fragments across queues, timers and callbacks, to show the chain of requests that led to a failing task.
+In an event-driven program, a failure's stack usually shows only the event loop. This package captures a short stack whenever a task schedules more work, and stitches those fragments into the chain of requests that led to any running or waiting task. It uses no ports, and your program keeps its own event loop.
+
+Add it with `stet add DIR local/stitcher`, where DIR is this folder.
+
+```stet
+import local/stitcher { Stitcher }
+
+type Frame = accept | call_bank | back_off
+
+fn main() {
+  var stitcher = Stitcher<Frame>.new()
+
+  request = stitcher.start(4711)
+  stitcher.enter(request, :accept)
+  var attempt = stitcher.schedule(request, :queue)
+  stitcher.finish(request)
+
+  for _ in 0..1000 {
+    stitcher.enter(attempt, :back_off)
+    next = stitcher.retry(attempt, :timer)
+    stitcher.finish(attempt)
+    attempt = next
+  }
+
+  stitcher.enter(attempt, :call_bank)
+  Console.print(stitcher.backtrace(attempt).render())
+}
+```
+```text
+request 4711
+       at call_bank
+  #0 retry 1,000 by timer
+       at back_off
+  #1 retry 999 by timer
+       at back_off
+  #2 ... folded: 998 retries in 998 steps
+  #3 scheduled by queue
+       at accept
+  start of the request
+```
+
+A `Frame` is any plain type of your own. demo/main.stet is a small payment switch, with an event loop, a join and a failure.
+
+## Calls
+| Call | What it does |
+|-|-|
+| `start(request)` | Returns a task with no history, for the request with that number. |
+| `enter(task, frame)`, `leave(task)` | Record a call and its return. |
+| `depth(task)`, `unwind(task, depth)` | Restore the stack where you catch a failure that skipped some `leave`s. |
+| `schedule(task, via)` | Captures the task's stack, and returns a task for the new work. `via` is `:queue`, `:timer` or `:callback`. |
+| `retry(task, via)` | The same, for work that's tried again. The failed attempt can call it, or its callback, or a task that supervises every attempt. |
+| `begin_retries(task)` | Starts a new count. Call it when a task moves on to another operation that may be retried, or all the retries in its line are counted and folded as one chain. |
+| `join(branch, into: task)` | Adds a branch's stack and history to the task that waited for it. |
+| `finish(task)` | Forgets a task, and frees the history that no other shares. Call it for every task. |
+| `backtrace(task)` | Returns the logical backtrace as data (backtrace.stet), which `render()` turns into text. |
+| `unfinished()`, `fragment_count()` | Return the running and waiting tasks, and how much of the budget is in use. |
+
+A call that's given a finished task fails with `Finished`, and a `leave` too many fails with `EmptyStack`. A task is a plain handle, to be used only with the stitcher that made it.
+
+## The budget
+`Stitcher<Frame>.new(Budget { fragments: 65_536, frames: 8, short_chain: 64 })` shows the defaults. The memory is reserved at once, and is about 190 bytes a fragment with four-byte frames, or 12 MB in all. Unfinished tasks and their present stacks are extra. History is removed in three ways, and each leaves a mark with an exact count.
+
+- **`... cut: 3 outer frames`.** A fragment keeps only the innermost `frames` of a stack.
+- **`... folded: 998 retries in 998 steps`.** A chain of retries keeps its first attempt, the one that failed last, and the present one.
+- **`... cut to save space: 25 steps`.** When all the `fragments` are in use, old ones go first. The first `short_chain` steps of each chain are spared unless such steps fill more than half of the budget, so a runaway chain doesn't push out ordinary requests. A branch that's cut still names its request.
+
+## Speed
+Recording takes amortized constant time, and allocates only when the number of tasks or the depth of a task's stack grows. In test/load.stet, which runs ten million steps at a time, four `enter`s, a `schedule` and a `finish` take 30 to 50 ns together on one core. A backtrace takes 100 to 200 ns for each step that it lists.
+
+## What's proved and what's tested
+These are proved, for frames that are Ints, and for calls that don't panic:
+- A stitcher never stores more fragments than its budget.
+- The task table never brings a finished handle back to life, and adding or removing a task leaves the others as they were.
+- When the store adds a step, it keeps the request of the parent that it's given, and counts one more step, and one more retry if it's a retry. A retry's number is one more than the count that it's given. Giving it the right parent and count is only tested.
+
+The rest is only tested: that a backtrace has all of a task's own history and nothing unrelated, joins, folding, the marks and their counts, which fragment is cut, and freeing. The tests in tests/ run random work, and compare every task's backtrace after every action with a plain version that forgets nothing. Indexes and counters that aren't proved safe are checked at run time.
