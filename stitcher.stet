@@ -45,6 +45,21 @@ data Past { newest: Link, retries: Retries = Retries {} }
 // A Frame is your own name for a place in your program, such as a variant or a number.
 pub type Stitcher<Frame: Plain> { tasks: Tasks<Frame, Past>, history: History<Frame> }
   claim every method { @history.capacity == old @history.capacity }
+  // No call brings a finished task back to life, or gives its handle to another.
+  claim every method {
+    every task: Task {
+      if (old self).has_finished(task) { @has_finished(task) }
+    }
+  }
+
+// The task is running or waiting.
+pub spec fn Stitcher.is_unfinished(self, task: Task) -> Bool { @tasks.get(task) is not none }
+
+pub spec fn Stitcher.has_finished(self, task: Task) -> Bool {
+  claim if result { not @is_unfinished(task) }
+
+  @tasks.has_finished(task)
+}
 
 pub fn Stitcher.new(budget: Budget = Budget {}) -> Stitcher<Frame> {
   claim result.history.capacity == budget.fragments
@@ -62,18 +77,24 @@ pub fn Stitcher.start(edit self, request: Int) -> Task {
 
 // Records that the task has called a function.
 pub fn Stitcher.enter(edit self, task: Task, frame: Frame) fails Finished {
+  claim succeeds == (old self).is_unfinished(task)
+
   edit entry = @tasks.get(task) else fail Finished {}
   entry.stack.push(frame)
 }
 
 // Records that the task's innermost function has returned.
 pub fn Stitcher.leave(edit self, task: Task) fails Finished | EmptyStack {
+  claim (fails Finished) == not (old self).is_unfinished(task)
+
   edit entry = @tasks.get(task) else fail Finished {}
   _ = entry.stack.pop() else fail EmptyStack {}
 }
 
 // How many functions the task has entered and not left.
 pub fn Stitcher.depth(self, task: Task) -> Size fails Finished {
+  claim succeeds == @is_unfinished(task)
+
   entry = @tasks.get(task) else fail Finished {}
   entry.stack.size
 }
@@ -81,12 +102,16 @@ pub fn Stitcher.depth(self, task: Task) -> Size fails Finished {
 // Leaves every function beyond `depth`. Call it where you catch a failure that skipped some
 // calls of `leave`.
 pub fn Stitcher.unwind(edit self, task: Task, depth: Size) fails Finished {
+  claim succeeds == (old self).is_unfinished(task)
+
   edit entry = @tasks.get(task) else fail Finished {}
   entry.stack.truncate(depth)
 }
 
 // Captures the task's stack, and returns a new task for the work that it's scheduling.
 pub fn Stitcher.schedule(edit self, task: Task, via: Via) -> Task fails Finished {
+  claim succeeds == (old self).is_unfinished(task)
+
   entry = @tasks.get(task) else fail Finished {}
   newest = @history.add(entry.state.newest, :scheduled(via), entry.stack)
   @tasks.add(Past { ..entry.state, newest })
@@ -98,6 +123,8 @@ pub fn Stitcher.schedule(edit self, task: Task, via: Via) -> Task fails Finished
 //
 // The retry joins the history of `task` too. Otherwise a supervisor would never get past retry 1.
 pub fn Stitcher.retry(edit self, task: Task, via: Via) -> Task fails Finished {
+  claim succeeds == (old self).is_unfinished(task)
+
   edit entry = @tasks.get(task) else fail Finished {}
   before = entry.state.newest
   entry.state.newest = @history.add_retry(before, via, entry.stack, edit entry.state.retries)
@@ -111,6 +138,8 @@ pub fn Stitcher.retry(edit self, task: Task, via: Via) -> Task fails Finished {
 // Says that the task is starting on something else that may be retried. Its next retry, or that of
 // work that it schedules from now on, is number 1, and isn't folded together with earlier ones.
 pub fn Stitcher.begin_retries(edit self, task: Task) fails Finished {
+  claim succeeds == (old self).is_unfinished(task)
+
   edit entry = @tasks.get(task) else fail Finished {}
   entry.state.retries = Retries {}
 }
@@ -118,6 +147,8 @@ pub fn Stitcher.begin_retries(edit self, task: Task) fails Finished {
 // Records that the task `into` has waited for `branch`, and adds that branch's stack and history to
 // its own. Call it as each branch arrives. Neither task is finished by it.
 pub fn Stitcher.join(edit self, branch: Task, into: Task) fails Finished {
+  claim succeeds == ((old self).is_unfinished(branch) and (old self).is_unfinished(into))
+
   arrival = @tasks.get(branch) else fail Finished {}
   before = @tasks.get(into)?.state.newest else fail Finished {}
   joined = @history.add(before, :joined(arrival.state.newest), arrival.stack)
@@ -128,6 +159,9 @@ pub fn Stitcher.join(edit self, branch: Task, into: Task) fails Finished {
 
 // Forgets a task, whatever is on its stack, and frees the history that no other task shares.
 pub fn Stitcher.finish(edit self, task: Task) fails Finished {
+  claim succeeds == (old self).is_unfinished(task)
+  claim if succeeds { @has_finished(task) }
+
   past = @tasks.remove(task) else fail Finished {}
   @history.release(past.newest.id)
 }
@@ -137,6 +171,8 @@ pub fn Stitcher.unfinished(self) -> List<Task> { @tasks.list() }
 
 // The logical backtrace of a running or waiting task.
 pub fn Stitcher.backtrace(self, task: Task) -> Backtrace<Frame> fails Finished {
+  claim succeeds == @is_unfinished(task)
+
   entry = @tasks.get(task) else fail Finished {}
   stitch(@history, entry.stack, entry.state.newest)
 }

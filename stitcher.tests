@@ -54,6 +54,16 @@ test "a task isn't mistaken for the finished one whose slot it takes" {
   expect stitcher.unfinished() == [waiting, task]
 }
 
+test "finished handles stay finished after every task has gone" {
+  var stitcher = Stitcher<Frame>.new()
+  (a, b, c) = (stitcher.start(1), stitcher.start(2), stitcher.start(3))
+  for task in [b, c, a] { stitcher.finish(task) }
+  for request in 4..10 {
+    _ = stitcher.start(request)
+    for task in [a, b, c] { expect stitcher.backtrace(task) fails Finished {} }
+  }
+}
+
 fn stack(frames: [Frame]) -> Stack<Frame> { Stack { frames: copy frames } }
 
 // Has a task schedule its successor from inside `frame`, and finish.

@@ -32,6 +32,11 @@ pub type Tasks<Frame: Plain, State: Plain> {
   claim every i in 0..@vacant.size {
     every j in 0..i { @vacant[i] != @vacant[j] }
   }
+  claim every method except [get] {
+    every task: Task {
+      if (old self).has_finished(task) { @has_finished(task) }
+    }
+  }
 
 pub fn Tasks.new() -> Tasks<Frame, State> { Tasks { slots: [], vacant: [], next_serial: 0 } }
 
@@ -41,10 +46,6 @@ pub fn Tasks.add(edit self, state: State) -> Task {
   claim (old self).get(result) is none and not (old self).has_finished(result)
   claim every other: Task {
     other == result or identical(@get(other), (old self).get(other))
-  }
-
-  claim every other: Task {
-    if (old self).has_finished(other) { @has_finished(other) }
   }
 
   serial = @next_serial

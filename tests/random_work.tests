@@ -2,25 +2,34 @@
 
 import random
 import ../backtrace { Backtrace, Gap, Stack, Via }
-import ../stitcher { Budget, Stitcher, Task }
+import ../stitcher { Budget, EmptyStack, Finished, Stitcher, Task }
 import ./model { Model }
 
-// Each u8 picks one of the unfinished tasks.
+// Each u8 picks one of the unfinished tasks, or for `use_finished`, one of the others.
 type Action =
   | start
   | enter(u8)
   | leave(u8)
+  | unwind(u8, Small)
   | schedule(u8, Via)
   | retry(u8, Via)
   | begin_retries(u8)
   | join(u8, u8)
   | finish(u8)
+  | finish_all(u8)
+  | use_finished(u8)
 
 // What really led to a task. It knows nothing of fragments, folds or budgets. Every frame and every
 // request has a different number, so one that's in the wrong backtrace can't pass for another.
 data Truth { handle: Task, related: Set<Int>, length: Gap, retry_number: Int }
 
-data World { real: Stitcher<Int>, model: Model, tasks: List<Truth> = [], next_number: Int = 0 }
+data World {
+  real: Stitcher<Int>,
+  model: Model,
+  tasks: List<Truth> = [],
+  finished: List<Task> = [],
+  next_number: Int = 0,
+}
 
 fn World.new(budget: Budget) -> World {
   World { real: Stitcher.new(budget), model: Model { budget } }
@@ -46,7 +55,16 @@ fn World.apply(edit self, action: Action) {
     }
     :leave(choice) => {
       at = @pick(choice)
-      if @model.tasks[at].stack.pop() is not none { @real.leave(@tasks[at].handle) }
+      if @model.tasks[at].stack.pop() is not none {
+        @real.leave(@tasks[at].handle)
+      } else {
+        expect @real.leave(@tasks[at].handle) fails EmptyStack {}
+      }
+    }
+    :unwind(choice, depth) => {
+      at = @pick(choice)
+      @real.unwind(@tasks[at].handle, depth)
+      while @model.tasks[at].stack.size > depth { _ = @model.tasks[at].stack.pop() }
     }
     :schedule(choice, via) => {
       at = @pick(choice)
@@ -82,10 +100,30 @@ fn World.apply(edit self, action: Action) {
     }
     :finish(choice) => {
       at = @pick(choice)
-      @real.finish(@tasks.remove(at).handle)
+      handle = @tasks.remove(at).handle
+      @real.finish(handle)
       @model.finish(at)
+      @finished.push(handle)
+    }
+    :finish_all(choice) => while not @tasks.is_empty() { @run(:finish(choice)) }
+    :use_finished(choice) => if not @finished.is_empty() {
+      @expect_refused(@finished[Int(choice) % @finished.size], @tasks[@pick(choice)].handle)
     }
   }
+}
+
+// The plain version isn't told of these calls, so the next check finds anything that they changed.
+fn World.expect_refused(edit self, finished: Task, unfinished: Task) {
+  expect @real.enter(finished, @next_number) fails Finished {}
+  expect @real.leave(finished) fails Finished {}
+  expect @real.unwind(finished, 0) fails Finished {}
+  expect @real.schedule(finished, :queue) fails Finished {}
+  expect @real.retry(finished, :timer) fails Finished {}
+  expect @real.begin_retries(finished) fails Finished {}
+  expect @real.join(finished, into: unfinished) fails Finished {}
+  expect @real.join(unfinished, into: finished) fails Finished {}
+  expect @real.finish(finished) fails Finished {}
+  expect @real.backtrace(finished) fails Finished {}
 }
 
 // Every request and frame that a backtrace names.
@@ -118,7 +156,9 @@ fn World.check(self) {
   expect @real.unfinished() == @tasks.map(task => task.handle)
   expect @real.fragment_count() == @model.stored.size
   expect @real.fragment_count() <= @model.budget.fragments
+  for handle in @finished { expect @real.depth(handle) fails Finished {} }
   for at, task in @tasks {
+    expect @real.depth(task.handle) == @model.tasks[at].stack.size
     trace = @real.backtrace(task.handle)
     expect mentioned(trace).all(number => task.related.has(number))
     expect accounted_for(trace) == task.length
@@ -132,7 +172,7 @@ fn World.run(edit self, action: Action) {
 }
 
 fn World.finish_all(edit self) {
-  while not @tasks.is_empty() { @run(:finish(0)) }
+  @run(:finish_all(0))
   expect @real.fragment_count() == 0
 }
 
@@ -154,7 +194,7 @@ fn busy_action(edit rng: random.Rng, task_count: Int) -> Action {
   (task, other) = (u8(rng.below(8)), u8(rng.below(8)))
   via = Via.all[rng.below(3)]
   if task_count > 5 { return :finish(u8(rng.below(3))) }
-  match rng.below(40) {
+  match rng.below(42) {
     0 => :start
     1..=2 => :begin_retries(task)
     3..=4 => :finish(task)
@@ -162,6 +202,8 @@ fn busy_action(edit rng: random.Rng, task_count: Int) -> Action {
     8..=12 => :join(task, other)
     13..=20 => :enter(task)
     21..=30 => :schedule(task, via)
+    31 => :unwind(task, rng.below(3))
+    32 => :use_finished(u8(rng.below(256)))
     else => :retry(task, via)
   }
 }
@@ -171,7 +213,7 @@ test "long runs agree with the plain version, whether or not they fill the budge
   for fragments in [1, 5, 20, 1000] {
     var rng = random.new(seed)
     var world = World.new(Budget { fragments, frames: 2, short_chain: rng.below(12) })
-    for _ in 0..200 { world.run(busy_action(edit rng, world.tasks.size)) }
+    for _ in 0..210 { world.run(busy_action(edit rng, world.tasks.size)) }
     world.finish_all()
   }
 }
