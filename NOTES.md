@@ -4,7 +4,8 @@
 - **Where does a stack come from?** The tasks are simulated, so they have no machine stack. The program reports its calls with `enter` and `leave`, and keeps its own event loop.
 - **What is a retry?** Whatever the program reports with `retry`. Guessing from repeated stacks would miss attempts that fail in different ways. An endless chain of plain `schedule` calls is cut, and not folded.
 - **What does the budget cover?** The fragments, which are all of the history. Unfinished tasks and their present stacks belong to the program, so they're never limited or dropped.
-- **What goes first when the budget is full?** The oldest fragments, even if a waiting task needs them. Refusing to schedule would let a diagnostic stop a payment.
+- **What goes first when the budget is full?** Old fragments, those of long chains first, even if a waiting task needs them. Refusing to schedule would let a diagnostic stop a payment.
+- **Should a long chain keep its first steps?** It doesn't. A branch has one cut, at its old end, and shows only its request's number from before that. Keeping both ends would take a new kind of mark in the middle of a branch.
 
 ## Rules that must always hold
 1. A task's backtrace shows the work that led to it, in order, including every branch that met at a join.

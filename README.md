@@ -64,7 +64,7 @@ A call that's given a finished task fails with `Finished`, and a `leave` too man
 
 - **`... cut: 3 outer frames`.** A fragment keeps only the innermost `frames` of a stack.
 - **`... folded: 998 retries in 998 steps`.** A chain of retries keeps its first attempt, the one that failed last, and the present one.
-- **`... cut to save space: 25 steps`.** When all the `fragments` are in use, old ones go first. The first `short_chain` steps of each chain are spared unless such steps fill more than half of the budget, so a runaway chain doesn't push out ordinary requests. A branch that's cut still names its request.
+- **`... cut to save space: 25 steps`.** When all the `fragments` are in use, one is cut, and all that only it led to goes with it. It's the oldest step that's more than `short_chain` steps from its request's start, unless the nearer steps fill more than half of the budget, and then it's the oldest of those. So a runaway chain doesn't push out ordinary requests. That chain itself keeps its newest steps, and loses its first. A branch that's cut still names its request.
 
 ## Speed
 Recording takes amortized constant time, and allocates only when the number of tasks or the depth of a task's stack grows. In test/load.stet, which runs ten million steps at a time, four `enter`s, a `schedule` and a `finish` take 30 to 50 ns together on one core. A backtrace takes 100 to 200 ns for each step that it lists.

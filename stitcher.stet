@@ -33,9 +33,10 @@ pub data Budget {
   fragments: Capacity = 65_536,
   // How many of a stack's innermost frames a fragment captures.
   frames: Size = 8,
-  // The first steps of each chain, up to this many, are cut only if such steps fill more than half
-  // of the budget. That protects ordinary requests from a chain that never ends. Attempts between
-  // the first and the present one don't count.
+  // A step that's at most this far from its request's start is chosen for a cut only if such steps
+  // fill more than half of the budget. That protects ordinary requests from a chain that never
+  // ends. It doesn't protect that chain's own first steps, which go with a later one that's cut,
+  // unless another task shares them. Attempts between the first and the present one don't count.
   short_chain: Size = 64,
 }
 

@@ -225,6 +225,51 @@ test "a runaway chain doesn't push out the history of a waiting request" {
   expect stitcher.backtrace(runaway).own().end == :cut(Gap { steps: 5000 - 198, retries: 0 })
 }
 
+fn chain(edit stitcher: Stitcher<Frame>, request: Int, steps: Int) -> Task {
+  var task = stitcher.start(request)
+  for _ in 0..steps { task = stitcher.hand_on(task, :route, :queue) }
+  task
+}
+
+test "a runaway chain loses its own first steps, but a task that shares them doesn't" {
+  is_shared = each(false, true)
+  var stitcher = Stitcher<Frame>.new(Budget { fragments: 20, short_chain: 4 })
+  var runaway = chain(edit stitcher, 1, 3)
+  sibling = stitcher.schedule(runaway, :queue)
+  before = stitcher.backtrace(sibling)
+  if not is_shared { stitcher.finish(sibling) }
+  for _ in 3..100 { runaway = stitcher.hand_on(runaway, :settle, :timer) }
+
+  kept = if is_shared { 16 } else { 20 }
+  expect stitcher.backtrace(runaway).own() == Branch {
+    request: 1,
+    stack: stack([]),
+    steps: List.filled<Step<Frame>>(kept, :scheduled(:timer, stack([:settle]))),
+    end: :cut(Gap { steps: 100 - kept, retries: 0 }),
+  }
+
+  if is_shared { expect stitcher.backtrace(sibling) == before }
+}
+
+test "a chain is spared if it has at most `short_chain` steps" {
+  steps = each(4, 5)
+  var stitcher = Stitcher<Frame>.new(Budget { fragments: 20, short_chain: 4 })
+  waiting = chain(edit stitcher, 1, steps)
+  _ = chain(edit stitcher, 2, 100)
+  expect stitcher.backtrace(waiting).own().steps.size == if steps == 4 { 4 } else { 0 }
+}
+
+test "short chains are cut, oldest first, only once they fill more than half of the budget" {
+  count = each(9, 10)
+  var stitcher = Stitcher<Frame>.new(Budget { fragments: 20, short_chain: 1 })
+  waiting = List.filled_by(count, request => chain(edit stitcher, request, 1))
+
+  // Its first step is the tenth or the eleventh that's near a start.
+  _ = chain(edit stitcher, 99, 100)
+  cut = waiting.filter(task => stitcher.backtrace(task).own().end != :start)
+  expect cut == waiting[..count - 9]
+}
+
 // An attempt sends something, and the callback schedules the next attempt.
 fn fail_attempts(edit stitcher: Stitcher<Frame>, first: Task, count: Int) -> Task {
   var attempt = first
