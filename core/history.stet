@@ -7,12 +7,14 @@
 
 import ../backtrace { Gap, Stack, Via }
 import ./ages { Ages, Rank }
+import ./frames { Frames }
 
 pub type Capacity = Int where 1 <= it <= ages.max_capacity
 
 // Names one fragment for good. Serial numbers are never reused, so once the fragment has gone, its
 // id finds nothing, even if another has taken its slot.
 pub type Id { index: u32, serial: Int }
+  claim @serial != vacant_serial
 
 pub Id is Equal
 
@@ -62,20 +64,23 @@ pub type Fragment {
   stack_size: Size,
 }
 
-// Fragment i has its frames at i * max_frames, outermost first.
 pub type History<Frame: Plain> {
   pub readonly capacity: Capacity,
-  max_frames: Size,
   short_chain: Size,
   fragments: List<Fragment>,
-  frames: List<Frame>,
+  frames: Frames<Frame>,
   ages: Ages,
   vacant: List<u32>,
   // The branches that a release has yet to visit. It's a field so that its buffer is reused.
   unreleased: List<Id>,
   next_serial: Int,
 }
-  claim @fragments.size <= @capacity
+  claim @fragments.size <= @capacity and @frames.stacks.size == @capacity
+  claim @next_serial > 0
+  claim every index in @vacant { index < @fragments.size }
+  claim every index, fragment in @fragments {
+    fragment.serial == vacant_serial or fragment.stack_size == @frames.stacks[index].frames.size
+  }
 
 // Reserves all the memory that it will ever need.
 pub fn History.new(capacity: Capacity, max_frames: Size, short_chain: Size) -> History<Frame> {
@@ -83,10 +88,9 @@ pub fn History.new(capacity: Capacity, max_frames: Size, short_chain: Size) -> H
 
   var history = History<Frame> {
     capacity,
-    max_frames,
     short_chain,
     fragments: [],
-    frames: [],
+    frames: Frames.new(capacity, max_frames),
     ages: Ages.new(capacity),
     vacant: [],
     unreleased: [],
@@ -94,7 +98,6 @@ pub fn History.new(capacity: Capacity, max_frames: Size, short_chain: Size) -> H
   }
 
   history.fragments.reserve(capacity)
-  history.frames.reserve(capacity * max_frames)
   history.vacant.reserve(capacity)
   history.unreleased.reserve(capacity)
   history
@@ -110,11 +113,9 @@ pub fn History.get(self, id: Id) -> read Fragment? {
 
 // The frames that a stored fragment captured.
 pub fn History.stack(self, id: Id) -> Stack<Frame> {
-  size = @fragments[id.index].stack_size
-  kept = min(size, @max_frames)
-  if kept == 0 { return Stack { frames: [], cut: size } }
-  start = Int(id.index) * @max_frames
-  Stack { frames: @frames[start..start + kept].reversed(), cut: size - kept }
+  proved require @get(id) is not none
+
+  @frames.stack(id.index, @fragments[id.index].stack_size)
 }
 
 // Adds a step after `parent`. The caller owns one reference to it, and has to release that.
@@ -135,9 +136,8 @@ pub fn History.add(edit self, parent: Link, cause: Cause, stack: [Frame]) -> Lin
 
   link = parent.next(cause)
   rank: Rank = if link.folded_steps <= @short_chain { :near } else { :far }
-  index = @store(Fragment { serial, references: 1, rank, cause, parent, stack_size: stack.size })
-  @ages.add(index, rank)
-  @capture(index, stack.last_items(@max_frames))
+  fragment = Fragment { serial, references: 1, rank, cause, parent, stack_size: stack.size }
+  index = @store(fragment, stack)
   Link { ..link, id: Id { index, serial } }
 }
 
@@ -173,24 +173,15 @@ fn History.fold(edit self, id: Id) -> Link? {
   retry.first_attempt
 }
 
-fn History.store(edit self, fragment: Fragment) -> u32 {
+fn History.store(edit self, fragment: Fragment, stack: [Frame]) -> u32 {
   proved require @fragments.size < @capacity or @vacant.size > 0
+  proved require fragment.stack_size == stack.size
 
-  if @vacant.pop() is some(index) {
-    @fragments[index] = fragment
-    return index
-  }
-
-  @fragments.push(fragment)
-  u32(@fragments.size - 1)
-}
-
-fn History.capture(edit self, index: u32, frames: [Frame]) {
-  // A Frame has no default value, so any frame will do as padding.
-  padding = frames.first() else return
-  start = Int(index) * @max_frames
-  @frames.grow_to(start + @max_frames, padding)
-  @frames[start..start + frames.size].copy_from(frames)
+  index = @vacant.pop() else u32(@fragments.size)
+  if index < @fragments.size { @fragments[index] = fragment } else { @fragments.push(fragment) }
+  @ages.add(index, fragment.rank)
+  @frames.capture(index, stack)
+  index
 }
 
 // Counts one more reference, unless the fragment has been cut.

@@ -32,13 +32,21 @@ pub type Tasks<Frame: Plain, State: Plain> {
   claim every i in 0..@vacant.size {
     every j in 0..i { @vacant[i] != @vacant[j] }
   }
+  // Every vacant slot is offered for reuse.
+  claim @vacant.size == @slots.count(slot => slot.serial is none)
+  // So there are never more slots than there have been unfinished tasks at one time.
+  claim every method except [get] { @room() == max((old self).room(), @size()) }
   claim every method except [get] {
     every task: Task {
       if (old self).has_finished(task) { @has_finished(task) }
     }
   }
 
-pub fn Tasks.new() -> Tasks<Frame, State> { Tasks { slots: [], vacant: [], next_serial: 0 } }
+pub fn Tasks.new() -> Tasks<Frame, State> {
+  claim result.room() == 0
+
+  Tasks { slots: [], vacant: [], next_serial: 0 }
+}
 
 // Adds a task whose stack is empty.
 pub fn Tasks.add(edit self, state: State) -> Task {
@@ -97,3 +105,9 @@ pub fn Tasks.list(self) -> List<Task> {
 pub spec fn Tasks.has_finished(self, task: Task) -> Bool {
   task.serial < @next_serial and @get(task) is none
 }
+
+// How many tasks are unfinished.
+pub spec fn Tasks.size(self) -> Int { @slots.count(slot => slot.serial is not none) }
+
+// How many tasks it has memory for.
+pub spec fn Tasks.room(self) -> Int { @slots.size }
