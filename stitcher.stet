@@ -45,6 +45,7 @@ data Past { newest: Link, retries: Retries = Retries {} }
 
 // A Frame is your own name for a place in your program, such as a variant or a number.
 pub type Stitcher<Frame: Plain> { tasks: Tasks<Frame, Past>, history: History<Frame> }
+  claim @history.is_settled()
   claim every method { @history.capacity == old @history.capacity }
   // No call brings a finished task back to life, or gives its handle to another.
   claim every method {

@@ -6,7 +6,7 @@
 // cut needs no memory and no search, and can't go unmarked.
 
 import ../backtrace { Gap, Stack, Via }
-import ./ages { Ages, Rank }
+import ./ages { Ages, Queued, Rank }
 import ./frames { Frames }
 
 pub type Capacity = Int where 1 <= it <= ages.max_capacity
@@ -77,14 +77,47 @@ pub type History<Frame: Plain> {
 }
   claim @fragments.size <= @capacity and @frames.stacks.size == @capacity
   claim @next_serial > 0
-  claim every index in @vacant { index < @fragments.size }
   claim every index, fragment in @fragments {
-    fragment.serial == vacant_serial or fragment.stack_size == @frames.stacks[index].frames.size
+    if fragment.is_stored() {
+      0 < fragment.serial < @next_serial
+        and fragment.stack_size == @frames.stacks[index].frames.size
+    }
   }
+  // Each vacant slot is offered for reuse once.
+  claim every index in @vacant {
+    index < @fragments.size and not @fragments[index].is_stored()
+  }
+  claim every i in 0..@vacant.size {
+    every j in 0..i { @vacant[i] != @vacant[j] }
+  }
+  claim @fragments.size - @vacant.size == @count(:near) + @count(:far)
+  claim @unreleased.size <= @vacant.size
+  // The queues have just the stored fragments.
+  claim @ages.queued.size == @fragments.size
+  claim every index, fragment in @fragments {
+    @ages.queued[index]
+      == if fragment.is_stored() {
+        Queued { rank: fragment.rank, serial: fragment.serial }
+      } else {
+        none
+      }
+  }
+  claim @count(:near) == ages.count(@ages.queued, :near)
+    and @count(:far) == ages.count(@ages.queued, :far)
+
+spec fn Fragment.is_stored(self) -> Bool { @serial != vacant_serial }
+
+// How many fragments of this rank are stored.
+spec fn History.count(self, rank: Rank) -> Int {
+  @fragments.count(fragment => fragment.is_stored() and fragment.rank == rank)
+}
+
+// No release is under way.
+pub spec fn History.is_settled(self) -> Bool { @unreleased.is_empty() }
 
 // Reserves all the memory that it will ever need.
 pub fn History.new(capacity: Capacity, max_frames: Size, short_chain: Size) -> History<Frame> {
-  claim result.capacity == capacity and result.size() == 0
+  claim result.capacity == capacity and result.size() == 0 and result.is_settled()
 
   var history = History<Frame> {
     capacity,
@@ -120,6 +153,8 @@ pub fn History.stack(self, id: Id) -> Stack<Frame> {
 
 // Adds a step after `parent`. The caller owns one reference to it, and has to release that.
 pub fn History.add(edit self, parent: Link, cause: Cause, stack: [Frame]) -> Link {
+  proved require @is_settled()
+  claim @is_settled()
   claim @get(result.id) is some(added)
     and identical(added.parent, parent)
     and identical(added.cause, cause)
@@ -127,10 +162,9 @@ pub fn History.add(edit self, parent: Link, cause: Cause, stack: [Frame]) -> Lin
   claim result.length.retries == parent.length.retries + if cause is :retried(_) { 1 } else { 0 }
 
   // This may cut the parent itself, so it comes before any reference is counted.
-  if @size() == @capacity { @release(@discard(@ages.next_to_cut())) }
+  if @size() == @capacity { @release(@discard(@next_to_cut())) }
 
   serial = @next_serial
-  @next_serial += 1
   @retain(parent.id)
   if cause is :joined(branch) { @retain(branch.id) }
 
@@ -150,6 +184,8 @@ pub fn History.add_retry(
   stack: [Frame],
   edit retries: Retries,
 ) -> Link {
+  proved require @is_settled()
+  claim @is_settled()
   claim retries.count == old retries.count + 1
   claim @get(result.id) is some(added)
     and added.cause is :retried(retry)
@@ -173,13 +209,32 @@ fn History.fold(edit self, id: Id) -> Link? {
   retry.first_attempt
 }
 
+fn History.next_to_cut(self) -> u32 {
+  proved require @size() == @capacity
+  claim result < @fragments.size and @fragments[result].is_stored()
+
+  // It's near its request's start just if such fragments fill more than half of the budget.
+  claim (@fragments[result].rank == :near) == (2 * @count(:near) > @capacity)
+
+  // It's the oldest of its rank.
+  claim every other in @fragments {
+    if other.is_stored() and other.rank == @fragments[result].rank {
+      @fragments[result].serial <= other.serial
+    }
+  }
+
+  @ages.next_to_cut()
+}
+
 fn History.store(edit self, fragment: Fragment, stack: [Frame]) -> u32 {
   proved require @fragments.size < @capacity or @vacant.size > 0
-  proved require fragment.stack_size == stack.size
+  proved require @is_settled()
+  proved require fragment.serial == @next_serial and fragment.stack_size == stack.size
 
+  @next_serial += 1
   index = @vacant.pop() else u32(@fragments.size)
   if index < @fragments.size { @fragments[index] = fragment } else { @fragments.push(fragment) }
-  @ages.add(index, fragment.rank)
+  @ages.add(index, fragment.rank, proof_only(fragment.serial))
   @frames.capture(index, stack)
   index
 }
@@ -192,7 +247,7 @@ pub fn History.retain(edit self, id: Id) {
 // Gives up one reference, and frees every fragment that nothing leads to any more.
 pub fn History.release(edit self, id: Id) {
   claim @fragments.size == old @fragments.size and @vacant.size >= old @vacant.size
-  claim @capacity == old @capacity
+  claim @capacity == old @capacity and @is_settled()
 
   @release_line(id)
   while @unreleased.pop() is some(branch) { @release_line(branch) }
@@ -213,6 +268,8 @@ fn History.release_line(edit self, id: Id) {
 
 // Empties a slot, and returns the parent for the caller to release. That releases its branch too.
 fn History.discard(edit self, index: u32) -> Id {
+  proved require index < @fragments.size and @fragments[index].is_stored()
+
   edit fragment = @fragments[index]
   fragment.serial = vacant_serial
   @ages.remove(index, fragment.rank)
