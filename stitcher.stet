@@ -7,7 +7,7 @@
 pub module
 
 import ./backtrace { Backtrace, Via }
-import ./core/history { History, Link, Retries }
+import ./core/history { History, Id, Link, Retries }
 import ./core/stitch { stitch }
 import ./core/tasks { Tasks }
 
@@ -46,6 +46,14 @@ data Past { newest: Link, retries: Retries = Retries {} }
 // A Frame is your own name for a place in your program, such as a variant or a number.
 pub type Stitcher<Frame: Plain> { tasks: Tasks<Frame, Past>, history: History<Frame> }
   claim @history.is_settled()
+  // Apart from the links of other fragments, a fragment has one reference for each task that it's
+  // the newest step of.
+  claim every id: Id {
+    if @history.is_counted(id) { @history.held(id) == holders(@tasks, id) }
+  }
+  claim every task: Task {
+    if @tasks.get(task) is some(entry) { @history.is_line(entry.state.newest, entry.state.retries) }
+  }
   claim every method { @history.capacity == old @history.capacity }
   // No call brings a finished task back to life, or gives its handle to another.
   claim every method {
@@ -53,6 +61,11 @@ pub type Stitcher<Frame: Plain> { tasks: Tasks<Frame, Past>, history: History<Fr
       if (old self).has_finished(task) { @has_finished(task) }
     }
   }
+
+// How many tasks have this as their newest step.
+spec fn holders<Frame: Plain>(tasks: Tasks<Frame, Past>, id: Id) -> Int {
+  tasks.count(past => past.newest.id == id)
+}
 
 // The task is running or waiting.
 pub spec fn Stitcher.is_unfinished(self, task: Task) -> Bool { @tasks.get(task) is not none }
@@ -74,7 +87,7 @@ pub fn Stitcher.new(budget: Budget = Budget {}) -> Stitcher<Frame> {
 
 // Starts a task that has no history. `request` is your own number for what it serves.
 pub fn Stitcher.start(edit self, request: Int) -> Task {
-  @tasks.add(Past { newest: Link.start(request) })
+  add_task(edit @tasks, Past { newest: Link.start(request) })
 }
 
 // Records that the task has called a function.
@@ -116,7 +129,7 @@ pub fn Stitcher.schedule(edit self, task: Task, via: Via) -> Task fails Finished
 
   entry = @tasks.get(task) else fail Finished {}
   newest = @history.add(entry.state.newest, :scheduled(via), entry.stack)
-  @tasks.add(Past { ..entry.state, newest })
+  add_task(edit @tasks, Past { ..entry.state, newest })
 }
 
 // Like `schedule`, for work that's being tried again. Call it on the failed attempt, on work that
@@ -133,8 +146,12 @@ pub fn Stitcher.retry(edit self, task: Task, via: Via) -> Task fails Finished {
   @history.release(before.id)
 
   past = entry.state
+  prove every id: Id {
+    if @history.is_counted(id) { @history.held(id) == holders(@tasks, id) }
+  }
+
   @history.retain(past.newest.id)
-  @tasks.add(past)
+  add_task(edit @tasks, past)
 }
 
 // Says that the task is starting on something else that may be retried. Its next retry, or that of
@@ -183,5 +200,56 @@ pub fn Stitcher.backtrace(self, task: Task) -> Backtrace<Frame> fails Finished {
 pub fn Stitcher.fragment_count(self) -> Size {
   claim result <= @history.capacity
 
+  // Nothing is left once every task has finished.
+  claim if result > 0 {
+    any task: Task { @is_unfinished(task) }
+  }
+
+  proof if @history.size() > 0 { history.has_a_fragment(@history) }
+  prove every id: Id {
+    if @history.get(id) is not none { @tasks.size() > 0 }
+  } by {
+    nothing_is_leaked(self, id)
+  }
+
+  proof if @tasks.size() > 0 { tasks.has_a_task(@tasks) }
   @history.size()
+}
+
+// The new task takes over a reference to its newest step.
+fn add_task<Frame: Plain>(edit tasks: Tasks<Frame, Past>, past: Past) -> Task {
+  claim every id: Id {
+    holders(tasks, id) == holders(old tasks, id) + Int(id == past.newest.id)
+  }
+
+  tasks.add(past)
+}
+
+// An unfinished task leads to this fragment, through others that are stored.
+spec fn Stitcher.leads_to(self, id: Id) -> Bool {
+  decreases max(@history.next_serial - id.serial, 0)
+
+  holders(@tasks, id) > 0 or any newer: Id {
+    id.serial < newer.serial < @history.next_serial
+      and @history.links(newer, id)
+      and @leads_to(newer)
+  }
+}
+
+// A fragment is stored only while an unfinished task leads to it.
+proof fn nothing_is_leaked<Frame: Plain>(stitcher: Stitcher<Frame>, id: Id) {
+  require stitcher.history.get(id) is not none
+  decreases max(stitcher.history.next_serial - id.serial, 0)
+  claim stitcher.leads_to(id) and stitcher.tasks.size() > 0
+
+  if holders(stitcher.tasks, id) > 0 { return }
+  history.is_linked_to(stitcher.history, id)
+  prove every newer: Id {
+    if id.serial < newer.serial < stitcher.history.next_serial
+        and stitcher.history.links(newer, id) {
+      stitcher.leads_to(newer) and stitcher.tasks.size() > 0
+    }
+  } by {
+    nothing_is_leaked(stitcher, newer)
+  }
 }

@@ -5,6 +5,8 @@
 // are left as they are. They no longer find anything, and they carry what the mark has to say, so a
 // cut needs no memory and no search, and can't go unmarked.
 
+part references
+
 import ../backtrace { Gap, Stack, Via }
 import ./ages { Ages, Queued, Rank }
 import ./frames { Frames }
@@ -13,8 +15,8 @@ pub type Capacity = Int where 1 <= it <= ages.max_capacity
 
 // Names one fragment for good. Serial numbers are never reused, so once the fragment has gone, its
 // id finds nothing, even if another has taken its slot.
-pub type Id { index: u32, serial: Int }
-  claim @serial != vacant_serial
+pub type Id { index: u32, pub readonly serial: Int }
+  claim @serial >= 0
 
 pub Id is Equal
 
@@ -73,10 +75,14 @@ pub type History<Frame: Plain> {
   vacant: List<u32>,
   // The branches that a release has yet to visit. It's a field so that its buffer is reused.
   unreleased: List<Id>,
-  next_serial: Int,
+  pub readonly next_serial: Int,
+  // The next serial number when the budget was last found full. No step from there on has been cut.
+  pub readonly last_full: ProofOnly<Int>,
+  // For each step by its serial number, the `first_attempt` of the latest retry in its line.
+  pub readonly first_attempts: ProofOnly<List<Link>>,
 }
   claim @fragments.size <= @capacity and @frames.stacks.size == @capacity
-  claim @next_serial > 0
+  claim 0 < @last_full <= @next_serial
   claim every index, fragment in @fragments {
     if fragment.is_stored() {
       0 < fragment.serial < @next_serial
@@ -104,20 +110,31 @@ pub type History<Frame: Plain> {
   }
   claim @count(:near) == ages.count(@ages.queued, :near)
     and @count(:far) == ages.count(@ages.queued, :far)
-
-spec fn Fragment.is_stored(self) -> Bool { @serial != vacant_serial }
-
-// How many fragments of this rank are stored.
-spec fn History.count(self, rank: Rank) -> Int {
-  @fragments.count(fragment => fragment.is_stored() and fragment.rank == rank)
-}
-
-// No release is under way.
-pub spec fn History.is_settled(self) -> Bool { @unreleased.is_empty() }
+  // A fragment counts every link to it, and is stored only while there's a reference.
+  claim every id: Id {
+    if @is_counted(id) { @held(id) >= 0 }
+  }
+  claim every fragment in @fragments {
+    if fragment.is_stored() {
+      fragment.references > 0
+        and fragment.parent.id.serial < fragment.serial
+        and if fragment.cause is :joined(branch) { branch.id.serial < fragment.serial }
+    }
+  }
+  claim @first_attempts.size == @next_serial
+  claim every serial, link in @first_attempts { link.id.serial < max(serial, 1) }
+  claim every fragment in @fragments {
+    if fragment.is_stored() {
+      @can_follow(fragment.parent, fragment.cause)
+        and @first_attempts.get(fragment.serial)
+          == @first_attempt_after(fragment.parent, fragment.cause)
+    }
+  }
 
 // Reserves all the memory that it will ever need.
 pub fn History.new(capacity: Capacity, max_frames: Size, short_chain: Size) -> History<Frame> {
   claim result.capacity == capacity and result.size() == 0 and result.is_settled()
+  claim every id: Id { result.held(id) == 0 }
 
   var history = History<Frame> {
     capacity,
@@ -128,6 +145,8 @@ pub fn History.new(capacity: Capacity, max_frames: Size, short_chain: Size) -> H
     vacant: [],
     unreleased: [],
     next_serial: 1,
+    last_full: proof_only(1),
+    first_attempts: proof_only([Link.start(0)]),
   }
 
   history.fragments.reserve(capacity)
@@ -154,7 +173,13 @@ pub fn History.stack(self, id: Id) -> Stack<Frame> {
 // Adds a step after `parent`. The caller owns one reference to it, and has to release that.
 pub fn History.add(edit self, parent: Link, cause: Cause, stack: [Frame]) -> Link {
   proved require @is_settled()
-  claim @is_settled()
+  proved require @can_follow(parent, cause) and @is_held(parent.id)
+  proved require if cause is :joined(branch) { @is_held(branch.id) }
+  claim @is_settled() and @has_traded(old self, gained: result.id, lost: none)
+  claim result.id.serial == old @next_serial and @next_serial == old @next_serial + 1
+  claim @last_full == if (old self).size() == @capacity { old @next_serial } else { old @last_full }
+  claim (old @first_attempts).is_prefix_of(@first_attempts)
+  claim @first_attempt_of(result.id) == (old self).first_attempt_after(parent, cause)
   claim @get(result.id) is some(added)
     and identical(added.parent, parent)
     and identical(added.cause, cause)
@@ -162,7 +187,7 @@ pub fn History.add(edit self, parent: Link, cause: Cause, stack: [Frame]) -> Lin
   claim result.length.retries == parent.length.retries + if cause is :retried(_) { 1 } else { 0 }
 
   // This may cut the parent itself, so it comes before any reference is counted.
-  if @size() == @capacity { @release(@discard(@next_to_cut())) }
+  if @size() == @capacity { @cut() }
 
   serial = @next_serial
   @retain(parent.id)
@@ -185,7 +210,12 @@ pub fn History.add_retry(
   edit retries: Retries,
 ) -> Link {
   proved require @is_settled()
-  claim @is_settled()
+  proved require @is_line(parent, retries) and @is_held(parent.id)
+  claim @is_settled() and @has_traded(old self, gained: result.id, lost: none)
+  claim result.id.serial == old @next_serial and @next_serial == old @next_serial + 1
+  claim @last_full == old @last_full or (old self).size() == @capacity
+  claim (old @first_attempts).is_prefix_of(@first_attempts)
+  claim @is_line(result, retries)
   claim retries.count == old retries.count + 1
   claim @get(result.id) is some(added)
     and added.cause is :retried(retry)
@@ -202,11 +232,34 @@ pub fn History.add_retry(
 // Links a retry straight to the end of the first attempt, and returns that. Other tasks may share
 // the retry, but they share its past too, so the fold is just as true for them.
 fn History.fold(edit self, id: Id) -> Link? {
+  proved require @is_settled()
+  claim @is_settled()
+    and @has_traded(old self, gained: none, lost: none)
+    and @has_same_steps(old self)
+  claim @size() <= (old self).size()
+  claim if result is some(first) { id.serial > 0 and first == @first_attempt_of(id) }
+
   :retried(retry) = (try @get(id)).cause else panic("only a retry is folded")
+  proof if retry.first_attempt.id.serial >= @last_full {
+    first_attempt_is_stored(self, id, retry.first_attempt)
+  }
+
   @retain(retry.first_attempt.id)
   skipped = replace(edit @fragments[id.index].parent, retry.first_attempt)
   @release(skipped.id)
   retry.first_attempt
+}
+
+// Makes room for one fragment, whatever still links to the one that goes.
+fn History.cut(edit self) {
+  proved require @size() == @capacity
+  claim @is_settled() and @size() < @capacity and @has_traded(old self, gained: none, lost: none)
+  claim @last_full == @next_serial
+    and @next_serial == old @next_serial
+    and @first_attempts == old @first_attempts
+
+  @last_full = proof_only(@next_serial)
+  @release(@discard(@next_to_cut()))
 }
 
 fn History.next_to_cut(self) -> u32 {
@@ -230,7 +283,26 @@ fn History.store(edit self, fragment: Fragment, stack: [Frame]) -> u32 {
   proved require @fragments.size < @capacity or @vacant.size > 0
   proved require @is_settled()
   proved require fragment.serial == @next_serial and fragment.stack_size == stack.size
+  proved require fragment.references == 1 and @can_follow(fragment.parent, fragment.cause)
+  proved require every id: Id {
+    if @is_counted(id) { @held(id) >= fragment.links_to(id) }
+  }
 
+  claim @is_settled() and result < @fragments.size and @fragments[result] == fragment
+  claim @next_serial == old @next_serial + 1 and @last_full == old @last_full
+  claim (old @first_attempts).is_prefix_of(@first_attempts)
+  claim every id: Id {
+    if @is_counted(id) {
+      (old self).is_counted(id)
+        and @held(id)
+          == (old self).held(id)
+            + Int(id.index == result and id.serial == fragment.serial)
+            - fragment.links_to(id)
+    }
+  }
+
+  spec first_attempt = @first_attempt_after(fragment.parent, fragment.cause) else fragment.parent
+  @first_attempts = proof_only(@first_attempts + [first_attempt])
   @next_serial += 1
   index = @vacant.pop() else u32(@fragments.size)
   if index < @fragments.size { @fragments[index] = fragment } else { @fragments.push(fragment) }
@@ -241,34 +313,55 @@ fn History.store(edit self, fragment: Fragment, stack: [Frame]) -> u32 {
 
 // Counts one more reference, unless the fragment has been cut.
 pub fn History.retain(edit self, id: Id) {
+  proved require not @is_counted(id) or @get(id) is not none
+  claim @has_traded(old self, gained: id, lost: none) and @has_same_steps(old self)
+
   if @get(id) is not none { @fragments[id.index].references += 1 }
 }
 
 // Gives up one reference, and frees every fragment that nothing leads to any more.
 pub fn History.release(edit self, id: Id) {
+  proved require @is_held(id)
   claim @fragments.size == old @fragments.size and @vacant.size >= old @vacant.size
   claim @capacity == old @capacity and @is_settled()
+  claim @has_traded(old self, gained: none, lost: id) and @has_same_steps(old self)
 
   @release_line(id)
-  while @unreleased.pop() is some(branch) { @release_line(branch) }
+  while @unreleased.pop() is some(branch) {
+    invariant @has_traded(old self, gained: none, lost: id) and @has_same_steps(old self)
+
+    @release_line(branch)
+  }
 }
 
 fn History.release_line(edit self, id: Id) {
+  proved require @is_held(id)
+  claim @has_traded(old self, gained: none, lost: id) and @has_same_steps(old self)
   claim @fragments.size == old @fragments.size and @vacant.size >= old @vacant.size
   claim @capacity == old @capacity
 
   var next = id
   while @get(next) is not none {
+    invariant @has_traded(old self, gained: next, lost: id) and @has_same_steps(old self)
+
     edit fragment = @fragments[next.index]
-    fragment.references -= 1
-    if fragment.references > 0 { return }
+    if fragment.references > 1 {
+      fragment.references -= 1
+      return
+    }
+
     next = @discard(next.index)
   }
 }
 
 // Empties a slot, and returns the parent for the caller to release. That releases its branch too.
 fn History.discard(edit self, index: u32) -> Id {
+  spec was = (old @fragments)[index]
+  spec id = Id { index, serial: was.serial }
+
   proved require index < @fragments.size and @fragments[index].is_stored()
+  proved require id.serial < @last_full or (was.references == 1 and @held(id) > 0)
+  claim @has_traded(old self, gained: result, lost: id) and @has_same_steps(old self)
 
   edit fragment = @fragments[index]
   fragment.serial = vacant_serial

@@ -111,3 +111,22 @@ pub spec fn Tasks.size(self) -> Int { @slots.count(slot => slot.serial is not no
 
 // How many tasks it has memory for.
 pub spec fn Tasks.room(self) -> Int { @slots.size }
+
+// How many unfinished tasks have a state that passes the test.
+pub spec fn Tasks.count(self, test: fn(State) -> Bool) -> Int {
+  @slots.count(slot => slot.serial is not none and test(slot.entry.state))
+}
+
+pub proof fn has_a_task<Frame: Plain, State: Plain>(tasks: Tasks<Frame, State>) {
+  require tasks.size() > 0
+  claim any task: Task { tasks.get(task) is not none }
+
+  if tasks.slots.find_where(slot => slot.serial is not none) is some(index) {
+    is_a_task(tasks, Task { index, serial: tasks.slots[index].serial else 0 })
+  }
+}
+
+proof fn is_a_task<Frame: Plain, State: Plain>(tasks: Tasks<Frame, State>, found: Task) {
+  require tasks.get(found) is not none
+  claim any task: Task { tasks.get(task) is not none }
+}
