@@ -52,7 +52,9 @@ pub type Stitcher<Frame: Plain> { tasks: Tasks<Frame, Past>, history: History<Fr
     if @history.is_counted(id) { @history.held(id) == holders(@tasks, id) }
   }
   claim every task: Task {
-    if @tasks.get(task) is some(entry) { @history.is_line(entry.state.newest, entry.state.retries) }
+    if @tasks.get(task) is some(entry) {
+      @history.journal.allows_task(entry.state.newest, entry.state.retries)
+    }
   }
   claim every method { @history.capacity == old @history.capacity }
   // No call brings a finished task back to life, or gives its handle to another.

@@ -5,11 +5,12 @@
 // are left as they are. They no longer find anything, and they carry what the mark has to say, so a
 // cut needs no memory and no search, and can't go unmarked.
 
-part references
+part journal, references
 
 import ../backtrace { Gap, Stack, Via }
 import ./ages { Ages, Queued, Rank }
 import ./frames { Frames }
+import ./truth { Event, Kind, Line, WholeStack }
 
 pub type Capacity = Int where 1 <= it <= ages.max_capacity
 
@@ -78,8 +79,7 @@ pub type History<Frame: Plain> {
   pub readonly next_serial: Int,
   // The next serial number when the budget was last found full. No step from there on has been cut.
   pub readonly last_full: ProofOnly<Int>,
-  // For each step by its serial number, the `first_attempt` of the latest retry in its line.
-  pub readonly first_attempts: ProofOnly<List<Link>>,
+  pub readonly journal: ProofOnly<Journal<Frame>>,
 }
   claim @fragments.size <= @capacity and @frames.stacks.size == @capacity
   claim 0 < @last_full <= @next_serial
@@ -121,14 +121,10 @@ pub type History<Frame: Plain> {
         and if fragment.cause is :joined(branch) { branch.id.serial < fragment.serial }
     }
   }
-  claim @first_attempts.size == @next_serial
-  claim every serial, link in @first_attempts { link.id.serial < max(serial, 1) }
-  claim every fragment in @fragments {
-    if fragment.is_stored() {
-      @can_follow(fragment.parent, fragment.cause)
-        and @first_attempts.get(fragment.serial)
-          == @first_attempt_after(fragment.parent, fragment.cause)
-    }
+  // Each stored fragment is true to what happened.
+  claim @journal.lines.size == @next_serial
+  claim every index, fragment in @fragments {
+    if fragment.is_stored() { @journal.has(fragment, @frames.stacks[index]) }
   }
 
 // Reserves all the memory that it will ever need.
@@ -146,7 +142,7 @@ pub fn History.new(capacity: Capacity, max_frames: Size, short_chain: Size) -> H
     unreleased: [],
     next_serial: 1,
     last_full: proof_only(1),
-    first_attempts: proof_only([Link.start(0)]),
+    journal: proof_only(Journal.new()),
   }
 
   history.fragments.reserve(capacity)
@@ -173,13 +169,13 @@ pub fn History.stack(self, id: Id) -> Stack<Frame> {
 // Adds a step after `parent`. The caller owns one reference to it, and has to release that.
 pub fn History.add(edit self, parent: Link, cause: Cause, stack: [Frame]) -> Link {
   proved require @is_settled()
-  proved require @can_follow(parent, cause) and @is_held(parent.id)
+  proved require @journal.allows(parent, cause) and @is_held(parent.id)
   proved require if cause is :joined(branch) { @is_held(branch.id) }
   claim @is_settled() and @has_traded(old self, gained: result.id, lost: none)
   claim result.id.serial == old @next_serial and @next_serial == old @next_serial + 1
   claim @last_full == if (old self).size() == @capacity { old @next_serial } else { old @last_full }
-  claim (old @first_attempts).is_prefix_of(@first_attempts)
-  claim @first_attempt_of(result.id) == (old self).first_attempt_after(parent, cause)
+  claim identical(@journal, (old @journal).with_step(parent, cause, stack))
+    and @journal.is_true(result)
   claim @get(result.id) is some(added)
     and identical(added.parent, parent)
     and identical(added.cause, cause)
@@ -210,12 +206,16 @@ pub fn History.add_retry(
   edit retries: Retries,
 ) -> Link {
   proved require @is_settled()
-  proved require @is_line(parent, retries) and @is_held(parent.id)
+  proved require @journal.allows_task(parent, retries) and @is_held(parent.id)
   claim @is_settled() and @has_traded(old self, gained: result.id, lost: none)
   claim result.id.serial == old @next_serial and @next_serial == old @next_serial + 1
   claim @last_full == old @last_full or (old self).size() == @capacity
-  claim (old @first_attempts).is_prefix_of(@first_attempts)
-  claim @is_line(result, retries)
+  claim @journal.keeps(old @journal)
+  claim identical(
+    @journal.line(result),
+    (old @journal).line_after(parent, :retried(via, retries.count), stack),
+  )
+  claim @journal.allows_task(result, retries)
   claim retries.count == old retries.count + 1
   claim @get(result.id) is some(added)
     and added.cause is :retried(retry)
@@ -237,7 +237,7 @@ fn History.fold(edit self, id: Id) -> Link? {
     and @has_traded(old self, gained: none, lost: none)
     and @has_same_steps(old self)
   claim @size() <= (old self).size()
-  claim if result is some(first) { id.serial > 0 and first == @first_attempt_of(id) }
+  claim if result is some(first) { id.serial > 0 and first == @journal.first_attempt(id) }
 
   :retried(retry) = (try @get(id)).cause else panic("only a retry is folded")
   proof if retry.first_attempt.id.serial >= @last_full {
@@ -256,7 +256,7 @@ fn History.cut(edit self) {
   claim @is_settled() and @size() < @capacity and @has_traded(old self, gained: none, lost: none)
   claim @last_full == @next_serial
     and @next_serial == old @next_serial
-    and @first_attempts == old @first_attempts
+    and identical(@journal, old @journal)
 
   @last_full = proof_only(@next_serial)
   @release(@discard(@next_to_cut()))
@@ -283,14 +283,14 @@ fn History.store(edit self, fragment: Fragment, stack: [Frame]) -> u32 {
   proved require @fragments.size < @capacity or @vacant.size > 0
   proved require @is_settled()
   proved require fragment.serial == @next_serial and fragment.stack_size == stack.size
-  proved require fragment.references == 1 and @can_follow(fragment.parent, fragment.cause)
+  proved require fragment.references == 1 and @journal.allows(fragment.parent, fragment.cause)
   proved require every id: Id {
     if @is_counted(id) { @held(id) >= fragment.links_to(id) }
   }
 
   claim @is_settled() and result < @fragments.size and @fragments[result] == fragment
   claim @next_serial == old @next_serial + 1 and @last_full == old @last_full
-  claim (old @first_attempts).is_prefix_of(@first_attempts)
+  claim identical(@journal, (old @journal).with_step(fragment.parent, fragment.cause, stack))
   claim every id: Id {
     if @is_counted(id) {
       (old self).is_counted(id)
@@ -301,8 +301,7 @@ fn History.store(edit self, fragment: Fragment, stack: [Frame]) -> u32 {
     }
   }
 
-  spec first_attempt = @first_attempt_after(fragment.parent, fragment.cause) else fragment.parent
-  @first_attempts = proof_only(@first_attempts + [first_attempt])
+  @journal = proof_only(@journal.with_step(fragment.parent, fragment.cause, stack))
   @next_serial += 1
   index = @vacant.pop() else u32(@fragments.size)
   if index < @fragments.size { @fragments[index] = fragment } else { @fragments.push(fragment) }

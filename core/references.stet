@@ -35,36 +35,12 @@ pub spec fn History.has_traded(self, before: History<Frame>, gained: Id?, lost: 
 pub spec fn History.has_same_steps(self, before: History<Frame>) -> Bool {
   @next_serial == before.next_serial
     and @last_full == before.last_full
-    and @first_attempts == before.first_attempts
-}
-
-pub spec fn History.first_attempt_of(self, id: Id) -> Link? { @first_attempts.get(id.serial) }
-
-// A retry's first attempt is its parent, or is the same as its parent's.
-pub spec fn History.can_follow(self, parent: Link, cause: Cause) -> Bool {
-  parent.id.serial < @next_serial and match cause {
-    :scheduled(_) => true
-    :retried(retry) =>
-      retry.first_attempt == parent or retry.first_attempt == @first_attempt_of(parent.id)
-    :joined(branch) => branch.id.serial < @next_serial
-  }
-}
-
-pub spec fn History.first_attempt_after(self, parent: Link, cause: Cause) -> Link? {
-  if cause is :retried(retry) { retry.first_attempt } else { @first_attempt_of(parent.id) }
-}
-
-// A task may have this as its newest step, after these retries.
-pub spec fn History.is_line(self, newest: Link, retries: Retries) -> Bool {
-  newest.id.serial < @next_serial
-    and retries.latest.serial < @next_serial
-    and (retries.latest.serial == 0
-      or @first_attempt_of(retries.latest) == @first_attempt_of(newest.id))
+    and identical(@journal, before.journal)
 }
 
 // A retry needn't count a reference to its first attempt, since its parent leads there.
 proof fn first_attempt_is_stored<Frame: Plain>(history: History<Frame>, id: Id, first: Link) {
-  require history.get(id) is not none, history.first_attempt_of(id) == first
+  require history.get(id) is not none, history.journal.first_attempt(id) == first
   require first.id.serial >= history.last_full
   decreases id.serial
   claim history.get(first.id) is not none
