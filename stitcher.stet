@@ -10,6 +10,7 @@ import ./backtrace { Backtrace, Via }
 import ./core/history { History, Id, Link, Retries }
 import ./core/stitch { stitch }
 import ./core/tasks { Tasks }
+import ./core/truth { Truth, WholeStack }
 
 // A handle that can be copied and stored anywhere. Use it only with the stitcher that it came from.
 pub type Task = tasks.Task
@@ -57,6 +58,17 @@ pub type Stitcher<Frame: Plain> { tasks: Tasks<Frame, Past>, history: History<Fr
     }
   }
   claim every method { @history.capacity == old @history.capacity }
+  claim every method { @history.max_frames() == (old @history).max_frames() }
+  // A call that fails changes nothing.
+  claim every method {
+    if fails { identical(self, old self) }
+  }
+  // Only a call that finds the budget full can cause a cut.
+  claim every method {
+    @history.last_full == old @history.last_full
+      or ((old self).fragment_count() == @history.capacity
+        and @history.last_full == (old self).next_event())
+  }
   // No call brings a finished task back to life, or gives its handle to another.
   claim every method {
     every task: Task {
@@ -69,6 +81,39 @@ spec fn holders<Frame: Plain>(tasks: Tasks<Frame, Past>, id: Id) -> Int {
   tasks.count(past => past.newest.id == id)
 }
 
+// What really led to a task, and the stack that it has. The claims of the calls below define it.
+// For a task that has finished, it's a request with no history.
+spec fn Stitcher.truth(self, task: Task) -> Truth<Frame> {
+  entry = @tasks.get(task) else return Truth { line: :start(0) }
+  Truth {
+    line: @history.journal.line(entry.state.newest),
+    stack: WholeStack { frames: entry.stack },
+    retry_count: entry.state.retries.count,
+  }
+}
+
+// The number that the next event will have.
+spec fn Stitcher.next_event(self) -> Int { @history.next_serial }
+
+// Every other task is as it was, and none has started or finished.
+spec fn Stitcher.changed_only(self, before: Stitcher<Frame>, changed: [Task]) -> Bool {
+  every task: Task {
+    changed.has(task)
+      or (@is_unfinished(task) == before.is_unfinished(task)
+        and identical(@truth(task), before.truth(task)))
+  }
+}
+
+// The task is unfinished, and this is its truth.
+spec fn Stitcher.has(self, task: Task, truth: Truth<Frame>) -> Bool {
+  @is_unfinished(task) and identical(@truth(task), truth)
+}
+
+// The handle hasn't been given out yet.
+spec fn Stitcher.is_unused(self, task: Task) -> Bool {
+  not @is_unfinished(task) and not @has_finished(task)
+}
+
 // The task is running or waiting.
 pub spec fn Stitcher.is_unfinished(self, task: Task) -> Bool { @tasks.get(task) is not none }
 
@@ -79,7 +124,9 @@ pub spec fn Stitcher.has_finished(self, task: Task) -> Bool {
 }
 
 pub fn Stitcher.new(budget: Budget = Budget {}) -> Stitcher<Frame> {
-  claim result.history.capacity == budget.fragments
+  claim result.history.capacity == budget.fragments and result.history.max_frames() == budget.frames
+  claim result.history.last_full == result.next_event() == 1
+  claim every task: Task { not result.is_unfinished(task) }
 
   Stitcher {
     tasks: Tasks.new(),
@@ -89,12 +136,21 @@ pub fn Stitcher.new(budget: Budget = Budget {}) -> Stitcher<Frame> {
 
 // Starts a task that has no history. `request` is your own number for what it serves.
 pub fn Stitcher.start(edit self, request: Int) -> Task {
+  claim (old self).is_unused(result) and @changed_only(old self, [result])
+  claim @has(result, Truth { line: :start(request) })
+
   add_task(edit @tasks, Past { newest: Link.start(request) })
 }
 
 // Records that the task has called a function.
 pub fn Stitcher.enter(edit self, task: Task, frame: Frame) fails Finished {
+  spec was = (old self).truth(task)
+
   claim succeeds == (old self).is_unfinished(task)
+  claim @changed_only(old self, [task])
+  claim if succeeds {
+    @has(task, Truth { ..was, stack: WholeStack { frames: was.stack.frames + [frame] } })
+  }
 
   edit entry = @tasks.get(task) else fail Finished {}
   entry.stack.push(frame)
@@ -102,7 +158,12 @@ pub fn Stitcher.enter(edit self, task: Task, frame: Frame) fails Finished {
 
 // Records that the task's innermost function has returned.
 pub fn Stitcher.leave(edit self, task: Task) fails Finished | EmptyStack {
+  spec was = (old self).truth(task)
+
   claim (fails Finished) == not (old self).is_unfinished(task)
+  claim succeeds == (was.stack.frames.size > 0)
+  claim @changed_only(old self, [task])
+  claim if succeeds { @has(task, was.unwound(was.stack.frames.size - 1)) }
 
   edit entry = @tasks.get(task) else fail Finished {}
   _ = entry.stack.pop() else fail EmptyStack {}
@@ -111,6 +172,7 @@ pub fn Stitcher.leave(edit self, task: Task) fails Finished | EmptyStack {
 // How many functions the task has entered and not left.
 pub fn Stitcher.depth(self, task: Task) -> Size fails Finished {
   claim succeeds == @is_unfinished(task)
+  claim if succeeds { result == @truth(task).stack.frames.size }
 
   entry = @tasks.get(task) else fail Finished {}
   entry.stack.size
@@ -119,7 +181,11 @@ pub fn Stitcher.depth(self, task: Task) -> Size fails Finished {
 // Leaves every function beyond `depth`. Call it where you catch a failure that skipped some
 // calls of `leave`.
 pub fn Stitcher.unwind(edit self, task: Task, depth: Size) fails Finished {
+  spec was = (old self).truth(task)
+
   claim succeeds == (old self).is_unfinished(task)
+  claim @changed_only(old self, [task])
+  claim if succeeds { @has(task, was.unwound(depth)) }
 
   edit entry = @tasks.get(task) else fail Finished {}
   entry.stack.truncate(depth)
@@ -127,7 +193,15 @@ pub fn Stitcher.unwind(edit self, task: Task, depth: Size) fails Finished {
 
 // Captures the task's stack, and returns a new task for the work that it's scheduling.
 pub fn Stitcher.schedule(edit self, task: Task, via: Via) -> Task fails Finished {
+  spec was = (old self).truth(task)
+  spec line = was.then((old self).next_event(), :scheduled(via), was.stack)
+
   claim succeeds == (old self).is_unfinished(task)
+  claim if succeeds {
+    (old self).is_unused(result) and @changed_only(old self, [result])
+  }
+
+  claim if succeeds { @has(result, Truth { line, retry_count: was.retry_count }) }
 
   entry = @tasks.get(task) else fail Finished {}
   newest = @history.add(entry.state.newest, :scheduled(via), entry.stack)
@@ -140,7 +214,17 @@ pub fn Stitcher.schedule(edit self, task: Task, via: Via) -> Task fails Finished
 //
 // The retry joins the history of `task` too. Otherwise a supervisor would never get past retry 1.
 pub fn Stitcher.retry(edit self, task: Task, via: Via) -> Task fails Finished {
+  spec was = (old self).truth(task)
+  spec retry_count = was.retry_count + 1
+  spec line = was.then((old self).next_event(), :retried(via, retry_count), was.stack)
+
   claim succeeds == (old self).is_unfinished(task)
+  claim if succeeds {
+    (old self).is_unused(result) and @changed_only(old self, [task, result])
+  }
+
+  claim if succeeds { @has(result, Truth { line, retry_count }) }
+  claim if succeeds { @has(task, Truth { ..was, line, retry_count }) }
 
   edit entry = @tasks.get(task) else fail Finished {}
   before = entry.state.newest
@@ -159,7 +243,11 @@ pub fn Stitcher.retry(edit self, task: Task, via: Via) -> Task fails Finished {
 // Says that the task is starting on something else that may be retried. Its next retry, or that of
 // work that it schedules from now on, is number 1, and isn't folded together with earlier ones.
 pub fn Stitcher.begin_retries(edit self, task: Task) fails Finished {
+  spec was = (old self).truth(task)
+
   claim succeeds == (old self).is_unfinished(task)
+  claim @changed_only(old self, [task])
+  claim if succeeds { @has(task, Truth { ..was, retry_count: 0 }) }
 
   edit entry = @tasks.get(task) else fail Finished {}
   entry.state.retries = Retries {}
@@ -168,7 +256,13 @@ pub fn Stitcher.begin_retries(edit self, task: Task) fails Finished {
 // Records that the task `into` has waited for `branch`, and adds that branch's stack and history to
 // its own. Call it as each branch arrives. Neither task is finished by it.
 pub fn Stitcher.join(edit self, branch: Task, into: Task) fails Finished {
+  spec was = (old self).truth(into)
+  spec arrived = (old self).truth(branch)
+  spec line = was.then((old self).next_event(), :joined(arrived.line), arrived.stack)
+
   claim succeeds == ((old self).is_unfinished(branch) and (old self).is_unfinished(into))
+  claim @changed_only(old self, [into])
+  claim if succeeds { @has(into, Truth { ..was, line }) }
 
   arrival = @tasks.get(branch) else fail Finished {}
   before = @tasks.get(into)?.state.newest else fail Finished {}
@@ -182,6 +276,7 @@ pub fn Stitcher.join(edit self, branch: Task, into: Task) fails Finished {
 pub fn Stitcher.finish(edit self, task: Task) fails Finished {
   claim succeeds == (old self).is_unfinished(task)
   claim if succeeds { @has_finished(task) }
+  claim @changed_only(old self, [task])
 
   past = @tasks.remove(task) else fail Finished {}
   @history.release(past.newest.id)

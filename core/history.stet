@@ -126,10 +126,14 @@ pub type History<Frame: Plain> {
   claim every index, fragment in @fragments {
     if fragment.is_stored() { @journal.has(fragment, @frames.stacks[index]) }
   }
+  claim every method { @max_frames() == (old self).max_frames() }
+
+pub spec fn History.max_frames(self) -> Int { @frames.max_frames }
 
 // Reserves all the memory that it will ever need.
 pub fn History.new(capacity: Capacity, max_frames: Size, short_chain: Size) -> History<Frame> {
   claim result.capacity == capacity and result.size() == 0 and result.is_settled()
+  claim result.max_frames() == max_frames and result.last_full == result.next_serial == 1
   claim every id: Id { result.held(id) == 0 }
 
   var history = History<Frame> {
@@ -209,7 +213,8 @@ pub fn History.add_retry(
   proved require @journal.allows_task(parent, retries) and @is_held(parent.id)
   claim @is_settled() and @has_traded(old self, gained: result.id, lost: none)
   claim result.id.serial == old @next_serial and @next_serial == old @next_serial + 1
-  claim @last_full == old @last_full or (old self).size() == @capacity
+  claim @last_full == old @last_full
+    or ((old self).size() == @capacity and @last_full == old @next_serial)
   claim @journal.keeps(old @journal)
   claim identical(
     @journal.line(result),

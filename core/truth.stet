@@ -58,3 +58,29 @@ pub spec fn Line.continues(self, earlier: Line<Frame>) -> Bool {
 
   identical(self, earlier) or (self is :step(event) and event.before.continues(earlier))
 }
+
+// All there is to know about an unfinished task. `retry_count` is the number of its latest retry,
+// or 0 if it has had none since `begin_retries`.
+pub spec data Truth<Frame: Plain> {
+  line: Line<Frame>,
+  stack: WholeStack<Frame> = WholeStack {},
+  retry_count: Int = 0,
+}
+
+// The task's line with one more event, which captured `stack`.
+pub spec fn Truth.then(
+  self,
+  number: Int,
+  kind: Kind<Frame>,
+  stack: WholeStack<Frame>,
+) -> Line<Frame> {
+  :step(Event { number, kind, stack, before: @line })
+}
+
+// The task with at most this many of its outermost frames.
+pub spec fn Truth.unwound(self, depth: Int) -> Truth<Frame> {
+  Truth {
+    ..self,
+    stack: WholeStack { frames: @stack.frames[..max(0, min(depth, @stack.frames.size))] },
+  }
+}
