@@ -7,8 +7,9 @@
 pub module
 
 import ./backtrace { Backtrace, Via }
+import ./core/faithful { is_faithful }
 import ./core/history { History, Id, Link, Retries }
-import ./core/stitch { stitch }
+import ./core/stitch { limits_of, stitch }
 import ./core/tasks { Tasks }
 import ./core/truth { Truth, WholeStack }
 
@@ -288,6 +289,9 @@ pub fn Stitcher.unfinished(self) -> List<Task> { @tasks.list() }
 // The logical backtrace of a running or waiting task.
 pub fn Stitcher.backtrace(self, task: Task) -> Backtrace<Frame> fails Finished {
   claim succeeds == @is_unfinished(task)
+  claim if succeeds {
+    is_faithful(result, @truth(task).line, @truth(task).stack, limits_of(@history))
+  }
 
   entry = @tasks.get(task) else fail Finished {}
   stitch(@history, entry.stack, entry.state.newest)

@@ -166,6 +166,7 @@ pub fn History.get(self, id: Id) -> read Fragment? {
 // The frames that a stored fragment captured.
 pub fn History.stack(self, id: Id) -> Stack<Frame> {
   proved require @get(id) is not none
+  claim truth.shows_stack(result, @journal.stack(id), @max_frames())
 
   @frames.stack(id.index, @fragments[id.index].stack_size)
 }

@@ -37,6 +37,12 @@ spec fn Journal.new() -> Journal<Frame> { Journal { lines: [:start(0)], first_at
 // What really led up to the step that a link points to, whether or not that's still stored.
 pub spec fn Journal.line(self, link: Link) -> Line<Frame> { line_in(@lines, link) }
 
+pub spec fn Journal.line_at(self, id: Id) -> Line<Frame> { @lines.get(id.serial) else :start(0) }
+
+pub spec fn Journal.stack(self, id: Id) -> WholeStack<Frame> {
+  if @line_at(id) is :step(event) { event.stack } else { WholeStack {} }
+}
+
 // What the link says of its line is true.
 pub spec fn Journal.is_true(self, link: Link) -> Bool {
   link.id.serial < @lines.size and describes(link, @line(link))

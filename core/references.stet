@@ -89,3 +89,23 @@ pub proof fn has_a_fragment<Frame: Plain>(history: History<Frame>) {
     prove history.get(Id { index: u32(index), serial: history.fragments[index].serial }) is not none
   }
 }
+
+// The link is true, and finds its fragment unless the budget has been full since that was added.
+pub spec fn History.can_follow(self, link: Link) -> Bool {
+  @journal.is_true(link) and (@get(link.id) is not none or link.id.serial < @last_full)
+}
+
+pub proof fn History.parent_can_be_followed(self, id: Id) {
+  claim if @get(id) is some(fragment) {
+    @can_follow(fragment.parent) and if fragment.cause is :joined(branch) { @can_follow(branch) }
+  }
+
+  if @get(id) is some(fragment) {
+    prove fragment.links_to(fragment.parent.id) > 0
+    prove if @is_counted(fragment.parent.id) { @held(fragment.parent.id) >= 0 }
+    if fragment.cause is :joined(branch) {
+      prove fragment.links_to(branch.id) > 0
+      prove if @is_counted(branch.id) { @held(branch.id) >= 0 }
+    }
+  }
+}
