@@ -8,6 +8,7 @@ pub module
 
 import ./backtrace { Backtrace, Via }
 import ./core/faithful { is_faithful }
+import ./core/harm { adds_up, names_no_stranger }
 import ./core/history { History, Id, Link, Retries }
 import ./core/stitch { limits_of, stitch }
 import ./core/tasks { Tasks }
@@ -293,8 +294,19 @@ pub fn Stitcher.backtrace(self, task: Task) -> Backtrace<Frame> fails Finished {
     is_faithful(result, @truth(task).line, @truth(task).stack, limits_of(@history))
   }
 
+  claim if succeeds {
+    names_no_stranger(result, @truth(task).line) and adds_up(result, @truth(task).line)
+  }
+
+  // Nothing is cut before the budget has been full.
+  claim if succeeds and @history.last_full == 1 {
+    every branch in result.branches { branch.end is not :cut(_) }
+  }
+
   entry = @tasks.get(task) else fail Finished {}
-  stitch(@history, entry.stack, entry.state.newest)
+  trace = stitch(@history, entry.stack, entry.state.newest)
+  proof harm.does_no_harm(trace, @truth(task).line, @truth(task).stack, limits_of(@history))
+  trace
 }
 
 // How many fragments are stored.

@@ -127,7 +127,7 @@ pub spec fn shows_end<Frame: Plain>(
     :start => rest is :start(_)
     :shared(position) => is_listed(routes, position, rest)
     :cut(gap) => rest is :step(event)
-      and event.number < limits.last_full
+      and 1 <= event.number < limits.last_full
       and gap.steps == rest.steps()
       and gap.retries == rest.retries()
   }
