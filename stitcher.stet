@@ -7,12 +7,12 @@
 pub module
 
 import ./backtrace { Backtrace, Via }
-import ./core/faithful { is_faithful }
-import ./core/harm { adds_up, names_no_stranger }
-import ./core/history { History, Id, Link, Retries }
-import ./core/stitch { limits_of, stitch }
-import ./core/tasks { Tasks }
-import ./core/truth { Truth, WholeStack }
+import ./spec/faithful { is_faithful }
+import ./spec/harm { adds_up, names_no_stranger }
+import ./history { History, Id, Link, Retries }
+import ./stitch { limits_of, stitch }
+import ./tasks { Tasks }
+import ./spec/truth { Truth, WholeStack }
 
 // A handle that can be copied and stored anywhere. Use it only with the stitcher that it came from.
 pub type Task = tasks.Task

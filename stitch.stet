@@ -1,13 +1,13 @@
 // Turns the fragments that a task leads to into its backtrace.
 
-part walk
+part spec/walk
 
-import ../backtrace { Backtrace, Branch, Gap, Position, Stack, Step }
-import ./faithful {
+import ./backtrace { Backtrace, Branch, Gap, Position, Stack, Step }
+import ./spec/faithful {
   Limits, Reading, Route, Source, is_faithful, is_listed, joins_earlier, shows_end, shows_steps,
 }
 import ./history { Fragment, History, Id, Link }
-import ./truth { Line, WholeStack, shows_stack }
+import ./spec/truth { Line, WholeStack, shows_stack }
 
 // A branch that has been given its number, but may not have been followed yet.
 type Tip<Frame: Plain> { stack: Stack<Frame>, newest: Link }
@@ -25,7 +25,7 @@ pub spec fn limits_of<Frame: Plain>(history: History<Frame>) -> Limits {
 }
 
 // `stack` is the task's present one, and `newest` is the last step of its history.
-pub fn stitch<Frame: Plain>(
+internal fn stitch<Frame: Plain>(
   history: History<Frame>,
   stack: [Frame],
   newest: Link,

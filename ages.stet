@@ -74,7 +74,7 @@ spec fn is_not_skipped(nodes: [Node], queued: [Queued?], at: Int, other: Int) ->
     or (newer >= heads and of_node(queued, newer) is some(after) and after.serial < later.serial)
 }
 
-pub fn Ages.new(capacity: Size) -> Ages {
+internal fn Ages.new(capacity: Size) -> Ages {
   claim result.queued.is_empty()
 
   var nodes: List<Node> = [Node { older: 0, newer: 0 }, Node { older: 1, newer: 1 }]
@@ -83,7 +83,7 @@ pub fn Ages.new(capacity: Size) -> Ages {
 }
 
 // Makes a fragment the newest of its rank.
-pub fn Ages.add(edit self, fragment: u32, rank: Rank, serial: ProofOnly<Int>) {
+internal fn Ages.add(edit self, fragment: u32, rank: Rank, serial: ProofOnly<Int>) {
   spec entry = some(Queued { rank, serial })
   spec was = old @queued
   spec now = if fragment < was.size { was.with_item_at(fragment, entry) } else { was + [entry] }
@@ -108,7 +108,7 @@ pub fn Ages.add(edit self, fragment: u32, rank: Rank, serial: ProofOnly<Int>) {
 }
 
 // Takes a fragment out of its queue.
-pub fn Ages.remove(edit self, fragment: u32, rank: Rank) {
+internal fn Ages.remove(edit self, fragment: u32, rank: Rank) {
   proved require fragment < @queued.size and @queued[fragment] is some(entry) and entry.rank == rank
   claim @queued == (old @queued).with_item_at(fragment, none)
 
@@ -119,7 +119,7 @@ pub fn Ages.remove(edit self, fragment: u32, rank: Rank) {
   @queued = proof_only(@queued.with_item_at(fragment, none))
 }
 
-pub fn Ages.next_to_cut(self) -> u32 {
+internal fn Ages.next_to_cut(self) -> u32 {
   proved require count(@queued, :near) + count(@queued, :far) > 0
 
   // It's a near fragment just if those are more than half of all.

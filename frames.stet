@@ -1,7 +1,7 @@
 // The frames that the fragments captured, in one buffer of a fixed size.
 
-import ../backtrace { Stack }
-import ./truth { WholeStack, shows_stack }
+import ./backtrace { Stack }
+import ./spec/truth { WholeStack, shows_stack }
 
 // Fragment i has its frames at i * max_frames, outermost first.
 pub type Frames<Frame: Plain> {
@@ -24,7 +24,7 @@ spec fn holds<Frame: Exact>(buffer: [Frame], start: Int, stack: [Frame], max_fra
       and identical(buffer[start..start + kept], stack[stack.size - kept..]))
 }
 
-pub fn Frames.new(capacity: Size, max_frames: Size) -> Frames<Frame> {
+internal fn Frames.new(capacity: Size, max_frames: Size) -> Frames<Frame> {
   claim result.max_frames == max_frames and result.stacks.size == capacity
 
   var buffer = List<Frame>()
@@ -37,7 +37,7 @@ pub fn Frames.new(capacity: Size, max_frames: Size) -> Frames<Frame> {
 }
 
 // Keeps the innermost frames of a stack.
-pub fn Frames.capture(edit self, index: u32, stack: [Frame]) {
+internal fn Frames.capture(edit self, index: u32, stack: [Frame]) {
   proved require index < @stacks.size
   claim identical(@stacks, (old @stacks).with_item_at(index, WholeStack { frames: stack }))
   claim @max_frames == old @max_frames
@@ -53,7 +53,7 @@ pub fn Frames.capture(edit self, index: u32, stack: [Frame]) {
 }
 
 // What was kept of a stack that had `size` frames.
-pub fn Frames.stack(self, index: u32, size: Size) -> Stack<Frame> {
+internal fn Frames.stack(self, index: u32, size: Size) -> Stack<Frame> {
   proved require index < @stacks.size and size == @stacks[index].frames.size
   claim shows_stack(result, @stacks[index], @max_frames)
 

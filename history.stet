@@ -4,13 +4,16 @@
 // When the arena is full, a fragment is cut out even though others still link to it. Those links
 // are left as they are. They no longer find anything, and they carry what the mark has to say, so a
 // cut needs no memory and no search, and can't go unmarked.
+//
+// The functions here and in ages, frames and stitch are `internal`. If one with a `proved require`
+// were `pub`, each user's release would have to prove the whole package again.
 
-part journal, references
+part spec/journal, spec/references
 
-import ../backtrace { Gap, Stack, Via }
+import ./backtrace { Gap, Stack, Via }
 import ./ages { Ages, Queued, Rank }
 import ./frames { Frames }
-import ./truth { Event, Kind, Line, WholeStack }
+import ./spec/truth { Event, Kind, Line, WholeStack }
 
 pub type Capacity = Int where 1 <= it <= ages.max_capacity
 
@@ -35,7 +38,7 @@ pub type Link {
 }
 
 // The history of a request that has only just started.
-pub fn Link.start(request: Int) -> Link {
+internal fn Link.start(request: Int) -> Link {
   Link { id: no_fragment, request, length: Gap { steps: 0, retries: 0 }, folded_steps: 0 }
 }
 
@@ -131,7 +134,7 @@ pub type History<Frame: Plain> {
 pub spec fn History.max_frames(self) -> Int { @frames.max_frames }
 
 // Reserves all the memory that it will ever need.
-pub fn History.new(capacity: Capacity, max_frames: Size, short_chain: Size) -> History<Frame> {
+internal fn History.new(capacity: Capacity, max_frames: Size, short_chain: Size) -> History<Frame> {
   claim result.capacity == capacity and result.size() == 0 and result.is_settled()
   claim result.max_frames() == max_frames and result.last_full == result.next_serial == 1
   claim every id: Id { result.held(id) == 0 }
@@ -156,15 +159,15 @@ pub fn History.new(capacity: Capacity, max_frames: Size, short_chain: Size) -> H
 }
 
 // How many fragments are stored.
-pub fn History.size(self) -> Size { @fragments.size - @vacant.size }
+internal fn History.size(self) -> Size { @fragments.size - @vacant.size }
 
-pub fn History.get(self, id: Id) -> read Fragment? {
+internal fn History.get(self, id: Id) -> read Fragment? {
   fragment = try @fragments.get(id.index)
   if fragment.serial == id.serial { fragment } else { none }
 }
 
 // The frames that a stored fragment captured.
-pub fn History.stack(self, id: Id) -> Stack<Frame> {
+internal fn History.stack(self, id: Id) -> Stack<Frame> {
   proved require @get(id) is not none
   claim truth.shows_stack(result, @journal.stack(id), @max_frames())
 
@@ -172,7 +175,7 @@ pub fn History.stack(self, id: Id) -> Stack<Frame> {
 }
 
 // Adds a step after `parent`. The caller owns one reference to it, and has to release that.
-pub fn History.add(edit self, parent: Link, cause: Cause, stack: [Frame]) -> Link {
+internal fn History.add(edit self, parent: Link, cause: Cause, stack: [Frame]) -> Link {
   proved require @is_settled()
   proved require @journal.allows(parent, cause) and @is_held(parent.id)
   proved require if cause is :joined(branch) { @is_held(branch.id) }
@@ -203,7 +206,7 @@ pub fn History.add(edit self, parent: Link, cause: Cause, stack: [Frame]) -> Lin
 
 // Adds the retry that follows `retries`, as `add` does, and folds the one before it. So a chain of
 // any length keeps three attempts: the first, the one that has just failed, and the new one.
-pub fn History.add_retry(
+internal fn History.add_retry(
   edit self,
   parent: Link,
   via: Via,
@@ -251,7 +254,18 @@ fn History.fold(edit self, id: Id) -> Link? {
   }
 
   @retain(retry.first_attempt.id)
+  spec retained = self
   skipped = replace(edit @fragments[id.index].parent, retry.first_attempt)
+
+  // The retry's link takes over that reference, and gives up the one to its old parent.
+  prove every each: Id {
+    @fragments[id.index].links_to(each) + Int(each == skipped.id)
+      == retained.fragments[id.index].links_to(each) + Int(each == retry.first_attempt.id)
+  }
+
+  prove @has_traded(retained, gained: skipped.id, lost: retry.first_attempt.id)
+  prove @has_traded(old self, gained: skipped.id, lost: none)
+
   @release(skipped.id)
   retry.first_attempt
 }
@@ -317,7 +331,7 @@ fn History.store(edit self, fragment: Fragment, stack: [Frame]) -> u32 {
 }
 
 // Counts one more reference, unless the fragment has been cut.
-pub fn History.retain(edit self, id: Id) {
+internal fn History.retain(edit self, id: Id) {
   proved require not @is_counted(id) or @get(id) is not none
   claim @has_traded(old self, gained: id, lost: none) and @has_same_steps(old self)
 
@@ -325,7 +339,7 @@ pub fn History.retain(edit self, id: Id) {
 }
 
 // Gives up one reference, and frees every fragment that nothing leads to any more.
-pub fn History.release(edit self, id: Id) {
+internal fn History.release(edit self, id: Id) {
   proved require @is_held(id)
   claim @fragments.size == old @fragments.size and @vacant.size >= old @vacant.size
   claim @capacity == old @capacity and @is_settled()
