@@ -51,6 +51,7 @@ internal fn stitch<Frame: Plain>(
 
   // Each branch is followed to its end before the next, so the task's own is always listed whole.
   while branches.size < walk.tips.size {
+    // The branches so far are faithful, and each tip was found at a join that one of them lists.
     invariant has_tips(history, walk.tips, walk.sources)
       and has_listed(history, walk.listed, walk.routes)
     invariant branches.size == walk.routes.size <= walk.sources.size and walk.sources.size > 0

@@ -55,10 +55,8 @@ pub proof fn does_no_harm<Frame: Plain>(
     }
   } by {
     steps = trace.branches[0].steps
-    prove reading.shows_branch(trace.branches[0], 0, limits)
     steps_add_up(steps, reading.routes[0].left, reading.sources, limits, steps.size)
     prove every number, branch in trace.branches { involves(line, branch.request) } by {
-      prove reading.shows_branch(branch, number, limits)
       branch_is_involved(reading, trace, line, stack, limits, number, branch.request)
     }
   }
@@ -75,10 +73,7 @@ proof fn steps_add_up<Frame: Plain>(
   claim steps_in(steps[..count]) == left[0].steps() - left[count].steps()
   claim retries_in(steps[..count]) == left[0].retries() - left[count].retries()
 
-  if count > 0 {
-    steps_add_up(steps, left, sources, limits, count - 1)
-    prove faithful.shows_step(steps[count - 1], left[count - 1], left[count], sources, limits)
-  }
+  if count > 0 { steps_add_up(steps, left, sources, limits, count - 1) }
 }
 
 proof fn branch_is_involved<Frame: Plain>(
@@ -97,17 +92,8 @@ proof fn branch_is_involved<Frame: Plain>(
 
   if number == 0 { return }
   at = reading.sources[number].joined_at
-  prove faithful.joins_earlier(trace.branches, number, at)
-  prove reading.shows_branch(trace.branches[at.branch], at.branch, limits)
   steps = trace.branches[at.branch].steps
   left = reading.routes[at.branch].left
-  prove faithful.shows_step(
-    steps[at.step],
-    left[at.step],
-    left[at.step + 1],
-    reading.sources,
-    limits,
-  )
   rest_is_involved(steps, left, reading.sources, limits, at.step, request)
   branch_is_involved(reading, trace, line, stack, limits, at.branch, request)
 }
@@ -127,8 +113,6 @@ proof fn rest_is_involved<Frame: Plain>(
   claim involves(left[0], request)
 
   if at == 0 { return }
-  prove faithful.shows_step(steps[at - 1], left[at - 1], left[at], sources, limits)
-  prove left[at - 1].continues(left[at])
   earlier_is_involved(left[at - 1], left[at], request)
   rest_is_involved(steps, left, sources, limits, at - 1, request)
 }

@@ -48,7 +48,6 @@ proof fn first_attempt_is_stored<Frame: Plain>(history: History<Frame>, id: Id, 
   parent = history.fragments[id.index].parent
   prove history.fragments[id.index].links_to(parent.id) > 0
   prove history.is_counted(parent.id)
-  prove history.held(parent.id) >= 0
   prove history.get(parent.id) is not none
   if parent != first { first_attempt_is_stored(history, parent.id, first) }
 }
@@ -104,7 +103,6 @@ pub proof fn History.parent_can_be_followed(self, id: Id) {
     prove fragment.links_to(fragment.parent.id) > 0
     prove if @is_counted(fragment.parent.id) { @held(fragment.parent.id) >= 0 }
     if fragment.cause is :joined(branch) {
-      prove fragment.links_to(branch.id) > 0
       prove if @is_counted(branch.id) { @held(branch.id) >= 0 }
     }
   }
