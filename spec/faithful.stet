@@ -83,6 +83,10 @@ pub spec fn shows_steps<Frame: Plain>(
   limits: Limits,
 ) -> Bool {
   left.size == steps.size + 1
+    // A fold only stands for what came just before a retry that's listed.
+    and (every at, step in steps {
+      if step is :folded(_) { at > 0 and steps[at - 1] is :retried(_, _, _) }
+    })
     and every at, step in steps { shows_step(step, left[at], left[at + 1], sources, limits) }
 }
 
@@ -112,7 +116,7 @@ pub spec fn shows_step<Frame: Plain>(
       and identical(rest, event.before)
     :folded(gap) => line.continues(rest)
       and gap.steps == line.steps() - rest.steps() > 0
-      and gap.retries == line.retries() - rest.retries()
+      and gap.retries == line.retries() - rest.retries() > 0
   }
 }
 

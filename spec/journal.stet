@@ -18,7 +18,8 @@ pub spec type Journal<Frame: Plain> {
       link.id.serial < serial
         and describes(link, line_in(@lines, link))
         and @lines[serial] is :step(event)
-        and event.before.continues(line_in(@lines, link))
+        and @lines[serial].retries() > link.length.retries
+        and can_fold(event.before, line_in(@lines, link))
     }
   }
 
@@ -30,6 +31,11 @@ spec fn describes<Frame: Plain>(link: Link, line: Line<Frame>) -> Bool {
   link.request == line.request()
     and link.length.steps == line.steps()
     and link.length.retries == line.retries()
+}
+
+// The line is `earlier`, or goes on from it with at least one retry.
+spec fn can_fold<Frame: Plain>(line: Line<Frame>, earlier: Line<Frame>) -> Bool {
+  identical(line, earlier) or (line.continues(earlier) and line.retries() > earlier.retries())
 }
 
 spec fn Journal.new() -> Journal<Frame> { Journal { lines: [:start(0)], first_attempts: [none] } }
@@ -128,7 +134,7 @@ spec fn Journal.has(self, fragment: Fragment, stack: WholeStack<Frame>) -> Bool 
     and identical(event.kind, @kind(fragment.cause))
     and identical(event.stack, stack)
     and if fragment.cause is :retried(_) {
-      event.before.continues(@line(fragment.parent))
+      can_fold(event.before, @line(fragment.parent))
     } else {
       identical(event.before, @line(fragment.parent))
     }
