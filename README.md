@@ -70,9 +70,23 @@ A call that's given a finished task fails with `Finished`, and a `leave` too man
 Recording takes amortized constant time, and allocates only when the number of tasks or the depth of a task's stack grows. In test/load.stet, which runs ten million steps at a time, four `enter`s, a `schedule` and a `finish` take 30 to 50 ns together on one core. A backtrace takes 100 to 200 ns for each step that it lists.
 
 ## What's proved and what's tested
-These are proved, for frames that are Ints, and for calls that don't panic:
-- A stitcher never stores more fragments than its budget.
-- The task table never brings a finished handle back to life, and adding or removing a task leaves the others as they were.
-- When the store adds a step, it keeps the request of the parent that it's given, and counts one more step, and one more retry if it's a retry. A retry's number is one more than the count that it's given. Giving it the right parent and count is only tested.
+The proofs compare the stitcher with each task's true history, in which nothing is ever folded or cut (spec/truth.stet). The claims in stitcher.stet say what each call adds to that, and spec/faithful.stet says what a backtrace has to show of it.
 
-The rest is only tested: that a backtrace has all of a task's own history and nothing unrelated, joins, folding, the marks and their counts, which fragment is cut, and freeing. The tests in tests/ run random work, and compare every task's backtrace after every action with a plain version that forgets nothing. Indexes and counters that aren't proved safe are checked at run time.
+**Proved,** for any sequence of calls:
+- **No unrelated history.** A new request has none, and a call changes the true history of no task but the ones that it's about. Every step, stack and branch in a backtrace comes from that task's true history, in order.
+- **Exact counts.** Each retry is numbered one more than its task's last, counting from `begin_retries`. A fold has exactly the steps and retries that it stands for. It comes just before a retry that's listed, and has at least one retry in it.
+- **Every cut is marked.** On each branch, every step is listed, counted in a fold or a cut, or found where the branch says that it continues. A captured stack has as many of its innermost frames as the budget allows, and counts the rest. A branch that joined within a fold or a cut counts as one step.
+- **No cut without cause.** A step is shown as cut only if a call has found the budget full since that step was recorded.
+- **Reference counts.** A stored fragment's count is exactly the number of tasks and fragments that point to it. It's stored only while an unfinished task leads to it, so none is left when all have finished.
+- **Finished handles.** No call revives one, or gives it to another task. A call fails just if it's given one, or is a `leave` too many, and then it changes nothing.
+- **The budget.** There are never more fragments than the budget, or more captured frames than `fragments` times `frames`, and the lists that keep track of them are bounded too. There are never more task slots than there have been unfinished tasks at one time.
+
+**Where the proofs stop.** They're about calls that return, and don't show that a call ends or never panics. Indexes and counters that aren't proved safe are checked at run time. They're for frames that are Ints, u32s or the demo's variant, and your own build doesn't repeat them. They end at the backtrace's data. They count items and not bytes.
+
+**Only tested:**
+- That retries are folded at all, which attempts a fold keeps, and so that an endless chain of them doesn't grow.
+- Which step is cut, and what `short_chain` spares. Choosing among the near and the far fragments is proved, but ranking them, and cutting only the chosen one, are tested.
+- That a shared step is stored and listed once, the order of the branches, `unfinished()` and `render()`.
+- The memory in bytes. test/memory.stet fills the default budget, checks that it takes under 24 MB, and that two million more rounds of work add under 1 MB.
+
+The tests in tests/ run random work, with finished handles too, and compare every task's backtrace after every action with a plain version that forgets nothing.
