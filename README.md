@@ -74,14 +74,14 @@ The proofs compare the stitcher with each task's true history, in which nothing 
 
 **Proved,** for any sequence of calls:
 - **No unrelated history.** A new request has none, and a call changes the true history of no task but the ones that it's about. Every step, stack and branch in a backtrace comes from that task's true history, in order.
-- **Exact counts.** Each retry is numbered one more than its task's last, counting from `begin_retries`. A fold has exactly the steps and retries that it stands for. It comes just before a retry that's listed, and has at least one retry in it.
+- **Exact counts.** Each retry is numbered one more than its task's last, counting from `begin_retries`. A fold has exactly the steps and retries that it stands for. It only stands for what led up to a retry that's listed, and has at least one retry in it.
 - **Every cut is marked.** On each branch, every step is listed, counted in a fold or a cut, or found where the branch says that it continues. A captured stack has as many of its innermost frames as the budget allows, and counts the rest. A branch that joined within a fold or a cut counts as one step.
 - **No cut without cause.** A step is shown as cut only if a call has found the budget full since that step was recorded.
 - **Reference counts.** A stored fragment's count is exactly the number of tasks and fragments that point to it. It's stored only while an unfinished task leads to it, so none is left when all have finished.
 - **Finished handles.** No call revives one, or gives it to another task. A call fails just if it's given one, or is a `leave` too many, and then it changes nothing.
 - **The budget.** There are never more fragments than the budget, or more captured frames than `fragments` times `frames`, and the lists that keep track of them are bounded too. There are never more task slots than there have been unfinished tasks at one time.
 
-**Where the proofs stop.** They're about calls that return, and don't show that a call ends or never panics. Indexes and counters that aren't proved safe are checked at run time. They're for frames that are Ints, u32s or the demo's variant, and your own build doesn't repeat them. They end at the backtrace's data. They count items and not bytes.
+**Where the proofs stop.** They're about calls that return, and don't show that a call ends or never panics. Indexes and counters that aren't proved safe are checked at run time. They're for frames that are Ints, and your own build doesn't repeat them for your type. They end at the backtrace's data. They count items and not bytes.
 
 **Only tested:**
 - That retries are folded at all, which attempts a fold keeps, and so that an endless chain of them doesn't grow.
