@@ -362,3 +362,42 @@ test "a count stays exact even if all of the chain's fragments are cut" {
   expect stitcher.backtrace(waiting).own().end == :cut(Gap { steps: 100, retries: 50 })
   expect stitcher.retry_numbers(fail_attempts(edit stitcher, waiting, 1)) == [51]
 }
+
+// Other requests fill the budget for a moment, which cuts all that's older.
+fn burst(edit stitcher: Stitcher<Frame>, fragments: Int) {
+  for task in List.filled_by(fragments, request => chain(edit stitcher, request, 1)) {
+    stitcher.finish(task)
+  }
+}
+
+test "a runaway chain doesn't push out a short chain of retries that was cut earlier" {
+  var stitcher = Stitcher<Frame>.new(Budget { fragments: 20, short_chain: 4 })
+  var attempt = stitcher.start(1)
+  for _ in 0..3 {
+    attempt = fail_attempts(edit stitcher, attempt, 1)
+    burst(edit stitcher, 20)
+  }
+
+  attempt = fail_attempts(edit stitcher, attempt, 5)
+  _ = chain(edit stitcher, 2, 100)
+  expect stitcher.retry_numbers(attempt) == [8, 7]
+}
+
+test "retries go back to their first attempt after a later one was cut, if it's still stored" {
+  var stitcher = Stitcher<Frame>.new(Budget { fragments: 20, short_chain: 4 })
+  first = stitcher.hand_on(stitcher.start(1), :accept, :queue)
+  _straggler = stitcher.schedule(first, :callback)
+  var attempt = stitcher.retry(first, :timer)
+  stitcher.finish(first)
+
+  // The second attempt is so long that retry 1 is cut.
+  for _ in 0..100 { attempt = stitcher.hand_on(attempt, :route, :queue) }
+  attempt = fail_attempts(edit stitcher, attempt, 2)
+  expect stitcher.backtrace(attempt).own().steps[2..] == [
+    :retried(:timer, 2, stack([:back_off])),
+    :folded(Gap { steps: 102, retries: 1 }),
+    :scheduled(:queue, stack([:accept])),
+  ]
+
+  expect stitcher.backtrace(attempt).own().end == :start
+}
