@@ -83,9 +83,11 @@ pub spec fn shows_steps<Frame: Plain>(
   limits: Limits,
 ) -> Bool {
   left.size == steps.size + 1
-    // A fold only stands for what came just before a retry that's listed.
+    // A fold comes just before a retry that's listed, and has all the earlier retries of its chain.
     and (every at, step in steps {
-      if step is :folded(_) { at > 0 and steps[at - 1] is :retried(_, _, _) }
+      if step is :folded(gap) {
+        at > 0 and steps[at - 1] is :retried(_, number, _) and gap.retries == number - 1
+      }
     })
     and every at, step in steps { shows_step(step, left[at], left[at + 1], sources, limits) }
 }
@@ -115,6 +117,7 @@ pub spec fn shows_step<Frame: Plain>(
       and identical(sources[number].stack, event.stack)
       and identical(rest, event.before)
     :folded(gap) => line.continues(rest)
+      and identical(rest, line.first_attempt())
       and gap.steps == line.steps() - rest.steps() > 0
       and gap.retries == line.retries() - rest.retries() > 0
   }

@@ -52,6 +52,12 @@ pub spec fn Line.retries(self) -> Int {
   if self is :step(event) { event.before.retries() + Int(event.kind is :retried(_, _)) } else { 0 }
 }
 
+// The line as it was at the end of the first attempt, just before its latest retry number 1.
+pub spec fn Line.first_attempt(self) -> Line<Frame> {
+  :step(event) = self else return self
+  if event.kind is :retried(_, 1) { event.before } else { event.before.first_attempt() }
+}
+
 // It's `earlier`, with none or more steps after it.
 pub spec fn Line.continues(self, earlier: Line<Frame>) -> Bool {
   claim if result { identical(self, earlier) or earlier.steps() < @steps() }

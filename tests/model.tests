@@ -30,7 +30,7 @@ pub fn Model.schedule(edit self, task: Int, via: Via) {
 pub fn Model.retry(edit self, task: Int, via: Via) {
   previous = @tasks[task].last_retry
   var first_attempt = @tasks[task].line
-  if previous is some(id) and @stored.has(id) and @events[id].kind is :retried(retry) {
+  if previous is some(id) and @events[id].kind is :retried(retry) {
     first_attempt = retry.first_attempt
     @events[id].is_folded = true
     @sweep()

@@ -1,7 +1,7 @@
 // Runs many tasks' work in any order, and checks every task's backtrace after every action.
 
 import random
-import ../backtrace { Backtrace, Gap, Stack, Via }
+import ../backtrace { Backtrace, Gap, Stack, Step, Via }
 import ../stitcher { Budget, EmptyStack, Finished, Stitcher, Task }
 import ./model { Model }
 
@@ -152,6 +152,15 @@ fn accounted_for(trace: Backtrace<Int>) -> Gap {
   Gap { steps: parts.sum(part => part.steps), retries: parts.sum(part => part.retries) }
 }
 
+// A fold that leads up to a retry has all the retries with lower numbers.
+fn expect_exact_folds(steps: [Step<Int>]) {
+  for at, step in steps {
+    if step is :folded(gap) {
+      expect steps[at - 1] is :retried(_, number, _) and gap.retries == number - 1
+    }
+  }
+}
+
 fn World.check(self) {
   expect @real.unfinished() == @tasks.map(task => task.handle)
   expect @real.fragment_count() == @model.stored.size
@@ -162,6 +171,7 @@ fn World.check(self) {
     trace = @real.backtrace(task.handle)
     expect mentioned(trace).all(number => task.related.has(number))
     expect accounted_for(trace) == task.length
+    for branch in trace.branches { expect_exact_folds(branch.steps) }
     expect trace == @model.backtrace(at)
   }
 }
