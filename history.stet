@@ -46,9 +46,9 @@ internal fn Link.start(request: Int) -> Link {
 // retry. Until then it isn't counted as a reference, since the parent leads to it.
 pub type Retry { pub readonly via: Via, pub readonly number: Int, first_attempt: Link }
 
-// The retries that have led to a task. The count is kept here, in the task, so that it stays exact
-// even if every fragment is cut. `latest` isn't counted as a reference either.
-pub data Retries { count: Int = 0, latest: Id = no_fragment }
+// The retries that have led to a task. They're kept here, in the task, so that the count and the
+// first attempt are known even if every fragment is cut. Neither link is counted as a reference.
+pub data Retries { count: Int = 0, latest: Id = no_fragment, first_attempt: Link? = none }
 
 // A join links to the history of the branch that arrived, and captures that branch's stack.
 pub type Cause = scheduled(Via) | retried(Retry) | joined(Link)
@@ -227,28 +227,27 @@ internal fn History.add_retry(
   claim @journal.allows_task(result, retries)
   claim retries.count == old retries.count + 1
   claim @get(result.id) is some(added)
-    and added.cause is :retried(retry)
-    and retry.number == retries.count
+    and added.cause is :retried(made)
+    and made.number == retries.count
 
-  // If the last retry has been cut, so has all before it, and there's nothing to fold.
-  first_attempt = @fold(retries.latest) else parent
-  retries.count += 1
-  link = @add(parent, :retried(Retry { via, number: retries.count, first_attempt }), stack)
-  retries.latest = link.id
+  @fold(retries.latest)
+  retry = Retry { via, number: retries.count + 1, first_attempt: retries.first_attempt else parent }
+  link = @add(parent, :retried(retry), stack)
+  retries = Retries { count: retry.number, latest: link.id, first_attempt: retry.first_attempt }
   link
 }
 
-// Links a retry straight to the end of the first attempt, and returns that. Other tasks may share
-// the retry, but they share its past too, so the fold is just as true for them.
-fn History.fold(edit self, id: Id) -> Link? {
+// Links a retry straight to the end of the first attempt, unless it has been cut. Other tasks may
+// share the retry, but they share its past too, so the fold is just as true for them.
+fn History.fold(edit self, id: Id) {
   proved require @is_settled()
   claim @is_settled()
     and @has_traded(old self, gained: none, lost: none)
     and @has_same_steps(old self)
   claim @size() <= (old self).size()
-  claim if result is some(first) { id.serial > 0 and first == @journal.first_attempt(id) }
 
-  :retried(retry) = (try @get(id)).cause else panic("only a retry is folded")
+  fragment = @get(id) else return
+  :retried(retry) = fragment.cause else panic("only a retry is folded")
   proof if retry.first_attempt.id.serial >= @last_full {
     first_attempt_is_stored(self, id, retry.first_attempt)
   }
@@ -267,7 +266,6 @@ fn History.fold(edit self, id: Id) -> Link? {
   prove @has_traded(old self, gained: skipped.id, lost: none)
 
   @release(skipped.id)
-  retry.first_attempt
 }
 
 // Makes room for one fragment, whatever still links to the one that goes.

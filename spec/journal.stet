@@ -19,6 +19,7 @@ pub spec type Journal<Frame: Plain> {
         and describes(link, line_in(@lines, link))
         and @lines[serial] is :step(event)
         and @lines[serial].retries() > link.length.retries
+        and identical(line_in(@lines, link), @lines[serial].first_attempt())
         and can_fold(event.before, line_in(@lines, link))
     }
   }
@@ -70,12 +71,13 @@ pub spec fn Journal.kind(self, cause: Cause) -> Kind<Frame> {
   }
 }
 
-// Its links are true, and a retry's first attempt is its parent, or is the same as its parent's.
+// Its links are true, and a retry either begins a chain or is the next in its parent's.
 pub spec fn Journal.allows(self, parent: Link, cause: Cause) -> Bool {
   @is_true(parent) and match cause {
     :scheduled(_) => true
-    :retried(retry) =>
-      retry.first_attempt == parent or retry.first_attempt == @first_attempt(parent.id)
+    :retried(retry) => retry.number
+        == parent.length.retries - retry.first_attempt.length.retries + 1
+      and (retry.first_attempt == parent or retry.first_attempt == @first_attempt(parent.id))
     :joined(branch) => @is_true(branch)
   }
 }
@@ -83,8 +85,12 @@ pub spec fn Journal.allows(self, parent: Link, cause: Cause) -> Bool {
 // A task may have this as its newest step, after these retries.
 pub spec fn Journal.allows_task(self, newest: Link, retries: Retries) -> Bool {
   @is_true(newest)
-    and retries.latest.serial < @lines.size
-    and (retries.latest.serial == 0 or @first_attempt(retries.latest) == @first_attempt(newest.id))
+    and if retries.first_attempt is some(first) {
+      first == @first_attempt(newest.id)
+        and retries.count == newest.length.retries - first.length.retries
+    } else {
+      retries.count == 0
+    }
 }
 
 // The line that a step would make, if it were added next.
@@ -125,17 +131,17 @@ pub spec fn Journal.keeps(self, before: Journal<Frame>) -> Bool {
 }
 
 // The fragment, which captured this stack, stands for the step with its serial number. Only a
-// retry's parent may skip some of what came before it.
+// retry's parent may skip some of what came before it, and then it's the first attempt.
 spec fn Journal.has(self, fragment: Fragment, stack: WholeStack<Frame>) -> Bool {
   0 < fragment.serial < @lines.size
-    and @allows(fragment.parent, fragment.cause)
+    and @is_true(fragment.parent)
     and @first_attempts[fragment.serial] == @first_attempt_after(fragment.parent, fragment.cause)
     and @lines[fragment.serial] is :step(event)
     and identical(event.kind, @kind(fragment.cause))
     and identical(event.stack, stack)
-    and if fragment.cause is :retried(_) {
-      can_fold(event.before, @line(fragment.parent))
-    } else {
-      identical(event.before, @line(fragment.parent))
-    }
+    and ((identical(event.before, @line(fragment.parent))
+        and @allows(fragment.parent, fragment.cause))
+      or (fragment.cause is :retried(retry)
+        and fragment.parent == retry.first_attempt
+        and retry.number == event.before.retries() - fragment.parent.length.retries + 1))
 }
