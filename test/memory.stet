@@ -43,6 +43,18 @@ fn work(edit stitcher: Stitcher<u32>, rounds: Int) {
   for task in [runaway, attempt, collector] { stitcher.finish(task) }
 }
 
+// A thousand requests are always waiting. Each recurses deeply in its turn, and then finishes.
+fn deep_requests(edit stitcher: Stitcher<u32>) {
+  var waiting = List.filled_by(1000, request => stitcher.start(request))
+  for edit task in waiting {
+    for frame in 0..20_000 { stitcher.enter(task, u32(frame)) }
+    stitcher.finish(task)
+    task = stitcher.start(0)
+  }
+
+  for task in waiting { stitcher.finish(task) }
+}
+
 fn main() {
   before = peak_bytes()
   var stitcher = Stitcher<u32>.new()
@@ -55,4 +67,8 @@ fn main() {
   full = peak_bytes()
   work(edit stitcher, 2_000_000)
   check_growth("two million more rounds", since: full, limit: megabyte)
+
+  // Only one stack is ever deep, and it needs 80 KB.
+  deep_requests(edit stitcher)
+  check_growth("deep stacks, one at a time", since: full, limit: 4 * megabyte)
 }
