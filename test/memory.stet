@@ -1,6 +1,7 @@
 // Checks the budget in bytes: a full stitcher takes about what README.md says, and no kind of work
 // makes it grow from there.
 
+import random
 import stitcher { Stitcher, Task }
 import unix { Process }
 
@@ -43,16 +44,38 @@ fn work(edit stitcher: Stitcher<u32>, rounds: Int) {
   for task in [runaway, attempt, collector] { stitcher.finish(task) }
 }
 
-// A thousand requests are always waiting. Each recurses deeply in its turn, and then finishes.
-fn deep_requests(edit stitcher: Stitcher<u32>) {
-  var waiting = List.filled_by(1000, request => stitcher.start(request))
-  for edit task in waiting {
-    for frame in 0..20_000 { stitcher.enter(task, u32(frame)) }
-    stitcher.finish(task)
-    task = stitcher.start(0)
+// Gives a task a stack of any depth, uses that in any way, and then finishes the task.
+fn recurse(edit stitcher: Stitcher<u32>, edit rng: random.Rng, task: Task, other: Task) {
+  for frame in 0..rng.below(20_000) { stitcher.enter(task, u32(frame)) }
+  match rng.below(4) {
+    0 => stitcher.finish(stitcher.schedule(task, :queue))
+    1 => stitcher.finish(stitcher.retry(task, :timer))
+    2 => stitcher.join(task, into: other)
+    else => {}
   }
 
-  for task in waiting { stitcher.finish(task) }
+  match rng.below(3) {
+    0 => while stitcher.depth(task) > 0 { stitcher.leave(task) }
+    1 => stitcher.unwind(task, rng.below(10))
+    else => {}
+  }
+
+  stitcher.finish(task)
+}
+
+// Two thousand tasks are always waiting. Each recurses in its turn, and any new task replaces it.
+fn deep_work(edit stitcher: Stitcher<u32>) {
+  var rng = random.new(1)
+  var waiting = List.filled_by(2000, request => stitcher.start(request))
+  other = stitcher.start(-1)
+  for edit task in waiting {
+    recurse(edit stitcher, edit rng, task, other)
+    task = match rng.below(3) {
+      0 => stitcher.start(0)
+      1 => stitcher.schedule(other, :queue)
+      else => stitcher.retry(other, :timer)
+    }
+  }
 }
 
 fn main() {
@@ -68,7 +91,7 @@ fn main() {
   work(edit stitcher, 2_000_000)
   check_growth("two million more rounds", since: full, limit: megabyte)
 
-  // Only one stack is ever deep, and it needs 80 KB.
-  deep_requests(edit stitcher)
+  // Only one stack is ever deep, and it needs at most 80 KB.
+  deep_work(edit stitcher)
   check_growth("deep stacks, one at a time", since: full, limit: 4 * megabyte)
 }
