@@ -119,7 +119,7 @@ pub fn Stitcher.enter(edit self, task: Task, frame: Frame) fails Finished {
   }
 
   edit entry = @tasks.get(task) else fail Finished {}
-  entry.stack.push(frame)
+  entry.push(frame)
 }
 
 // Records that the task's innermost function has returned.

@@ -1,3 +1,4 @@
+import sim
 import ./backtrace { Branch, Gap, Position, Stack, Step }
 
 type Frame = accept | route | authorize | send | on_reply | back_off | settle
@@ -62,6 +63,19 @@ test "finished handles stay finished after every task has gone" {
     _ = stitcher.start(request)
     for task in [a, b, c] { expect stitcher.backtrace(task) fails Finished {} }
   }
+}
+
+test "a finished task's stack is reused if it was never more than 64 frames deep" {
+  depth = each(64, 65)
+  var stitcher = Stitcher<Frame>.new()
+  for frames in [depth + 1000, depth] { serve(edit stitcher, frames) }
+  expect (sim.bytes_allocated(() => serve(edit stitcher, depth)) == 0) == (depth == 64)
+}
+
+fn serve(edit stitcher: Stitcher<Frame>, depth: Int) {
+  task = stitcher.start(1)
+  for _ in 0..depth { stitcher.enter(task, :route) }
+  stitcher.finish(task)
 }
 
 fn stack(frames: [Frame]) -> Stack<Frame> { Stack { frames: copy frames } }

@@ -1,5 +1,5 @@
-// The table of unfinished tasks. Slots are reused, and so are their stacks' buffers, so a steady
-// turnover of tasks doesn't allocate.
+// The table of unfinished tasks. Slots are reused, and so are the buffers of shallow stacks, so a
+// steady turnover of tasks doesn't allocate.
 
 // Refers to a task. Each task has a serial number of its own, so a handle never finds a later task
 // that took its slot. It would take centuries to run out of them.
@@ -14,8 +14,21 @@ pub Finished is Shown {
   fn text(self) -> Text { "the task has already finished" }
 }
 
-// The stack has the outermost frame first.
-pub data Entry<Frame: Plain, State: Plain> { state: State, stack: List<Frame> }
+// A stack that grows past this many frames is freed when its task finishes. If it were reused,
+// every slot would in time be as large as the deepest stack.
+const max_reused_depth = 64
+
+// The stack has the outermost frame first. Only `push` may add to it.
+pub data Entry<Frame: Plain, State: Plain> {
+  state: State,
+  stack: List<Frame> = [],
+  has_been_deep: Bool = false,
+}
+
+pub fn Entry.push(edit self, frame: Frame) {
+  if @stack.size == max_reused_depth { @has_been_deep = true }
+  @stack.push(frame)
+}
 
 // A vacant slot has no serial number, and keeps its entry only for the stack's buffer.
 type Slot<Frame: Plain, State: Plain> { serial: Int?, entry: Entry<Frame, State> }
@@ -60,7 +73,7 @@ pub fn Tasks.add(edit self, state: State) -> Task {
   @next_serial += 1
 
   index = @vacant.pop() else {
-    @slots.push(Slot { serial, entry: Entry { state, stack: [] } })
+    @slots.push(Slot { serial, entry: Entry { state } })
     return Task { index: @slots.size - 1, serial }
   }
 
@@ -85,7 +98,9 @@ pub fn Tasks.remove(edit self, task: Task) -> State? {
   }
 
   state = (try @get(task)).state
-  @slots[task.index].serial = none
+  edit slot = @slots[task.index]
+  slot.serial = none
+  if slot.entry.has_been_deep { slot.entry = Entry { state } }
   @vacant.push(task.index)
   state
 }
