@@ -1,3 +1,5 @@
+import json { Json }
+
 type Frame = accept | send(Int)
 
 test "every kind of step and mark is rendered" {
@@ -48,4 +50,14 @@ test "every kind of step and mark is rendered" {
       continues at #0 of branch 1
 
     """
+}
+
+data Saved { trace: Backtrace<Int> }
+
+Saved is Json
+
+test "a backtrace with no branch of its own is refused as it's read" {
+  branch = `{"request":7,"stack":{"frames":[],"cut":0},"steps":[],"end":"start"}`
+  expect json.decode<Saved>(`{"trace":{"branches":[` + branch + "]}}").trace.own().request == 7
+  expect json.decode<Saved>(`{"trace":{"branches":[]}}`) fails
 }
