@@ -49,7 +49,11 @@ pub data Branch<Frame: Plain> {
 pub data Backtrace<Frame: Plain> { branches: List<Branch<Frame>> }
 
 // The line of work that the task itself is on.
-pub fn Backtrace.own(self) -> read Branch<Frame> { @branches[0] }
+pub fn Backtrace.own(self) -> read Branch<Frame> {
+  claim never panics
+
+  @branches[0]
+}
 
 // The backtrace as lines of text, with every branch after the one that it joined.
 pub fn Backtrace.render<Frame: Plain + Shown>(self) -> Text {
