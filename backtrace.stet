@@ -46,7 +46,7 @@ pub data Branch<Frame: Plain> {
 
 // Branch 0 is the task's own. No step is listed twice, so a backtrace is never larger than the
 // history behind it, however often its branches fork and meet.
-pub data Backtrace<Frame: Plain> { branches: List<Branch<Frame>> }
+pub data Backtrace<Frame: Plain> { branches: List<Branch<Frame>> } where branches.size > 0
 
 // The line of work that the task itself is on.
 pub fn Backtrace.own(self) -> read Branch<Frame> {
