@@ -7,6 +7,7 @@ import unix { Process }
 
 data TooLarge { what: Text, bytes: Int }
 data NoUsage {}
+data PeakIsHidden {}
 
 const megabyte = 1_000_000
 
@@ -86,8 +87,11 @@ fn main() {
   // The system may round each of its buffers up to a huge page.
   check_growth("a full budget", since: before, limit: 24 * megabyte)
 
-  // A leak of one byte a round would be twice the limit.
+  // A process may begin with a higher peak than it ever reaches, and then no growth would show.
   full = peak_bytes()
+  if full == before { fail PeakIsHidden {} }
+
+  // A leak of one byte a round would be twice the limit.
   work(edit stitcher, 2_000_000)
   check_growth("two million more rounds", since: full, limit: megabyte)
 
