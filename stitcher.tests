@@ -415,3 +415,60 @@ test "retries go back to their first attempt after a later one was cut, if it's 
 
   expect stitcher.backtrace(attempt).own().end == :start
 }
+
+test "retries within each attempt leave the outer count alone, if they're on a branch" {
+  var stitcher = Stitcher<Frame>.new(), attempt = stitcher.start(1)
+  for _ in 0..1000 {
+    var inner = stitcher.schedule(attempt, :queue)
+    stitcher.begin_retries(inner)
+    inner = fail_attempts(edit stitcher, inner, 3)
+    stitcher.join(inner, into: attempt)
+    stitcher.finish(inner)
+    attempt = fail_attempts(edit stitcher, attempt, 1)
+  }
+
+  expect stitcher.retry_numbers(attempt) == [1000, 999] and stitcher.fragment_count() == 16
+}
+
+// The tests from here on show what happens today in cases that NOTES.md asks the owner about.
+
+test "work that a task schedules after a retry has that retry in its history" {
+  var stitcher = Stitcher<Frame>.new()
+  task = stitcher.start(1)
+  before = stitcher.schedule(task, :queue)
+  _ = stitcher.retry(task, :timer)
+  after = stitcher.schedule(task, :queue)
+  expect [before, task, after].map(each => stitcher.retry_numbers(each)) == [[], [1], [1]]
+}
+
+test "a task that waits for a retry goes on with its count only if it was scheduled after it" {
+  is_after = each(false, true)
+  var stitcher = Stitcher<Frame>.new(), task = stitcher.start(1)
+  for _ in 0..100 {
+    var waiter = stitcher.schedule(task, :callback)
+    attempt = stitcher.retry(task, :timer)
+    if is_after {
+      stitcher.finish(replace(edit waiter, stitcher.schedule(task, :callback)))
+    }
+
+    stitcher.join(attempt, into: waiter)
+    for done in [attempt, task] { stitcher.finish(done) }
+    task = waiter
+  }
+
+  expect stitcher.fragment_count() == if is_after { 6 } else { 300 }
+  expect stitcher.retry_numbers(stitcher.retry(task, :timer))[0] == if is_after { 101 } else { 1 }
+}
+
+test "a task that's joined by short requests without end pushes out a waiting one" {
+  var stitcher = Stitcher<Frame>.new(Budget { fragments: 20, short_chain: 4 })
+  waiting = chain(edit stitcher, 1, 1)
+  collector = stitcher.start(2)
+  for request in 3..100 {
+    branch = chain(edit stitcher, request, 2)
+    stitcher.join(branch, into: collector)
+    stitcher.finish(branch)
+  }
+
+  expect stitcher.backtrace(waiting).own().end == :cut(Gap { steps: 1, retries: 0 })
+}
