@@ -57,36 +57,43 @@ A `Frame` is any plain type of your own. demo/main.stet is a small payment switc
 | `backtrace(task)` | Returns the logical backtrace as data (backtrace.stet), which `render()` turns into text. |
 | `unfinished()`, `fragment_count()` | Return the running and waiting tasks, and how much of the budget is in use. |
 
-A call that's given a finished task fails with `Finished`, and a `leave` too many fails with `EmptyStack`. A task is a plain handle, to be used only with the stitcher that made it.
+A call that's given a finished task fails with `Finished`, and a `leave` too many fails with `EmptyStack`. A task is a plain handle, to be used only with the stitcher that made it. Another stitcher may take it for one of its own.
+
+### Where to call `retry`
+- **Call it on a task that serves only that operation.** The retry becomes part of the caller's history too, and of all that the caller schedules afterward. A timer that sweeps many payments should pass each payment's own task.
+- **Keep the chain on one line of tasks.** A count passes to what a task schedules, and not through a `join`. So a task that waits for a retry and then makes the next has to be the one that called `retry`, or be scheduled after that call. Otherwise each retry is number 1, and none is folded.
+- **Give inner retries a branch.** If an attempt has retries of its own, schedule a task for them, call `begin_retries` on that, and join it back. Calling it on the attempt itself ends the outer chain.
 
 ## The budget
-`Stitcher<Frame>.new(Budget { fragments: 65_536, frames: 8, short_chain: 64 })` shows the defaults. The memory is reserved at once, and is about 190 bytes a fragment with four-byte frames, or 12 MB in all. Unfinished tasks and their present stacks are extra. History is removed in three ways, and each leaves a mark with an exact count.
+`Stitcher<Frame>.new(Budget { fragments: 65_536, frames: 8, short_chain: 64 })` shows the defaults. The memory is reserved at once, and is about 190 bytes a fragment with four-byte frames, or 12 MB in all. It grows with `fragments` times `frames`, and a budget that the machine can't reserve stops the program in `new`. Tasks are extra. Each keeps room for the deepest stack that it has had, and when it finishes, room for 64 frames at most is kept for the next one.
+
+History is removed in three ways, and each leaves a mark with an exact count.
 
 - **`... cut: 3 outer frames`.** A fragment keeps only the innermost `frames` of a stack.
 - **`... folded: 998 retries in 998 steps`.** A chain of retries keeps its first attempt, the one that failed last, and the present one.
-- **`... cut to save space: 25 steps`.** When all the `fragments` are in use, one is cut, and all that only it led to goes with it. It's the oldest step that's more than `short_chain` steps from its request's start, unless the nearer steps fill more than half of the budget, and then it's the oldest of those. So a runaway chain doesn't push out ordinary requests. That chain itself keeps its newest steps, and loses its first. A branch that's cut still names its request.
+- **`... cut to save space: 25 steps`.** When all the `fragments` are in use, one is cut, and all that only it led to goes with it. It's the oldest step that's more than `short_chain` steps from its request's start, unless the nearer steps fill more than half of the budget, and then it's the oldest of those. So a runaway chain of `schedule` calls doesn't push out ordinary requests. That chain itself keeps its newest steps, and loses its first. A task that's joined without end by short requests, or by every attempt of a chain that it doesn't retry itself, can push them out, since those branches count as near their starts. A branch that's cut still names its request.
 
 ## Speed
-Recording takes amortized constant time, and allocates only when the number of tasks or the depth of a task's stack grows. In test/load.stet, which runs ten million steps at a time, four `enter`s, a `schedule` and a `finish` take 30 to 50 ns together on one core. A backtrace takes 100 to 200 ns for each step that it lists.
+Recording takes amortized constant time, and a steady turnover of tasks doesn't allocate unless their stacks pass 64 frames. In test/load.stet, which runs ten million steps at a time, four `enter`s, a `schedule` and a `finish` take 30 to 50 ns together on one core. A backtrace takes 100 to 200 ns for each step that it lists.
 
 ## What's proved and what's tested
 The proofs compare the stitcher with each task's true history, in which nothing is ever folded or cut (spec/truth.stet). The claims in stitcher.stet say what each call adds to that, and spec/faithful.stet says what a backtrace has to show of it.
 
 **Proved,** for any sequence of calls:
-- **No unrelated history.** A new request has none, and a call changes the true history of no task but the ones that it's about. Every step, stack and branch in a backtrace comes from that task's true history, in order.
-- **Exact counts.** Each retry is numbered one more than its task's last, counting from `begin_retries`. A fold has exactly the steps and retries that it stands for. It only stands for what led up to a retry that's listed, and has at least one retry in it.
+- **No unrelated history.** A new request has none, and a call changes the true history of no task but the ones that it's about. Every step, stack and branch in a backtrace comes from that task's true history, in order. That history includes the retries that the task made, and those that its parents had made before they scheduled it.
+- **Exact counts.** Each retry is numbered one more than its task's last, counting from `begin_retries`. A fold has exactly the steps and retries that it stands for. It stands for what led up to a retry that's listed, from retry 1 of the same chain on. So the fold under retry 1,000 has 999 retries, and never the first attempt or anything before it.
 - **Every cut is marked.** On each branch, every step is listed, counted in a fold or a cut, or found where the branch says that it continues. A captured stack has as many of its innermost frames as the budget allows, and counts the rest. A branch that joined within a fold or a cut counts as one step.
 - **No cut without cause.** A step is shown as cut only if a call has found the budget full since that step was recorded.
 - **Reference counts.** A stored fragment's count is exactly the number of tasks and fragments that point to it. It's stored only while an unfinished task leads to it, so none is left when all have finished.
 - **Finished handles.** No call revives one, or gives it to another task. A call fails just if it's given one, or is a `leave` too many, and then it changes nothing.
 - **The budget.** There are never more fragments than the budget, or more captured frames than `fragments` times `frames`, and the lists that keep track of them are bounded too. There are never more task slots than there have been unfinished tasks at one time.
 
-**Where the proofs stop.** They're about calls that return, and don't show that a call ends or never panics. Indexes and counters that aren't proved safe are checked at run time. They're for frames that are Ints, and your own build doesn't repeat them for your type. They end at the backtrace's data. They count items and not bytes.
+**Where the proofs stop.** They're about calls that return, and don't show that a call ends or never panics. Indexes and counters that aren't proved safe are checked at run time. They assume that a handle is used with its own stitcher. They're for frames that are Ints, and your own build doesn't repeat them for your type. They end at the backtrace's data. They count items and not bytes.
 
 **Only tested:**
-- That retries are folded at all, which attempts a fold keeps, and so that an endless chain of them doesn't grow.
+- That retries are folded at all, that the attempt that failed last is kept, and so that an endless chain of them doesn't grow.
 - Which step is cut, and what `short_chain` spares. Choosing among the near and the far fragments is proved, but ranking them, and cutting only the chosen one, are tested.
 - That a shared step is stored and listed once, the order of the branches, `unfinished()` and `render()`.
-- The memory in bytes. test/memory.stet fills the default budget, checks that it takes under 24 MB, and that two million more rounds of work add under 1 MB.
+- The memory in bytes. test/memory.stet fills the default budget, and checks that it takes under 24 MB, that two million more rounds of work add under 1 MB, and that deep stacks are given back.
 
 The tests in tests/ run random work, with finished handles too, and compare every task's backtrace after every action with a plain version that forgets nothing.

@@ -40,8 +40,9 @@ pub data Budget {
   frames: Size = 8,
   // A step that's at most this far from its request's start is chosen for a cut only if such steps
   // fill more than half of the budget. That protects ordinary requests from a chain that never
-  // ends. It doesn't protect that chain's own first steps, which go with a later one that's cut,
-  // unless another task shares them. Attempts between the first and the present one don't count.
+  // ends, unless short branches keep joining it. It doesn't protect that chain's own first steps,
+  // which go with a later one that's cut, unless another task shares them. Attempts between the
+  // first and the present one don't count.
   short_chain: Size = 64,
 }
 
@@ -178,7 +179,8 @@ pub fn Stitcher.schedule(edit self, task: Task, via: Via) -> Task fails Finished
 // the attempt scheduled, or on a task that supervises all the attempts. The retry's number is one
 // more than the last in that task's own line of history.
 //
-// The retry joins the history of `task` too. Otherwise a supervisor would never get past retry 1.
+// The retry joins the history of `task` too, and so of all that it schedules from now on. Otherwise
+// a supervisor would never get past retry 1. So use a task that serves only this operation.
 pub fn Stitcher.retry(edit self, task: Task, via: Via) -> Task fails Finished {
   spec was = (old self).truth(task)
   spec retry_count = was.retry_count + 1
