@@ -65,7 +65,7 @@ A call that's given a finished task fails with `Finished`, and a `leave` too man
 - **Give inner retries a branch.** If an attempt has retries of its own, schedule a task for them, call `begin_retries` on that, and join it back. Calling it on the attempt itself ends the outer chain.
 
 ## The budget
-`Stitcher<Frame>.new(Budget { fragments: 65_536, frames: 8, short_chain: 64 })` shows the defaults. The memory is reserved at once, and is about 190 bytes a fragment with four-byte frames, or 12 MB in all. It grows with `fragments` times `frames`, and a budget that the machine can't reserve stops the program in `new`. Tasks are extra. Each keeps room for the deepest stack that it has had, and when it finishes, room for 64 frames at most is kept for the next one.
+`Stitcher<Frame>.new(Budget { fragments: 65_536, frames: 8, short_chain: 64 })` shows the defaults. The memory is reserved at once, and is about 190 bytes a fragment with four-byte frames, or 12 MB in all. It grows with `fragments` times `frames`, and a budget that the machine can't reserve stops the program in `new`. Tasks are extra. Each keeps room for the deepest stack that it has had, and when it finishes, that's kept for the next task only if the stack never passed 64 frames.
 
 History is removed in three ways, and each leaves a mark with an exact count.
 
