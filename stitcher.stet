@@ -175,13 +175,17 @@ pub fn Stitcher.schedule(edit self, task: Task, via: Via) -> Task fails Finished
   add_task(edit @tasks, Past { ..entry.state, newest })
 }
 
-// Like `schedule`, for work that's being tried again. Call it on the failed attempt, on work that
-// the attempt scheduled, or on a task that supervises all the attempts. The retry's number is one
-// more than the last in that task's own line of history.
-//
-// The retry joins the history of `task` too, and so of all that it schedules from now on. Otherwise
-// a supervisor would never get past retry 1. So use a task that serves only this operation.
+// Like `schedule`, for work that's being tried again. Call it on the failed attempt, or on work
+// that the attempt scheduled. The retry's number is one more than the last in that task's own line
+// of history.
 pub fn Stitcher.retry(edit self, task: Task, via: Via) -> Task fails Finished {
+  @retry_as_supervisor(task, via)
+}
+
+// Like `retry`, for a task that supervises every attempt of one operation. The retry joins the
+// history of `task` too, and so of all that it schedules from now on, and its count goes up.
+// Otherwise it would never get past retry 1. So use a task that serves only this operation.
+pub fn Stitcher.retry_as_supervisor(edit self, task: Task, via: Via) -> Task fails Finished {
   spec was = (old self).truth(task)
   spec retry_count = was.retry_count + 1
   spec line = was.then((old self).next_event(), :retried(via, retry_count), was.stack)

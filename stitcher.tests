@@ -48,6 +48,7 @@ test "a task isn't mistaken for the finished one whose slot it takes" {
   expect stitcher.join(finished, into: task) fails Finished {}
   expect stitcher.join(task, into: finished) fails Finished {}
   expect stitcher.retry(finished, :timer) fails Finished {}
+  expect stitcher.retry_as_supervisor(finished, :timer) fails Finished {}
   expect stitcher.begin_retries(finished) fails Finished {}
   expect stitcher.finish(finished) fails Finished {}
   expect stitcher.backtrace(finished) fails Finished {}
@@ -350,12 +351,56 @@ test "a supervisor that waits for each attempt has its retries counted and folde
   for _ in 0..1000 {
     stitcher.join(attempt, into: supervisor)
     stitcher.finish(attempt)
-    attempt = stitcher.retry(supervisor, :timer)
+    attempt = stitcher.retry_as_supervisor(supervisor, :timer)
   }
 
   expect stitcher.retry_numbers(attempt) == [1000, 999]
   expect stitcher.retry_numbers(supervisor) == [1000, 999]
   expect stitcher.fragment_count() == 5
+}
+
+// The task's backtrace has just these steps, and goes back to the start of request 1.
+fn expect_steps(stitcher: Stitcher<Frame>, task: Task, steps: [Step<Frame>]) {
+  expect stitcher.backtrace(task).branches
+    == [Branch { request: 1, stack: stack([]), steps: copy steps, end: :start }]
+}
+
+// A retry by timer, from an empty stack.
+fn retried(number: Int) -> Step<Frame> { :retried(:timer, number, stack([])) }
+
+// A fold of attempts that did nothing but retry.
+fn folded(retries: Int) -> Step<Frame> { :folded(Gap { steps: retries, retries }) }
+
+test "a supervisor shows the same retries as its last attempt" {
+  var stitcher = Stitcher<Frame>.new()
+  supervisor = stitcher.start(1)
+  for _ in 0..999 {
+    stitcher.finish(stitcher.retry_as_supervisor(supervisor, :timer))
+  }
+
+  last = stitcher.retry_as_supervisor(supervisor, :timer)
+  for task in [supervisor, last] {
+    expect_steps(stitcher, task, [retried(1000), retried(999), folded(998)])
+  }
+
+  expect stitcher.fragment_count() == 2
+}
+
+test "work that a supervisor schedules has only the retries that came before it" {
+  var stitcher = Stitcher<Frame>.new()
+  task = stitcher.start(1)
+  before = stitcher.schedule(task, :queue)
+  _ = stitcher.retry_as_supervisor(task, :timer)
+  after = stitcher.schedule(task, :queue)
+  expect [before, task, after].map(each => stitcher.retry_numbers(each)) == [[], [1], [1]]
+}
+
+test "a supervisor that has finished can't retry" {
+  var stitcher = Stitcher<Frame>.new()
+  supervisor = stitcher.start(1)
+  stitcher.finish(supervisor)
+  expect stitcher.retry_as_supervisor(supervisor, :timer) fails Finished {}
+  expect stitcher.unfinished().is_empty() and stitcher.fragment_count() == 0
 }
 
 test "separate operations count their retries separately" {
@@ -432,21 +477,12 @@ test "retries within each attempt leave the outer count alone, if they're on a b
 
 // The tests from here on show what happens today in cases that NOTES.md asks the owner about.
 
-test "work that a task schedules after a retry has that retry in its history" {
-  var stitcher = Stitcher<Frame>.new()
-  task = stitcher.start(1)
-  before = stitcher.schedule(task, :queue)
-  _ = stitcher.retry(task, :timer)
-  after = stitcher.schedule(task, :queue)
-  expect [before, task, after].map(each => stitcher.retry_numbers(each)) == [[], [1], [1]]
-}
-
-test "a task that waits for a retry goes on with its count only if it was scheduled after it" {
+test "a task goes on with a supervisor's count only if it was scheduled after the retry" {
   is_after = each(false, true)
   var stitcher = Stitcher<Frame>.new(), task = stitcher.start(1)
   for _ in 0..100 {
     var waiter = stitcher.schedule(task, :callback)
-    attempt = stitcher.retry(task, :timer)
+    attempt = stitcher.retry_as_supervisor(task, :timer)
     if is_after {
       stitcher.finish(replace(edit waiter, stitcher.schedule(task, :callback)))
     }

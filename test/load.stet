@@ -60,6 +60,26 @@ fn retries(count: Int) {
   check(stitcher.fragment_count() == 4, "the retries took more than four fragments")
 }
 
+// One task makes every retry, and each attempt joins it when it fails.
+fn supervised_retries(count: Int) {
+  var stitcher = Stitcher<u32>.new()
+  supervisor = stitcher.start(1)
+  start = Clock.monotonic()
+  for _ in 0..count {
+    attempt = stitcher.retry_as_supervisor(supervisor, :timer)
+    for frame in 0..4 { stitcher.enter(attempt, u32(frame)) }
+    stitcher.join(attempt, into: supervisor)
+    stitcher.finish(attempt)
+  }
+
+  report("supervised retries", count * 2, start)
+
+  steps = stitcher.backtrace(supervisor).own().steps
+  check(steps[1] is :retried(_, number, _) and number == count, "the supervisor's count")
+  check(steps[4] == :folded(Gap { steps: 2 * (count - 2), retries: count - 2 }), "its fold")
+  check(stitcher.fragment_count() == 4, "the supervised retries took more than four fragments")
+}
+
 // Nearly every step has to cut another, and then the whole budget is listed and freed at once.
 fn runaway(count: Int, fragments: Int) {
   var stitcher = Stitcher<u32>.new(Budget { fragments }), task = stitcher.start(1)
@@ -101,6 +121,7 @@ fn wide_join(count: Int) {
 fn main() {
   payments(2_000_000)
   retries(5_000_000)
+  supervised_retries(5_000_000)
   runaway(10_000_000, Budget {}.fragments)
   runaway(10_000_000, 1_000_000)
   wide_join(1_000_000)

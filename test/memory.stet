@@ -30,28 +30,31 @@ fn hand_on(edit stitcher: Stitcher<u32>, task: Task, is_retry: Bool = false) -> 
   next
 }
 
-// In each round a chain runs away, an attempt is retried, and a short request joins a collector.
+// In each round a chain runs away, an attempt retries, a supervisor does too, and a short request
+// joins a collector.
 fn work(edit stitcher: Stitcher<u32>, rounds: Int) {
   var runaway = stitcher.start(-1), attempt = stitcher.start(-2)
-  collector = stitcher.start(-3)
+  (collector, supervisor) = (stitcher.start(-3), stitcher.start(-4))
   for request in 0..rounds {
     runaway = hand_on(edit stitcher, runaway)
     attempt = hand_on(edit stitcher, attempt, is_retry: true)
+    stitcher.finish(stitcher.retry_as_supervisor(supervisor, :timer))
     branch = hand_on(edit stitcher, stitcher.start(request))
     stitcher.join(branch, into: collector)
     stitcher.finish(branch)
   }
 
-  for task in [runaway, attempt, collector] { stitcher.finish(task) }
+  for task in [runaway, attempt, collector, supervisor] { stitcher.finish(task) }
 }
 
 // Gives a task a stack of any depth, uses that in any way, and then finishes the task.
 fn recurse(edit stitcher: Stitcher<u32>, edit rng: random.Rng, task: Task, other: Task) {
   for frame in 0..rng.below(20_000) { stitcher.enter(task, u32(frame)) }
-  match rng.below(4) {
+  match rng.below(5) {
     0 => stitcher.finish(stitcher.schedule(task, :queue))
     1 => stitcher.finish(stitcher.retry(task, :timer))
-    2 => stitcher.join(task, into: other)
+    2 => stitcher.finish(stitcher.retry_as_supervisor(task, :timer))
+    3 => stitcher.join(task, into: other)
     else => {}
   }
 
@@ -71,10 +74,11 @@ fn deep_work(edit stitcher: Stitcher<u32>) {
   other = stitcher.start(-1)
   for edit task in waiting {
     recurse(edit stitcher, edit rng, task, other)
-    task = match rng.below(3) {
+    task = match rng.below(4) {
       0 => stitcher.start(0)
       1 => stitcher.schedule(other, :queue)
-      else => stitcher.retry(other, :timer)
+      2 => stitcher.retry(other, :timer)
+      else => stitcher.retry_as_supervisor(other, :timer)
     }
   }
 }

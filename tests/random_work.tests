@@ -5,6 +5,8 @@ import ../backtrace { Backtrace, Gap, Stack, Step, Via }
 import ../stitcher { Budget, EmptyStack, Finished, Stitcher, Task }
 import ./model { Model }
 
+type Caller = ordinary | supervisor
+
 // Each u8 picks one of the unfinished tasks, or for `use_finished`, one of the others.
 type Action =
   | start
@@ -12,7 +14,7 @@ type Action =
   | leave(u8)
   | unwind(u8, Small)
   | schedule(u8, Via)
-  | retry(u8, Via)
+  | retry(u8, Via, Caller)
   | begin_retries(u8)
   | join(u8, u8)
   | finish(u8)
@@ -73,9 +75,14 @@ fn World.apply(edit self, action: Action) {
       child.length.steps += 1
       @tasks.push(child)
     }
-    :retry(choice, via) => {
+    :retry(choice, via, caller) => {
       at = @pick(choice)
-      var child = Truth { ..@tasks[at], handle: @real.retry(@tasks[at].handle, via) }
+      handle = match caller {
+        :ordinary => @real.retry(@tasks[at].handle, via)
+        :supervisor => @real.retry_as_supervisor(@tasks[at].handle, via)
+      }
+
+      var child = Truth { ..@tasks[at], handle }
       @model.retry(at, via)
       child.length.steps += 1
       child.length.retries += 1
@@ -119,6 +126,7 @@ fn World.expect_refused(edit self, finished: Task, unfinished: Task) {
   expect @real.unwind(finished, 0) fails Finished {}
   expect @real.schedule(finished, :queue) fails Finished {}
   expect @real.retry(finished, :timer) fails Finished {}
+  expect @real.retry_as_supervisor(finished, :timer) fails Finished {}
   expect @real.begin_retries(finished) fails Finished {}
   expect @real.join(finished, into: unfinished) fails Finished {}
   expect @real.join(unfinished, into: finished) fails Finished {}
@@ -214,7 +222,7 @@ fn busy_action(edit rng: random.Rng, task_count: Int) -> Action {
     21..=30 => :schedule(task, via)
     31 => :unwind(task, rng.below(3))
     32 => :use_finished(u8(rng.below(256)))
-    else => :retry(task, via)
+    else => :retry(task, via, Caller.all[rng.below(2)])
   }
 }
 
