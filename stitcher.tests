@@ -1,7 +1,16 @@
 import sim
 import ./backtrace { Branch, Gap, Position, Stack, Step }
 
-type Frame = accept | route | authorize | send | on_reply | back_off | settle
+type Frame =
+  | accept
+  | route
+  | authorize
+  | send
+  | on_reply
+  | back_off
+  | settle
+  | resend(Int)
+  | send_receipt
 
 test "each task has a stack of its own" {
   var stitcher = Stitcher<Frame>.new()
@@ -370,6 +379,79 @@ fn retried(number: Int) -> Step<Frame> { :retried(:timer, number, stack([])) }
 
 // A fold of attempts that did nothing but retry.
 fn folded(retries: Int) -> Step<Frame> { :folded(Gap { steps: retries, retries }) }
+
+// Has a task retry a payment from a frame of its own, and go on.
+fn resend(edit stitcher: Stitcher<Frame>, task: Task, payment: Int) -> Task {
+  stitcher.enter(task, :resend(payment))
+  attempt = stitcher.retry(task, :timer)
+  stitcher.leave(task)
+  attempt
+}
+
+test "a timer that retries many payments keeps each out of the others, and out of its later work" {
+  count = each(2, 1000)
+  var stitcher = Stitcher<Frame>.new()
+  timer = stitcher.start(1)
+  attempts = List.filled_by(count, payment => resend(edit stitcher, timer, payment))
+  stitcher.enter(timer, :send_receipt)
+  receipt = stitcher.schedule(timer, :queue)
+  stitcher.leave(timer)
+
+  for payment, attempt in attempts {
+    expect_steps(stitcher, attempt, [:retried(:timer, 1, stack([:resend(payment)]))])
+  }
+
+  expect_steps(stitcher, receipt, [:scheduled(:queue, stack([:send_receipt]))])
+  expect_steps(stitcher, timer, [])
+  expect stitcher.fragment_count() == count + 1
+  for attempt in attempts { stitcher.finish(attempt) }
+  expect stitcher.fragment_count() == 1
+}
+
+// Has an attempt retry from an empty stack, and finish.
+fn give_way(edit stitcher: Stitcher<Frame>, attempt: Task, via: Via) -> Task {
+  next = stitcher.retry(attempt, via)
+  stitcher.finish(attempt)
+  next
+}
+
+test "two retries by one task have the same number, and each counts on separately" {
+  var stitcher = Stitcher<Frame>.new(), fifth = stitcher.start(1)
+  for _ in 0..5 { fifth = give_way(edit stitcher, fifth, :timer) }
+  (sixth, other_sixth) = (stitcher.retry(fifth, :timer), stitcher.retry(fifth, :timer))
+  seventh = stitcher.retry(sixth, :timer)
+  expect_steps(stitcher, fifth, [retried(5), folded(4)])
+  expect_steps(stitcher, other_sixth, [retried(6), retried(5), folded(4)])
+  expect_steps(stitcher, seventh, [retried(7), retried(6), folded(5)])
+}
+
+test "a retry that joins its caller is on a branch, and doesn't add to the caller's count" {
+  var stitcher = Stitcher<Frame>.new()
+  task = stitcher.start(1)
+  stitcher.join(stitcher.retry(task, :timer), into: task)
+  expect stitcher.backtrace(task).branches == [
+    Branch { request: 1, stack: stack([]), steps: [:joined(1)], end: :start },
+    Branch { request: 1, stack: stack([]), steps: [retried(1)], end: :start },
+  ]
+
+  expect stitcher.retry_numbers(stitcher.retry(task, :timer)) == [1]
+}
+
+test "one chain may use both calls, and only the supervisor's adds to its caller's count" {
+  var stitcher = Stitcher<Frame>.new()
+  supervisor = stitcher.start(1)
+  _ = stitcher.retry_as_supervisor(supervisor, :timer)
+  second = stitcher.retry_as_supervisor(supervisor, :timer)
+  for caller in [second, supervisor] {
+    third = stitcher.retry(caller, :timer)
+    expect_steps(stitcher, third, [retried(3), retried(2), folded(1)])
+  }
+
+  for number in 3..=4 {
+    attempt = stitcher.retry_as_supervisor(supervisor, :timer)
+    expect_steps(stitcher, attempt, [retried(number), retried(number - 1), folded(number - 2)])
+  }
+}
 
 test "a supervisor shows the same retries as its last attempt" {
   var stitcher = Stitcher<Frame>.new()
