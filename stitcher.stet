@@ -74,6 +74,14 @@ pub type Stitcher<Frame: Plain> { tasks: Tasks<Frame, Past>, history: History<Fr
       or ((old self).fragment_count() == @history.capacity
         and @history.last_full == (old self).next_event())
   }
+  // Once a task exists, its history grows only by a join, or by its own retries as a supervisor.
+  claim every method except [join, retry_as_supervisor] {
+    every task: Task {
+      if (old self).is_unfinished(task) and @is_unfinished(task) {
+        identical(@truth(task).line, (old self).truth(task).line)
+      }
+    }
+  }
   // No call brings a finished task back to life, or gives its handle to another.
   claim every method {
     every task: Task {
@@ -179,6 +187,17 @@ pub fn Stitcher.schedule(edit self, task: Task, via: Via) -> Task fails Finished
 // that the attempt scheduled. The retry's number is one more than the last in that task's own line
 // of history.
 pub fn Stitcher.retry(edit self, task: Task, via: Via) -> Task fails Finished {
+  spec was = (old self).truth(task)
+  spec retry_count = was.retry_count + 1
+  spec line = was.then((old self).next_event(), :retried(via, retry_count), was.stack)
+
+  claim succeeds == (old self).is_unfinished(task)
+  claim if succeeds {
+    (old self).is_unused(result) and @changed_only(old self, [result])
+  }
+
+  claim if succeeds { @has(result, Truth { line, retry_count }) }
+
   @retry_as_supervisor(task, via)
 }
 

@@ -25,8 +25,13 @@ pub spec fn names_no_stranger<Frame: Plain>(trace: Backtrace<Frame>, line: Line<
 pub spec fn adds_up<Frame: Plain>(trace: Backtrace<Frame>, line: Line<Frame>) -> Bool {
   own = trace.branches.first() else return false
   steps_in(own.steps) + (if own.end is :cut(gap) { gap.steps } else { 0 }) == line.steps()
-    and retries_in(own.steps) + (if own.end is :cut(gap) { gap.retries } else { 0 })
-      == line.retries()
+    and retries_shown(trace) == line.retries()
+}
+
+// How many retries the task's own branch lists or marks as missing.
+pub spec fn retries_shown<Frame: Plain>(trace: Backtrace<Frame>) -> Int {
+  own = trace.branches.first() else return 0
+  retries_in(own.steps) + if own.end is :cut(gap) { gap.retries } else { 0 }
 }
 
 spec fn steps_in<Frame: Plain>(steps: [Step<Frame>]) -> Int {

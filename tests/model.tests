@@ -38,9 +38,12 @@ pub fn Model.retry(edit self, task: Int, via: Via) {
 
   kind: Kind = :retried(Retry { via, previous, first_attempt })
   line = @record(kind, @tasks[task].line, @tasks[task].stack)
-  @tasks[task].line = line
-  @tasks[task].last_retry = line.last
   @tasks.push(ModelTask { line, last_retry: line.last })
+}
+
+pub fn Model.retry_as_supervisor(edit self, task: Int, via: Via) {
+  @retry(task, via)
+  @tasks[task] = ModelTask { ..@tasks[@tasks.size - 1], stack: @tasks[task].stack }
 }
 
 pub fn Model.join(edit self, branch: Int, into: Int) {

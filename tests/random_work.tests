@@ -22,7 +22,8 @@ type Action =
   | use_finished(u8)
 
 // What really led to a task. It knows nothing of fragments, folds or budgets. Every frame and every
-// request has a different number, so one that's in the wrong backtrace can't pass for another.
+// request has a different number, so one that's in the wrong backtrace can't pass for another. A
+// frame is related only once a step that led to the task has captured it.
 data Truth { handle: Task, related: Set<Int>, length: Gap, retry_number: Int }
 
 data World {
@@ -53,7 +54,6 @@ fn World.apply(edit self, action: Action) {
       at = @pick(choice)
       @real.enter(@tasks[at].handle, @next_number)
       @model.tasks[at].stack.push(@next_number)
-      @tasks[at].related.add(@next_number)
     }
     :leave(choice) => {
       at = @pick(choice)
@@ -72,6 +72,7 @@ fn World.apply(edit self, action: Action) {
       at = @pick(choice)
       var child = Truth { ..@tasks[at], handle: @real.schedule(@tasks[at].handle, via) }
       @model.schedule(at, via)
+      child.related.extend(@model.tasks[at].stack)
       child.length.steps += 1
       @tasks.push(child)
     }
@@ -82,14 +83,19 @@ fn World.apply(edit self, action: Action) {
         :supervisor => @real.retry_as_supervisor(@tasks[at].handle, via)
       }
 
+      match caller {
+        :ordinary => @model.retry(at, via)
+        :supervisor => @model.retry_as_supervisor(at, via)
+      }
+
       var child = Truth { ..@tasks[at], handle }
-      @model.retry(at, via)
+      child.related.extend(@model.tasks[at].stack)
       child.length.steps += 1
       child.length.retries += 1
       child.retry_number += 1
       newest = @real.backtrace(child.handle).own().steps[0]
       expect newest is :retried(_, number, _) and number == child.retry_number
-      @tasks[at] = Truth { ..child, handle: @tasks[at].handle }
+      if caller is :supervisor { @tasks[at] = Truth { ..child, handle: @tasks[at].handle } }
       @tasks.push(child)
     }
     :begin_retries(choice) => {
@@ -103,6 +109,7 @@ fn World.apply(edit self, action: Action) {
       @real.join(@tasks[branch].handle, into: @tasks[into].handle)
       @model.join(branch, into)
       @tasks[into].related = @tasks[into].related.union(@tasks[branch].related)
+      @tasks[into].related.extend(@model.tasks[branch].stack)
       @tasks[into].length.steps += 1
     }
     :finish(choice) => {
@@ -134,12 +141,12 @@ fn World.expect_refused(edit self, finished: Task, unfinished: Task) {
   expect @real.backtrace(finished) fails Finished {}
 }
 
-// Every request and frame that a backtrace names.
+// Every request and frame that a backtrace names, apart from the task's present stack.
 fn mentioned(trace: Backtrace<Int>) -> List<Int> {
   var numbers = List<Int>()
-  for branch in trace.branches {
+  for at, branch in trace.branches {
     numbers.push(branch.request)
-    numbers.extend(branch.stack.frames)
+    if at > 0 { numbers.extend(branch.stack.frames) }
     for step in branch.steps {
       if step is :scheduled(_, stack) | :retried(_, _, stack) { numbers.extend(stack.frames) }
     }
@@ -177,6 +184,7 @@ fn World.check(self) {
   for at, task in @tasks {
     expect @real.depth(task.handle) == @model.tasks[at].stack.size
     trace = @real.backtrace(task.handle)
+    expect trace.own().stack.frames == @model.tasks[at].stack.reversed()
     expect mentioned(trace).all(number => task.related.has(number))
     expect accounted_for(trace) == task.length
     for branch in trace.branches { expect_exact_folds(branch.steps) }
