@@ -1,7 +1,6 @@
 # Notes
 
 ## Open questions about the spec
-- **Is a retry unrelated to what its caller does next?** It's taken as related, so it shows in the backtraces of the caller and of its later work, as if it had led there. One task that retries two payments gives the second the first one's stack and the next number. That's what lets a supervisor's retries be counted and folded. The alternative is a `retry` that leaves its caller's history alone, and a separate call for supervisors, who would have to switch to it.
 - **Should a count pass through a join, or outlast `begin_retries`?** It does neither. If each retry comes from a waiter that was scheduled before the last one, or each attempt calls `begin_retries` on itself, the numbers start again every round, and the chain is cut and not folded. The alternative is a handle for each chain, which `retry` would take.
 - **Should a collector be able to push out waiting requests?** It can, if short branches join it without end. Preventing that would take a share of the budget for each request, or ranking a branch again when it joins.
 - **Should a stitcher refuse another's handles?** It can't tell them from its own, so it may answer with a stranger's history. Telling them apart would take a number from the caller, or a port for random numbers.
@@ -14,17 +13,17 @@
 ## Rules that must always hold
 1. A task's backtrace shows the work that led to it, in order, including every branch that met at a join.
 2. A task never inherits history from unrelated work, and a finished task's handle never refers to another task.
-3. Folded retries keep their exact count.
-4. Any history that was removed to save space is marked where it was cut.
-5. History never takes more than its budget, and an endless chain of retries along one line of tasks doesn't grow.
-6. A fragment is stored once, however many tasks share it, and is freed as soon as no unfinished task leads to it.
-7. The memory that's kept from a finished task doesn't depend on how deep its stack was.
+3. A task's backtrace shows a retry only if that retry led to it, came in by a join, or was made as supervisor by the task, or by an ancestor before it handed the work on.
+4. By either call, folded retries keep their exact count.
+5. Any history that was removed to save space is marked where it was cut.
+6. History never takes more than its budget, and by either call, an endless chain of retries along one line of tasks doesn't grow.
+7. A fragment is stored once, however many tasks share it, and is freed as soon as no unfinished task leads to it.
+8. The memory that's kept from a finished task doesn't depend on how deep its stack was.
 
 ## Other rules
-- Two retries made by one task have consecutive numbers.
 - Tasks that fork count their retries on separately.
-- Retries are folded as they happen, even if the budget has room. A fold also shows in the backtraces of stragglers from earlier attempts.
-- A fold goes back to the first attempt even across a cut, so steps that were marked as cut may later be marked as folded.
+- Retries are folded as they happen, even if the budget has room. A fold also shows in the backtraces of the task that called `retry`, and of stragglers from earlier attempts. So `retry` may fold or cut steps that its caller already had.
+- A fold goes back to the first attempt even across a cut, so steps that were marked as cut may later be marked as folded, or be listed again if they're before the fold and still stored.
 - A mark counts the missing steps and retries of its own branch. Branches that joined within the missing part go with it, and each counts as one step.
 - The branch that joined last is listed first. A step that several branches share is listed once, and the others say where they continue.
 - A task's present stack is always shown whole.

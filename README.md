@@ -50,7 +50,8 @@ A `Frame` is any plain type of your own. demo/main.stet is a small payment switc
 | `enter(task, frame)`, `leave(task)` | Record a call and its return. |
 | `depth(task)`, `unwind(task, depth)` | Restore the stack where you catch a failure that skipped some `leave`s. |
 | `schedule(task, via)` | Captures the task's stack, and returns a task for the new work. `via` is `:queue`, `:timer` or `:callback`. |
-| `retry(task, via)` | The same, for work that's tried again. The failed attempt can call it, or its callback, or a task that supervises every attempt. |
+| `retry(task, via)` | The same, for work that's tried again. Its number is one more than the task's count. The task keeps the history and the count that it had. |
+| `retry_as_supervisor(task, via)` | The same, but the retry also enters the task's own history, and raises its count. |
 | `begin_retries(task)` | Starts a new count. Call it when a task moves on to another operation that may be retried, or all the retries in its line are counted and folded as one chain. |
 | `join(branch, into: task)` | Adds a branch's stack and history to the task that waited for it. |
 | `finish(task)` | Forgets a task, and frees the history that no other shares. Call it for every task. |
@@ -59,9 +60,11 @@ A `Frame` is any plain type of your own. demo/main.stet is a small payment switc
 
 A call that's given a finished task fails with `Finished`, and a `leave` too many fails with `EmptyStack`. A task is a plain handle, to be used only with the stitcher that made it. Another stitcher may take it for one of its own.
 
-### Where to call `retry`
-- **Call it on a task that serves only that operation.** The retry becomes part of the caller's history too, and of all that the caller schedules afterward. A timer that sweeps many payments should pass each payment's own task.
-- **Keep the chain on one line of tasks.** A count passes to what a task schedules, and not through a `join`. So a task that waits for a retry and then makes the next has to be the one that called `retry`, or be scheduled after that call. Otherwise each retry is number 1, and none is folded.
+### Which call to use where
+- **Use `retry` in the failed attempt, in its callback, or in a task that retries many operations.** The retry is in the history of the new task and of what follows from that, and reaches any other task only by a join. So a timer that sweeps 1,000 payments makes 1,000 retries with the same number, and each counts on separately. To go on with each payment's own count, pass that payment's task.
+- **Use `retry_as_supervisor` in a task that makes every attempt of one operation.** The retry becomes part of that task's history too, and of all that it schedules afterward, so it should serve only that operation. One chain may use both calls, and their steps look the same in a backtrace.
+- **Supervisors that call `retry` have to switch to `retry_as_supervisor`.** They still compile, but all their retries have the same number, and aren't folded together.
+- **Keep the chain on one line of tasks.** A count passes to what a task schedules or retries, and not through a `join`. So a task that waits for a retry and then makes the next has to be the one that called `retry_as_supervisor`, or be scheduled by it after that call. Otherwise the number never rises, and the chain is cut and not folded.
 - **Give inner retries a branch.** If an attempt has retries of its own, schedule a task for them, call `begin_retries` on that, and join it back. Calling it on the attempt itself ends the outer chain.
 
 ## The budget
@@ -71,17 +74,17 @@ History is removed in three ways, and each leaves a mark with an exact count.
 
 - **`... cut: 3 outer frames`.** A fragment keeps only the innermost `frames` of a stack.
 - **`... folded: 998 retries in 998 steps`.** A chain of retries keeps its first attempt, the one that failed last, and the present one.
-- **`... cut to save space: 25 steps`.** When all the `fragments` are in use, one is cut, and all that only it led to goes with it. It's the oldest step that's more than `short_chain` steps from its request's start, unless the nearer steps fill more than half of the budget, and then it's the oldest of those. So a runaway chain of `schedule` calls doesn't push out ordinary requests. That chain itself keeps its newest steps, and loses its first. A task that's joined without end by short requests, or by every attempt of a chain that it doesn't retry itself, can push them out, since those branches count as near their starts. A branch that's cut still names its request.
+- **`... cut to save space: 25 steps`.** When all the `fragments` are in use, one is cut, and all that only it led to goes with it. It's the oldest step that's more than `short_chain` steps from its request's start, unless the nearer steps fill more than half of the budget, and then it's the oldest of those. So a runaway chain of `schedule` calls doesn't push out ordinary requests. That chain itself keeps its newest steps, and loses its first. A task that's joined without end by short requests, or by every attempt of a chain that it doesn't supervise, can push them out, since those branches count as near their starts. A branch that's cut still names its request.
 
 ## Speed
 Recording takes amortized constant time, and a steady turnover of tasks doesn't allocate unless their stacks pass 64 frames. In test/load.stet, which runs ten million steps at a time, four `enter`s, a `schedule` and a `finish` take 30 to 50 ns together on one core. A backtrace takes 100 to 200 ns for each step that it lists.
 
 ## What's proved and what's tested
-The proofs compare the stitcher with each task's true history, in which nothing is ever folded or cut (spec/truth.stet). The claims in stitcher.stet say what each call adds to that, and spec/faithful.stet says what a backtrace has to show of it.
+The proofs compare the stitcher with each task's true history, in which nothing is ever folded or cut (spec/truth.stet). The claims in stitcher.stet say what each call adds to that, and spec/faithful.stet says what a backtrace has to show of it. proved.stet checks from a reader's side that a retry isn't blamed on a bystander.
 
 **Proved,** for any sequence of calls:
-- **No unrelated history.** A new request has none, and a call changes the true history of no task but the ones that it's about. Every step, stack and branch in a backtrace comes from that task's true history, in order. That history includes the retries that the task made, and those that its parents had made before they scheduled it.
-- **Exact counts.** Each retry is numbered one more than its task's last, counting from `begin_retries`. A fold has exactly the steps and retries that it stands for. It stands for what led up to a retry that's listed, from retry 1 of the same chain on. So the fold under retry 1,000 has 999 retries, and never the first attempt or anything before it.
+- **No unrelated history.** A new request has none. A task that's scheduled or retried starts with its caller's true history, and that one step. After that, its history grows only when a branch joins it, or when it calls `retry_as_supervisor` itself. `retry` leaves the true history and the count of its caller as they were, and those of every other task. Every step, stack and branch in a backtrace comes from that task's true history, in order. So it shows a retry only if that retry led to the task, came in by a join, or was made as supervisor by the task, or by an ancestor before it handed the work on.
+- **Exact counts.** By either call, a retry's number is one more than its caller's count, and is the new task's count. Only `retry_as_supervisor` raises the caller's own, and `begin_retries` sets it to 0. A fold has exactly the steps and retries that it stands for. It stands for what led up to a retry that's listed, from retry 1 of the same chain on. So the fold under retry 1,000 has 999 retries, and never the first attempt or anything before it.
 - **Every cut is marked.** On each branch, every step is listed, counted in a fold or a cut, or found where the branch says that it continues. A captured stack has as many of its innermost frames as the budget allows, and counts the rest. A branch that joined within a fold or a cut counts as one step.
 - **No cut without cause.** A step is shown as cut only if a call has found the budget full since that step was recorded.
 - **Reference counts.** A stored fragment's count is exactly the number of tasks and fragments that point to it. It's stored only while an unfinished task leads to it, so none is left when all have finished.

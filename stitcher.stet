@@ -184,8 +184,8 @@ pub fn Stitcher.schedule(edit self, task: Task, via: Via) -> Task fails Finished
 }
 
 // Like `schedule`, for work that's being tried again. Call it on the failed attempt, or on work
-// that the attempt scheduled. The retry's number is one more than the last in that task's own line
-// of history.
+// that the attempt scheduled. The retry's number is one more than the count of `task`, which keeps
+// the history and the count that it had. So two retries by one task have the same number.
 pub fn Stitcher.retry(edit self, task: Task, via: Via) -> Task fails Finished {
   spec was = (old self).truth(task)
   spec retry_count = was.retry_count + 1
@@ -198,7 +198,10 @@ pub fn Stitcher.retry(edit self, task: Task, via: Via) -> Task fails Finished {
 
   claim if succeeds { @has(result, Truth { line, retry_count }) }
 
-  @retry_as_supervisor(task, via)
+  entry = @tasks.get(task) else fail Finished {}
+  var retries = entry.state.retries
+  newest = @history.add_retry(entry.state.newest, via, entry.stack, edit retries)
+  add_task(edit @tasks, Past { newest, retries })
 }
 
 // Like `retry`, for a task that supervises every attempt of one operation. The retry joins the
