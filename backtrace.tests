@@ -52,6 +52,42 @@ test "every kind of step and mark is rendered" {
     """
 }
 
+// The text of a backtrace that has one branch, with no stack.
+fn text_of(steps: [Step<Frame>], end: End) -> Text {
+  branch = Branch { request: 1, stack: Stack<Frame> { frames: [] }, steps: copy steps, end }
+  Backtrace { branches: [branch] }.render()
+}
+
+test "a step says how its work was handed on" {
+  (via, word) = each((Via.queue, "queue"), (Via.timer, "timer"), (Via.callback, "callback"))
+  empty = Stack<Frame> { frames: [] }
+  expect text_of([:retried(via, 1, empty), :scheduled(via, empty)], :start) == """
+    request 1
+      #0 retry 1 by {word}
+      #1 scheduled by {word}
+      start of the request
+
+    """
+}
+
+test "a fold and a cut both give their exact counts, however small" {
+  (gap, words) = each(
+    (Gap { steps: 1, retries: 0 }, "1 step"),
+    (Gap { steps: 2, retries: 0 }, "2 steps"),
+    (Gap { steps: 1, retries: 1 }, "1 retry in 1 step"),
+    (Gap { steps: 2, retries: 1 }, "1 retry in 2 steps"),
+    (Gap { steps: 2, retries: 2 }, "2 retries in 2 steps"),
+    (Gap { steps: 3000, retries: 1000 }, "1,000 retries in 3,000 steps"),
+  )
+
+  expect text_of([:folded(gap)], :cut(gap)) == """
+    request 1
+      #0 ... folded: {words}
+      ... cut to save space: {words}
+
+    """
+}
+
 data Saved { trace: Backtrace<Int> }
 
 Saved is Json

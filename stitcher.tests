@@ -425,6 +425,19 @@ test "two retries by one task have the same number, and each counts on separatel
   expect_steps(stitcher, seventh, [retried(7), retried(6), folded(5)])
 }
 
+test "the text says how each retry was made, and counts a fold of just one" {
+  var stitcher = Stitcher<Frame>.new(), attempt = stitcher.start(1)
+  for via in [Via.timer, :queue, :callback] { attempt = give_way(edit stitcher, attempt, via) }
+  expect stitcher.backtrace(attempt).render() == """
+    request 1
+      #0 retry 3 by callback
+      #1 retry 2 by queue
+      #2 ... folded: 1 retry in 1 step
+      start of the request
+
+    """
+}
+
 test "a retry that joins its caller is on a branch, and doesn't add to the caller's count" {
   var stitcher = Stitcher<Frame>.new()
   task = stitcher.start(1)
