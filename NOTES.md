@@ -1,14 +1,7 @@
 # Notes
 
 ## Open questions about the spec
-- **Should a count pass through a join, or outlast `begin_retries`?** It does neither. If each retry comes from a waiter that was scheduled before the last one, or each attempt calls `begin_retries` on itself, the numbers start again every round, and the chain is cut and not folded. The alternative is a handle for each chain, which `retry` would take.
-- **Should a collector be able to push out waiting requests?** It can, if short branches join it without end. Preventing that would take a share of the budget for each request, or ranking a branch again when it joins.
-- **Should a stitcher refuse another's handles?** It can't tell them from its own, so it may answer with a stranger's history. Telling them apart would take a number from the caller, or a port for random numbers.
-- **Where does a stack come from?** The tasks are simulated, so they have no machine stack. The program reports its calls with `enter` and `leave`, and keeps its own event loop.
-- **What is a retry?** Whatever the program reports with `retry`. Guessing from repeated stacks would miss attempts that fail in different ways. An endless chain of plain `schedule` calls is cut, and not folded.
-- **What does the budget cover?** The fragments, which are all of the history. Unfinished tasks and their present stacks belong to the program, so they're never limited or dropped.
-- **What goes first when the budget is full?** Old fragments, those of long chains first, even if a waiting task needs them. Refusing to schedule would let a diagnostic stop a payment.
-- **Should a long chain keep its first steps?** It doesn't. A branch has one cut, at its old end, and shows only its request's number from before that. Keeping both ends would take a new kind of mark in the middle of a branch.
+None.
 
 ## Rules that must always hold
 1. A task's backtrace shows the work that led to it, in order, including every branch that met at a join.

@@ -41,7 +41,7 @@ request 4711
   start of the request
 ```
 
-A `Frame` is any plain type of your own. demo/main.stet is a small payment switch, with an event loop, a join and a failure.
+Tasks have no machine stack here, so your program reports its calls with `enter` and `leave`. A `Frame` is any plain type of your own. demo/main.stet is a small payment switch, with an event loop, a join and a failure.
 
 ## Calls
 | Call | What it does |
@@ -58,23 +58,25 @@ A `Frame` is any plain type of your own. demo/main.stet is a small payment switc
 | `backtrace(task)` | Returns the logical backtrace as data (backtrace.stet), which `render()` turns into text. |
 | `unfinished()`, `fragment_count()` | Return the running and waiting tasks, and how much of the budget is in use. |
 
-A call that's given a finished task fails with `Finished`, and a `leave` too many fails with `EmptyStack`. A task is a plain handle, to be used only with the stitcher that made it. Another stitcher may take it for one of its own.
+A call that's given a finished task fails with `Finished`, and a `leave` too many fails with `EmptyStack`. A task is a plain handle, to be used only with the stitcher that made it. That isn't checked, so another stitcher may take it for one of its own, and answer with a stranger's history.
 
 ### Which call to use where
+A retry is whatever your program reports as one. An endless chain of `schedule` calls is cut, and not folded.
+
 - **Use `retry` in the failed attempt, in its callback, or in a task that retries many operations.** The retry is in the history of the new task and of what follows from that, and reaches any other task only by a join. So a timer that sweeps 1,000 payments makes 1,000 retries with the same number, and each counts on separately. To go on with each payment's own count, pass that payment's task.
 - **Use `retry_as_supervisor` in a task that makes every attempt of one operation.** The retry becomes part of that task's history too, and of all that it schedules afterward, so it should serve only that operation. One chain may use both calls, and their steps look the same in a backtrace.
 - **Supervisors that call `retry` have to switch to `retry_as_supervisor`.** They still compile, but all their retries have the same number, and aren't folded together.
 - **Keep the chain on one line of tasks.** A count passes to what a task schedules or retries, and not through a `join`. So a task that waits for a retry and then makes the next has to be the one that called `retry_as_supervisor`, or be scheduled by it after that call. Otherwise the number never rises, and the chain is cut and not folded.
-- **Give inner retries a branch.** If an attempt has retries of its own, schedule a task for them, call `begin_retries` on that, and join it back. Calling it on the attempt itself ends the outer chain.
+- **Give inner retries a branch.** If an attempt has retries of its own, schedule a task for them, call `begin_retries` on that, and join it back. A count doesn't outlast `begin_retries`, so calling it on the attempt itself ends the outer chain.
 
 ## The budget
-`Stitcher<Frame>.new(Budget { fragments: 65_536, frames: 8, short_chain: 64 })` shows the defaults. The memory is reserved at once, and is about 190 bytes a fragment with four-byte frames, or 12 MB in all. It grows with `fragments` times `frames`, and a budget that the machine can't reserve stops the program in `new`. Tasks are extra. Each keeps room for the deepest stack that it has had, and when it finishes, that's kept for the next task only if the stack never passed 64 frames.
+`Stitcher<Frame>.new(Budget { fragments: 65_536, frames: 8, short_chain: 64 })` shows the defaults. The memory is reserved at once, and is about 190 bytes a fragment with four-byte frames, or 12 MB in all. It grows with `fragments` times `frames`, and a budget that the machine can't reserve stops the program in `new`. The budget covers the fragments, which are all of the history. Unfinished tasks and their present stacks are extra, and are never limited or dropped. Each task keeps room for the deepest stack that it has had, and when it finishes, that's kept for the next task only if the stack never passed 64 frames.
 
 History is removed in three ways, and each leaves a mark with an exact count.
 
 - **`... cut: 3 outer frames`.** A fragment keeps only the innermost `frames` of a stack.
 - **`... folded: 998 retries in 998 steps`.** A chain of retries keeps its first attempt, the one that failed last, and the present one.
-- **`... cut to save space: 25 steps`.** When all the `fragments` are in use, one is cut, and all that only it led to goes with it. It's the oldest step that's more than `short_chain` steps from its request's start, unless the nearer steps fill more than half of the budget, and then it's the oldest of those. So a runaway chain of `schedule` calls doesn't push out ordinary requests. That chain itself keeps its newest steps, and loses its first. A task that's joined without end by short requests, or by every attempt of a chain that it doesn't supervise, can push them out, since those branches count as near their starts. A branch that's cut still names its request.
+- **`... cut to save space: 25 steps`.** When all the `fragments` are in use, one is cut, even if a waiting task needs it, so no call is refused for lack of room. All that only it led to goes with it. It's the oldest step that's more than `short_chain` steps from its request's start, unless the nearer steps fill more than half of the budget, and then it's the oldest of those. So a runaway chain of `schedule` calls doesn't push out ordinary requests. That chain itself keeps its newest steps, and loses its first. A task that's joined without end by short requests, or by every attempt of a chain that it doesn't supervise, can push them out, since those branches count as near their starts. Their cuts are marked like any other. A branch that's cut still names its request.
 
 ## Speed
 Recording takes amortized constant time, and a steady turnover of tasks doesn't allocate unless their stacks pass 64 frames. In test/load.stet, which runs ten million steps at a time, four `enter`s, a `schedule` and a `finish` take 30 to 50 ns together on one core. A backtrace takes 100 to 200 ns for each step that it lists.

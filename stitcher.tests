@@ -570,7 +570,7 @@ test "retries within each attempt leave the outer count alone, if they're on a b
   expect stitcher.retry_numbers(attempt) == [1000, 999] and stitcher.fragment_count() == 16
 }
 
-// The tests from here on show what happens today in cases that NOTES.md asks the owner about.
+// The tests from here on show limits that README.md gives.
 
 test "a task goes on with a supervisor's count only if it was scheduled after the retry" {
   is_after = each(false, true)
@@ -589,6 +589,15 @@ test "a task goes on with a supervisor's count only if it was scheduled after th
 
   expect stitcher.fragment_count() == if is_after { 6 } else { 300 }
   expect stitcher.retry_numbers(stitcher.retry(task, :timer))[0] == if is_after { 101 } else { 1 }
+}
+
+test "a count doesn't outlast `begin_retries`, by either call" {
+  var stitcher = Stitcher<Frame>.new()
+  task = fail_attempts(edit stitcher, stitcher.start(1), 2)
+  stitcher.begin_retries(task)
+  for attempt in [stitcher.retry(task, :timer), stitcher.retry_as_supervisor(task, :timer)] {
+    expect stitcher.retry_numbers(attempt) == [1, 2, 1]
+  }
 }
 
 test "a task that's joined by short requests without end pushes out a waiting one" {
