@@ -1,7 +1,7 @@
 # Notes
 
 ## Open questions about the spec
-None.
+- **Should a chain be folded if each attempt is joined by the one before it?** It's taken as more than one line of tasks. The join brings the earlier attempt back as a branch, with the branches that joined it, so the history grows until it's cut. The numbers stay exact and the budget holds. That happens if a task is joined into the result of its own `retry`, which `retry_as_supervisor` avoids, or by either call, if work that it scheduled earlier is. The alternative is a new kind of fold, which drops a branch whose join is still listed.
 
 ## Rules that must always hold
 1. A task's backtrace shows the work that led to it, in order, including every branch that met at a join.

@@ -481,6 +481,29 @@ test "a supervisor shows the same retries as its last attempt" {
   expect stitcher.fragment_count() == 2
 }
 
+fn retry_by(edit stitcher: Stitcher<Frame>, task: Task, is_supervisor: Bool) -> Task {
+  if is_supervisor {
+    stitcher.retry_as_supervisor(task, :timer)
+  } else {
+    stitcher.retry(task, :timer)
+  }
+}
+
+test "a chain along one line of tasks doesn't grow, however it mixes the two calls" (
+  as_supervisor: List<Bool>,
+) {
+  var stitcher = Stitcher<Frame>.new(), attempt = stitcher.start(1)
+  for done, is_supervisor in as_supervisor {
+    next = retry_by(edit stitcher, attempt, is_supervisor)
+    stitcher.finish(attempt)
+    attempt = next
+    expect stitcher.fragment_count() == min(done + 1, 2)
+    if done >= 2 {
+      expect_steps(stitcher, attempt, [retried(done + 1), retried(done), folded(done - 1)])
+    }
+  }
+}
+
 test "work that a supervisor schedules has only the retries that came before it" {
   var stitcher = Stitcher<Frame>.new()
   task = stitcher.start(1)
@@ -598,6 +621,21 @@ test "a count doesn't outlast `begin_retries`, by either call" {
   for attempt in [stitcher.retry(task, :timer), stitcher.retry_as_supervisor(task, :timer)] {
     expect stitcher.retry_numbers(attempt) == [1, 2, 1]
   }
+}
+
+test "attempts that each join the next grow until they're cut, unless they retry as supervisors" {
+  is_supervisor = each(false, true)
+  var stitcher = Stitcher<Frame>.new(Budget { fragments: 20 }), attempt = stitcher.start(1)
+  for _ in 0..100 {
+    next = retry_by(edit stitcher, attempt, is_supervisor)
+    stitcher.join(attempt, into: next)
+    stitcher.finish(attempt)
+    attempt = next
+  }
+
+  expect stitcher.retry_numbers(attempt) == [100, 99]
+  expect stitcher.fragment_count() == if is_supervisor { 4 } else { 20 }
+  expect stitcher.backtrace(attempt).branches.any(each => each.end is :cut(_)) != is_supervisor
 }
 
 test "a task that's joined by short requests without end pushes out a waiting one" {

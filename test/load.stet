@@ -1,6 +1,6 @@
 // Runs long loads through the built package, checks what's left of them, and prints their times.
 
-import backtrace { Gap }
+import backtrace { Gap, Stack, Step }
 import stitcher { Budget, Stitcher, Task }
 
 data WrongAnswer { what: Text }
@@ -80,6 +80,28 @@ fn supervised_retries(count: Int) {
   check(stitcher.fragment_count() == 4, "the supervised retries took more than four fragments")
 }
 
+// A timer retries each payment once, and all of the attempts are unfinished at once.
+fn sweep(count: Int) {
+  var stitcher = Stitcher<u32>.new(Budget { fragments: count }), attempts = List<Task>()
+  timer = stitcher.start(1)
+  start = Clock.monotonic()
+  for payment in 0..count {
+    stitcher.enter(timer, u32(payment))
+    attempts.push(stitcher.retry(timer, :timer))
+    stitcher.leave(timer)
+  }
+
+  report("a sweep", count, start)
+
+  for payment, attempt in attempts {
+    own_retry: Step<u32> = :retried(:timer, 1, Stack { frames: [u32(payment)] })
+    check(stitcher.backtrace(attempt).own().steps == [own_retry], "a payment's retry")
+    stitcher.finish(attempt)
+  }
+
+  check(stitcher.fragment_count() == 0, "the timer kept fragments after its sweep")
+}
+
 // Nearly every step has to cut another, and then the whole budget is listed and freed at once.
 fn runaway(count: Int, fragments: Int) {
   var stitcher = Stitcher<u32>.new(Budget { fragments }), task = stitcher.start(1)
@@ -122,6 +144,7 @@ fn main() {
   payments(2_000_000)
   retries(5_000_000)
   supervised_retries(5_000_000)
+  sweep(1_000_000)
   runaway(10_000_000, Budget {}.fragments)
   runaway(10_000_000, 1_000_000)
   wide_join(1_000_000)
