@@ -67,7 +67,7 @@ A retry is whatever your program reports as one. An endless chain of `schedule` 
 - **Use `retry_as_supervisor` in a task that makes every attempt of one operation.** The retry becomes part of that task's history too, and of all that it schedules afterward, so it should serve only that operation. One chain may use both calls, and their steps look the same in a backtrace.
 - **Supervisors that call `retry` have to switch to `retry_as_supervisor`.** They still compile, but all their retries have the same number, and aren't folded together.
 - **Keep the chain on one line of tasks.** A count passes to what a task schedules or retries, and not through a `join`. So a task that waits for a retry and then makes the next has to be the one that called `retry_as_supervisor`, or be scheduled by it after that call. Otherwise the number never rises, and the chain is cut and not folded.
-- **Don't join each attempt into the next.** That keeps every earlier attempt as a branch, so the history grows until it's cut, and can push out other requests. The same goes for work that an attempt scheduled before it was retried. If a task has to join its own retry, make that with `retry_as_supervisor`.
+- **Don't join each attempt into the next.** That keeps every earlier attempt as a branch, so the history grows until it's cut, and can push out other requests. So does joining each attempt with work that the one before it scheduled. If a task has to join its own retry, make that with `retry_as_supervisor`.
 - **Give inner retries a branch.** If an attempt has retries of its own, schedule a task for them, call `begin_retries` on that, and join it back. A count doesn't outlast `begin_retries`, so calling it on the attempt itself ends the outer chain.
 
 ## The budget
