@@ -1,17 +1,19 @@
 # Notes
 
 ## Open questions about the spec
-- **Should a chain be folded if each attempt is joined by the one before it?** It's taken as more than one line of tasks. The join brings the earlier attempt back as a branch, with the branches that joined it, so the history grows until it's cut. The numbers stay exact and the budget holds. That happens if a task is joined into the result of its own `retry`, which `retry_as_supervisor` avoids, or by either call, if work that it scheduled earlier is. The alternative is a new kind of fold, which drops a branch whose join is still listed.
+None.
 
 ## Rules that must always hold
 1. A task's backtrace shows the work that led to it, in order, including every branch that met at a join.
 2. A task never inherits history from unrelated work, and a finished task's handle never refers to another task.
 3. A task's backtrace shows a retry only if that retry led to it, came in by a join, or was made as supervisor by the task, or by an ancestor before it handed the work on.
-4. By either call, folded retries keep their exact count.
+4. By either call, a fold gives the exact numbers of its own retries, its inner retries and its steps, and never hides a retry of a chain outside it.
 5. Any history that was removed to save space is marked where it was cut.
-6. History never takes more than its budget, and by either call, an endless chain of retries along one line of tasks doesn't grow.
+6. History never takes more than its budget, and by either call, endless retries along one line of tasks don't make it grow, even if they're within other retries.
 7. A fragment is stored once, however many tasks share it, and is freed as soon as no unfinished task leads to it.
 8. The memory that's kept from a finished task doesn't depend on how deep its stack was.
+9. Opening an operation, retrying it, beginning its count anew or closing it never changes a count outside that operation.
+10. A task's counts are exact whatever has been cut, and a call that fails changes nothing.
 
 ## Other rules
 - Tasks that fork count their retries on separately.
@@ -21,3 +23,6 @@
 - The branch that joined last is listed first. A step that several branches share is listed once, and the others say where they continue.
 - A task's present stack is always shown whole.
 - Unwinding to a depth that the stack doesn't reach changes nothing.
+- A task has at most 8 operations open, one within another. Opening one that's already open keeps its count and closes those within it, even if 8 are open. Closing one closes those within it too.
+- A scheduled or retried task starts with its caller's open operations and counts, and a join passes none. Retries and `begin_retries` act on the innermost.
+- An operation that's closed and opened again begins a new chain, which isn't folded together with the earlier one.
