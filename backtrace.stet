@@ -11,17 +11,22 @@ pub data Stack<Frame: Plain> { frames: List<Frame>, cut: Size = 0 }
 
 // Exactly how many steps are missing from one branch, and how many of them were retries. Branches
 // that joined it there are missing too, but only the joins themselves are counted.
-pub data Gap { steps: Int, retries: Int }
+//
+// A fold has its own chain's retries in `retries`, and those of the operations within that chain,
+// at any depth, in `inner_retries`. A cut has all of them in `retries`.
+pub data Gap { steps: Int, retries: Int, inner_retries: Int = 0 }
 
 pub type Step<Frame: Plain> =
   // A task that had this stack scheduled the work that followed.
   | scheduled(Via, Stack<Frame>)
-  // The same, but as a retry with this number. The first retry is number 1.
+  // The same, but as a retry of the unnamed chain, with this number. The first retry is number 1.
   | retried(Via, Int, Stack<Frame>)
   // Earlier retries, and all that their attempts did, were folded away here.
   | folded(Gap)
   // The branch with this number met the work here.
   | joined(Size)
+  // Like `retried`, for the operation with this name.
+  | retried_operation(Frame, Via, Int, Stack<Frame>)
 
 // Where a step is in a backtrace. Both numbers count from 0.
 pub data Position { branch: Size, step: Size }
@@ -86,6 +91,10 @@ fn add_step<Frame: Plain + Shown>(edit out: Text, at: Size, step: Step<Frame>) {
       out.add("retry {number.with_commas()} by {via.name}\n")
       add_stack(edit out, stack)
     }
+    :retried_operation(name, via, number, stack) => {
+      out.add("retry {number.with_commas()} of {name} by {via.name}\n")
+      add_stack(edit out, stack)
+    }
     :folded(gap) => out.add("... folded: {describe(gap)}\n")
     :joined(branch) => out.add("joined by branch {branch}\n")
   }
@@ -100,5 +109,8 @@ fn add_stack<Frame: Plain + Shown>(edit out: Text, stack: Stack<Frame>) {
 
 fn describe(gap: Gap) -> Text {
   steps = gap.steps.with_noun("step", "steps")
-  if gap.retries == 0 { steps } else { "{gap.retries.with_noun("retry", "retries")} in {steps}" }
+  if gap.retries == 0 { return steps }
+  retries = gap.retries.with_noun("retry", "retries")
+  if gap.inner_retries == 0 { return "{retries} in {steps}" }
+  "{retries} and {gap.inner_retries.with_noun("inner retry", "inner retries")} in {steps}"
 }

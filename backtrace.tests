@@ -1,3 +1,5 @@
+import bytes { Bytes }
+import codec
 import json { Json }
 
 type Frame = accept | send(Int)
@@ -88,12 +90,63 @@ test "a fold and a cut both give their exact counts, however small" {
     """
 }
 
+test "a named retry says what was retried, and from where" {
+  (via, word) = each((Via.queue, "queue"), (Via.timer, "timer"), (Via.callback, "callback"))
+  stack = Stack<Frame> { frames: [:accept], cut: 2 }
+  expect text_of([:retried_operation(:send(4), via, 1001, stack)], :start) == """
+    request 1
+      #0 retry 1,001 of send(4) by {word}
+           at accept
+           ... cut: 2 outer frames
+      start of the request
+
+    """
+}
+
+test "a fold gives its inner retries apart from its own" {
+  (gap, words) = each(
+    (Gap { steps: 2, retries: 1, inner_retries: 1 }, "1 retry and 1 inner retry in 2 steps"),
+    (Gap { steps: 3, retries: 2, inner_retries: 1 }, "2 retries and 1 inner retry in 3 steps"),
+    (
+      Gap { steps: 3000, retries: 1, inner_retries: 2000 },
+      "1 retry and 2,000 inner retries in 3,000 steps",
+    ),
+  )
+
+  expect text_of([:folded(gap)], :start) == """
+    request 1
+      #0 ... folded: {words}
+      start of the request
+
+    """
+}
+
 data Saved { trace: Backtrace<Int> }
 
-Saved is Json
+Saved is Json, Bytes
 
 test "a backtrace with no branch of its own is refused as it's read" {
   branch = `{"request":7,"stack":{"frames":[],"cut":0},"steps":[],"end":"start"}`
   expect json.decode<Saved>(`{"trace":{"branches":[` + branch + "]}}").trace.own().request == 7
   expect json.decode<Saved>(`{"trace":{"branches":[]}}`) fails
+}
+
+test "a backtrace that was saved before there were operations can still be read" {
+  empty = Stack<Int> { frames: [] }
+  steps: List<Step<Int>> = [
+    :retried(:timer, 3, empty),
+    :retried(:timer, 2, empty),
+    :folded(Gap { steps: 1, retries: 1 }),
+  ]
+
+  as_json = `{"trace":{"branches":[{"request":7,"stack":{"frames":[],"cut":0},"steps":[`
+    + `{"retried":["timer",3,{"frames":[],"cut":0}]},{"retried":["timer",2,{"frames":[],"cut":0}]},`
+    + `{"folded":{"steps":1,"retries":1}}],"end":"start"}]}}`
+  expect json.decode<Saved>(as_json).trace.own().steps == steps
+
+  as_hex = "8193f4810607a104ae01241f1837019d823e4995db4000c0f4610763c33951c04a"
+    + "b103823e4995db4000c33951c04ab102823e4995db4000c1f526820c46019d0101"
+  expect codec.from_hex(as_hex) is some(encoded)
+    and bytes.try_decode<Saved>(encoded) is some(saved)
+    and saved.trace.own().steps == steps
 }

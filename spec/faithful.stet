@@ -111,6 +111,7 @@ pub spec fn shows_step<Frame: Plain>(
       and number == true_number
       and shows_stack(stack, event.stack, limits.max_frames)
       and identical(rest, event.before)
+    :retried_operation(_, _, _, _) => false
     :joined(number) => event.kind is :joined(arrived)
       and 0 < number < sources.size
       and identical(sources[number].line, arrived)

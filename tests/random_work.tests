@@ -159,7 +159,7 @@ fn mentioned(trace: Backtrace<Int>) -> List<Int> {
 fn accounted_for(trace: Backtrace<Int>) -> Gap {
   var parts = trace.own().steps.map(step => match step {
     :scheduled(_, _) | :joined(_) => Gap { steps: 1, retries: 0 }
-    :retried(_, _, _) => Gap { steps: 1, retries: 1 }
+    :retried(_, _, _) | :retried_operation(_, _, _, _) => Gap { steps: 1, retries: 1 }
     :folded(gap) => gap
   })
 
