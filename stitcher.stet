@@ -12,6 +12,7 @@ import ./backtrace { Backtrace, Via }
 import ./spec/faithful { is_faithful }
 import ./spec/harm { adds_up, names_no_stranger }
 import ./history { History, Id, Link, Retries }
+import ./operations { Operation, close_within, max_open }
 import ./stitch { limits_of, stitch }
 import ./tasks { Tasks }
 import ./spec/truth { Truth, WholeStack }
@@ -28,6 +29,24 @@ pub data EmptyStack {}
 pub EmptyStack is Shown {
   fn text(self) -> Text { "the task has no function to leave" }
 }
+
+// What `open_operation` fails with if the task has 8 others open.
+pub data TooManyOperations {}
+
+pub TooManyOperations is Shown {
+  fn text(self) -> Text { "the task already has {max_open} operations open" }
+}
+
+// What `close_operation` fails with if the task has no operation of that name open.
+pub data NotOpen {}
+
+pub NotOpen is Shown {
+  fn text(self) -> Text { "the task has no open operation with that name" }
+}
+
+// What `retry_counts` returns.
+pub type Counts<Frame: Plain> = operations.Counts<Frame>
+pub type OperationCount<Frame: Plain> = operations.OperationCount<Frame>
 
 // From 1 to 2^32 - 2, since fragments are numbered by a u32.
 pub type Capacity = history.Capacity
@@ -114,7 +133,7 @@ pub fn Stitcher.start(edit self, request: Int) -> Task {
   claim (old self).is_unused(result) and @changed_only(old self, [result])
   claim @has(result, Truth { line: :start(request) })
 
-  add_task(edit @tasks, Past { newest: Link.start(request) })
+  add_task(edit @tasks, Past { newest: Link.start(request) }, caller: none)
 }
 
 // Records that the task has called a function.
@@ -180,12 +199,13 @@ pub fn Stitcher.schedule(edit self, task: Task, via: Via) -> Task fails Finished
 
   entry = @tasks.get(task) else fail Finished {}
   newest = @history.add(entry.state.newest, :scheduled(via), entry.stack)
-  add_task(edit @tasks, Past { ..entry.state, newest })
+  add_task(edit @tasks, Past { ..entry.state, newest }, caller: task)
 }
 
 // Like `schedule`, for work that's being tried again. Call it on the failed attempt, or on work
 // that the attempt scheduled. The retry's number is one more than the count of `task`, which keeps
-// the history and the count that it had. So two retries by one task have the same number.
+// the history and the count that it had. So two retries by one task have the same number. It's
+// a retry of the innermost open operation, or of the unnamed chain if there's none.
 pub fn Stitcher.retry(edit self, task: Task, via: Via) -> Task fails Finished {
   spec was = (old self).truth(task)
   spec retry_count = was.retry_count + 1
@@ -201,7 +221,7 @@ pub fn Stitcher.retry(edit self, task: Task, via: Via) -> Task fails Finished {
   entry = @tasks.get(task) else fail Finished {}
   var retries = entry.state.retries
   newest = @history.add_retry(entry.state.newest, via, entry.stack, edit retries)
-  add_task(edit @tasks, Past { newest, retries })
+  add_task(edit @tasks, Past { newest, retries }, caller: task)
 }
 
 // Like `retry`, for a task that supervises every attempt of one operation. The retry joins the
@@ -231,11 +251,12 @@ pub fn Stitcher.retry_as_supervisor(edit self, task: Task, via: Via) -> Task fai
   }
 
   @history.retain(past.newest.id)
-  add_task(edit @tasks, past)
+  add_task(edit @tasks, past, caller: task)
 }
 
 // Says that the task is starting on something else that may be retried. Its next retry, or that of
 // work that it schedules from now on, is number 1, and isn't folded together with earlier ones.
+// If any operations are open, only the innermost one's count begins anew.
 pub fn Stitcher.begin_retries(edit self, task: Task) fails Finished {
   spec was = (old self).truth(task)
 
@@ -245,6 +266,34 @@ pub fn Stitcher.begin_retries(edit self, task: Task) fails Finished {
 
   edit entry = @tasks.get(task) else fail Finished {}
   entry.state.retries = Retries {}
+}
+
+// Makes `name` the task's innermost operation, with a chain of retries of its own. If it's already
+// open, as when a handler runs again, it keeps its count, and the operations within it are closed.
+pub fn Stitcher.open_operation<Frame: Plain + Equal>(edit self, task: Task, name: Frame)
+    fails Finished | TooManyOperations {
+  edit entry = @tasks.get(task) else fail Finished {}
+  if entry.operations.find_where(open => open.name == name) is some(at) {
+    return close_within(edit entry.operations, edit entry.state.retries, kept: at + 1)
+  }
+
+  if entry.operations.size == max_open { fail TooManyOperations {} }
+  entry.operations.push(Operation { name, outer: entry.state.retries })
+  entry.state.retries = Retries {}
+}
+
+// Closes the operation and any within it. The chain outside it goes on where it left off.
+pub fn Stitcher.close_operation<Frame: Plain + Equal>(edit self, task: Task, name: Frame)
+    fails Finished | NotOpen {
+  edit entry = @tasks.get(task) else fail Finished {}
+  at = entry.operations.find_where(open => open.name == name) else fail NotOpen {}
+  close_within(edit entry.operations, edit entry.state.retries, kept: at)
+}
+
+// The task's unnamed count, and that of each open operation. They're exact whatever has been cut.
+pub fn Stitcher.retry_counts(self, task: Task) -> Counts<Frame> fails Finished {
+  entry = @tasks.get(task) else fail Finished {}
+  operations.counts(entry.operations, entry.state.retries)
 }
 
 // Records that the task `into` has waited for `branch`, and adds that branch's stack and history to
@@ -322,10 +371,10 @@ pub fn Stitcher.fragment_count(self) -> Size {
 }
 
 // The new task takes over a reference to its newest step.
-fn add_task<Frame: Plain>(edit tasks: Tasks<Frame, Past>, past: Past) -> Task {
+fn add_task<Frame: Plain>(edit tasks: Tasks<Frame, Past>, past: Past, caller: Task?) -> Task {
   claim every id: Id {
     holders(tasks, id) == holders(old tasks, id) + Int(id == past.newest.id)
   }
 
-  tasks.add(past)
+  if caller is some(task) { tasks.add_child(task, past) } else { tasks.add(past) }
 }

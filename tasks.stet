@@ -1,5 +1,7 @@
-// The table of unfinished tasks. Slots are reused, and so are the buffers of shallow stacks, so a
-// steady turnover of tasks doesn't allocate.
+// The table of unfinished tasks. Slots are reused, and so are the buffers of open operations and of
+// shallow stacks, so a steady turnover of tasks doesn't allocate.
+
+import ./operations { Operation }
 
 // Refers to a task. Each task has a serial number of its own, so a handle never finds a later task
 // that took its slot. It would take centuries to run out of them.
@@ -23,6 +25,9 @@ pub data Entry<Frame: Plain, State: Plain> {
   state: State,
   stack: List<Frame> = [],
   has_been_deep: Bool = false,
+  // The outermost is first. They aren't in `state`, so that a task with none needs no room for
+  // them.
+  operations: List<Operation<Frame>> = [],
 }
 
 pub fn Entry.push(edit self, frame: Frame) {
@@ -30,7 +35,7 @@ pub fn Entry.push(edit self, frame: Frame) {
   @stack.push(frame)
 }
 
-// A vacant slot has no serial number, and keeps its entry only for the stack's buffer.
+// A vacant slot has no serial number, and keeps its entry only for its buffers.
 type Slot<Frame: Plain, State: Plain> { serial: Int?, entry: Entry<Frame, State> }
 
 pub type Tasks<Frame: Plain, State: Plain> {
@@ -61,9 +66,10 @@ pub fn Tasks.new() -> Tasks<Frame, State> {
   Tasks { slots: [], vacant: [], next_serial: 0 }
 }
 
-// Adds a task whose stack is empty.
+// Adds a task whose stack is empty, and that has no operation open.
 pub fn Tasks.add(edit self, state: State) -> Task {
   claim @get(result) is some(added) and identical(added.state, state) and added.stack.is_empty()
+  claim @get(result) is some(added) and added.operations.is_empty()
   claim (old self).get(result) is none and not (old self).has_finished(result)
   claim every other: Task {
     other == result or identical(@get(other), (old self).get(other))
@@ -81,7 +87,26 @@ pub fn Tasks.add(edit self, state: State) -> Task {
   slot.serial = serial
   slot.entry.state = state
   slot.entry.stack.clear()
+  slot.entry.operations.clear()
   Task { index, serial }
+}
+
+// Like `add`, but the new task starts with a copy of its caller's open operations.
+pub fn Tasks.add_child(edit self, caller: Task, state: State) -> Task {
+  require @get(caller) is not none
+  claim @get(result) is some(added) and identical(added.state, state) and added.stack.is_empty()
+  claim identical(@get(result)?.operations, (old self).get(caller)?.operations)
+  claim (old self).get(result) is none and not (old self).has_finished(result)
+  claim every other: Task {
+    other == result or identical(@get(other), (old self).get(other))
+  }
+
+  child = @add(state)
+  @slots.edit_two(caller.index, child.index, (from, to) => {
+    to.entry.operations.extend(from.entry.operations)
+  })
+
+  child
 }
 
 pub fn Tasks.get(self, task: Task) -> edit Entry<Frame, State>? {
