@@ -10,7 +10,7 @@
 
 part spec/journal, spec/references
 
-import ./backtrace { Gap, Stack, Via }
+import ./backtrace { Stack, Via }
 import ./ages { Ages, Queued, Rank }
 import ./frames { Frames }
 import ./spec/truth { Event, Kind, Line, WholeStack }
@@ -27,44 +27,54 @@ pub Id is Equal
 const vacant_serial = -1
 const no_fragment = Id { index: 0, serial: 0 }
 
+// A line's steps, and how many of them are retries of any chain.
+pub data Length { steps: Int, retries: Int }
+
 // Points to the newest step in a line of history.
 pub type Link {
   pub readonly id: Id,
   pub readonly request: Int,
   // All that the line has done since its request started, whether or not that's still stored.
-  pub readonly length: Gap,
+  pub readonly length: Length,
   // Its steps, leaving out every attempt between the first and the present one.
   folded_steps: Int,
 }
 
 // The history of a request that has only just started.
 internal fn Link.start(request: Int) -> Link {
-  Link { id: no_fragment, request, length: Gap { steps: 0, retries: 0 }, folded_steps: 0 }
+  Link { id: no_fragment, request, length: Length { steps: 0, retries: 0 }, folded_steps: 0 }
 }
 
 // `first_attempt` is where the first attempt ended, which is the parent that folding will give this
 // retry. Until then it isn't counted as a reference, since the parent leads to it.
-pub type Retry { pub readonly via: Via, pub readonly number: Int, first_attempt: Link }
+pub type Retry<Frame: Plain> {
+  // It's none for a retry of the unnamed chain.
+  pub readonly operation: Frame?,
+  pub readonly via: Via,
+  pub readonly number: Int,
+  first_attempt: Link,
+}
 
-// The retries that have led to a task. They're kept here, in the task, so that the count and the
-// first attempt are known even if every fragment is cut. Neither link is counted as a reference.
+// One chain's retries that have led to a task. They're kept here, in the task, so that the count
+// and the first attempt are known even if every fragment is cut. Neither link is counted as a
+// reference.
 pub data Retries { count: Int = 0, latest: Id = no_fragment, first_attempt: Link? = none }
 
 // A join links to the history of the branch that arrived, and captures that branch's stack.
-pub type Cause = scheduled(Via) | retried(Retry) | joined(Link)
+pub type Cause<Frame: Plain> = scheduled(Via) | retried(Retry<Frame>) | joined(Link)
 
 // The link to a step after this one, which doesn't have an id yet.
-fn Link.next(self, cause: Cause) -> Link {
+fn Link.next<Frame: Plain>(self, cause: Cause<Frame>) -> Link {
   before = if cause is :retried(retry) { retry.first_attempt } else { self }
-  length = Gap { steps: @length.steps + 1, retries: @length.retries + Int(cause is :retried(_)) }
+  length = Length { steps: @length.steps + 1, retries: @length.retries + Int(cause is :retried(_)) }
   Link { id: no_fragment, request: @request, length, folded_steps: before.folded_steps + 1 }
 }
 
-pub type Fragment {
+pub type Fragment<Frame: Plain> {
   serial: Int,
   references: Int,
   rank: Rank,
-  pub readonly cause: Cause,
+  pub readonly cause: Cause<Frame>,
   pub readonly parent: Link,
   // The size of the whole stack, of which only the innermost frames were captured.
   stack_size: Size,
@@ -73,7 +83,7 @@ pub type Fragment {
 pub type History<Frame: Plain> {
   pub readonly capacity: Capacity,
   short_chain: Size,
-  fragments: List<Fragment>,
+  fragments: List<Fragment<Frame>>,
   frames: Frames<Frame>,
   ages: Ages,
   vacant: List<u32>,
@@ -161,9 +171,8 @@ internal fn History.new(capacity: Capacity, max_frames: Size, short_chain: Size)
 // How many fragments are stored.
 internal fn History.size(self) -> Size { @fragments.size - @vacant.size }
 
-internal fn History.get(self, id: Id) -> read Fragment? {
-  fragment = try @fragments.get(id.index)
-  if fragment.serial == id.serial { fragment } else { none }
+internal fn History.get(self, id: Id) -> read Fragment<Frame>? {
+  if @fragments.get(id.index)?.serial == id.serial { @fragments[id.index] } else { none }
 }
 
 // The frames that a stored fragment captured.
@@ -175,7 +184,7 @@ internal fn History.stack(self, id: Id) -> Stack<Frame> {
 }
 
 // Adds a step after `parent`. The caller owns one reference to it, and has to release that.
-internal fn History.add(edit self, parent: Link, cause: Cause, stack: [Frame]) -> Link {
+internal fn History.add(edit self, parent: Link, cause: Cause<Frame>, stack: [Frame]) -> Link {
   proved require @is_settled()
   proved require @journal.allows(parent, cause) and @is_held(parent.id)
   proved require if cause is :joined(branch) { @is_held(branch.id) }
@@ -209,6 +218,7 @@ internal fn History.add(edit self, parent: Link, cause: Cause, stack: [Frame]) -
 internal fn History.add_retry(
   edit self,
   parent: Link,
+  operation: Frame?,
   via: Via,
   stack: [Frame],
   edit retries: Retries,
@@ -231,7 +241,13 @@ internal fn History.add_retry(
     and made.number == retries.count
 
   @fold(retries.latest)
-  retry = Retry { via, number: retries.count + 1, first_attempt: retries.first_attempt else parent }
+  retry = Retry {
+    operation,
+    via,
+    number: retries.count + 1,
+    first_attempt: retries.first_attempt else parent,
+  }
+
   link = @add(parent, :retried(retry), stack)
   retries = Retries { count: retry.number, latest: link.id, first_attempt: retry.first_attempt }
   link
@@ -297,7 +313,7 @@ fn History.next_to_cut(self) -> u32 {
   @ages.next_to_cut()
 }
 
-fn History.store(edit self, fragment: Fragment, stack: [Frame]) -> u32 {
+fn History.store(edit self, fragment: Fragment<Frame>, stack: [Frame]) -> u32 {
   proved require @fragments.size < @capacity or @vacant.size > 0
   proved require @is_settled()
   proved require fragment.serial == @next_serial and fragment.stack_size == stack.size
@@ -306,7 +322,7 @@ fn History.store(edit self, fragment: Fragment, stack: [Frame]) -> u32 {
     if @is_counted(id) { @held(id) >= fragment.links_to(id) }
   }
 
-  claim @is_settled() and result < @fragments.size and @fragments[result] == fragment
+  claim @is_settled() and result < @fragments.size and identical(@fragments[result], fragment)
   claim @next_serial == old @next_serial + 1 and @last_full == old @last_full
   claim identical(@journal, (old @journal).with_step(fragment.parent, fragment.cause, stack))
   claim every id: Id {

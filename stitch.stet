@@ -135,7 +135,10 @@ fn Walk.follow(edit self, history: History<Frame>, number: Size) -> Branch<Frame
     link = fragment.parent
   }
 
-  if link.length.steps > 0 { branch.end = :cut(link.length) }
+  if link.length.steps > 0 {
+    branch.end = :cut(Gap { steps: link.length.steps, retries: link.length.retries })
+  }
+
   @routes = proof_only(@routes + [Route { left }])
   branch
 }
@@ -144,7 +147,7 @@ fn Walk.follow(edit self, history: History<Frame>, number: Size) -> Branch<Frame
 fn list_step<Frame: Plain>(
   history: History<Frame>,
   link: Link,
-  fragment: Fragment,
+  fragment: Fragment<Frame>,
   number: Size,
   edit steps: List<Step<Frame>>,
   edit tips: List<Tip<Frame>>,
@@ -166,12 +169,18 @@ fn list_step<Frame: Plain>(
   match fragment.cause {
     :scheduled(via) => steps.push(:scheduled(via, stack))
     :retried(retry) => {
-      steps.push(:retried(retry.via, retry.number, stack))
+      steps.push(match retry.operation {
+        some(name) => :retried_operation(name, retry.via, retry.number, stack)
+        none => :retried(retry.via, retry.number, stack)
+      })
 
-      // The link knows how long the line really is, so whatever the parent lacks was folded.
+      // The link knows how long the line really is, so whatever the parent lacks was folded. That
+      // has all the earlier retries of this chain. Any others are inner ones, since an outer chain
+      // can't be retried while this one is open.
       gap = Gap {
         steps: link.length.steps - 1 - fragment.parent.length.steps,
-        retries: link.length.retries - 1 - fragment.parent.length.retries,
+        retries: retry.number - 1,
+        inner_retries: link.length.retries - retry.number - fragment.parent.length.retries,
       }
 
       if gap.steps > 0 { steps.push(:folded(gap)) }

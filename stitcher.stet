@@ -220,7 +220,7 @@ pub fn Stitcher.retry(edit self, task: Task, via: Via) -> Task fails Finished {
 
   entry = @tasks.get(task) else fail Finished {}
   var retries = entry.state.retries
-  newest = @history.add_retry(entry.state.newest, via, entry.stack, edit retries)
+  newest = @history.add_retry(entry.state.newest, entry.operation(), via, entry.stack, edit retries)
   add_task(edit @tasks, Past { newest, retries }, caller: task)
 }
 
@@ -242,7 +242,8 @@ pub fn Stitcher.retry_as_supervisor(edit self, task: Task, via: Via) -> Task fai
 
   edit entry = @tasks.get(task) else fail Finished {}
   before = entry.state.newest
-  entry.state.newest = @history.add_retry(before, via, entry.stack, edit entry.state.retries)
+  entry.state.newest =
+    @history.add_retry(before, entry.operation(), via, entry.stack, edit entry.state.retries)
   @history.release(before.id)
 
   past = entry.state

@@ -35,6 +35,9 @@ pub fn Entry.push(edit self, frame: Frame) {
   @stack.push(frame)
 }
 
+// The name of the innermost open operation.
+pub fn Entry.operation(self) -> Frame? { @operations.last()?.name }
+
 // A vacant slot has no serial number, and keeps its entry only for its buffers.
 type Slot<Frame: Plain, State: Plain> { serial: Int?, entry: Entry<Frame, State> }
 

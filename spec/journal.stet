@@ -59,11 +59,11 @@ pub spec fn Journal.first_attempt(self, id: Id) -> Link? {
   if id.serial < @first_attempts.size { @first_attempts[id.serial] } else { none }
 }
 
-pub spec fn Journal.first_attempt_after(self, parent: Link, cause: Cause) -> Link? {
+pub spec fn Journal.first_attempt_after(self, parent: Link, cause: Cause<Frame>) -> Link? {
   if cause is :retried(retry) { retry.first_attempt } else { @first_attempt(parent.id) }
 }
 
-pub spec fn Journal.kind(self, cause: Cause) -> Kind<Frame> {
+pub spec fn Journal.kind(self, cause: Cause<Frame>) -> Kind<Frame> {
   match cause {
     :scheduled(via) => :scheduled(via)
     :retried(retry) => :retried(retry.via, retry.number)
@@ -72,7 +72,7 @@ pub spec fn Journal.kind(self, cause: Cause) -> Kind<Frame> {
 }
 
 // Its links are true, and a retry either begins a chain or is the next in its parent's.
-pub spec fn Journal.allows(self, parent: Link, cause: Cause) -> Bool {
+pub spec fn Journal.allows(self, parent: Link, cause: Cause<Frame>) -> Bool {
   @is_true(parent) and match cause {
     :scheduled(_) => true
     :retried(retry) => retry.number
@@ -108,7 +108,12 @@ pub spec fn Journal.line_after(
   })
 }
 
-pub spec fn Journal.with_step(self, parent: Link, cause: Cause, stack: [Frame]) -> Journal<Frame> {
+pub spec fn Journal.with_step(
+  self,
+  parent: Link,
+  cause: Cause<Frame>,
+  stack: [Frame],
+) -> Journal<Frame> {
   require @allows(parent, cause)
   claim result.keeps(self)
 
@@ -132,7 +137,7 @@ pub spec fn Journal.keeps(self, before: Journal<Frame>) -> Bool {
 
 // The fragment, which captured this stack, stands for the step with its serial number. Only a
 // retry's parent may skip some of what came before it, and then it's the first attempt.
-spec fn Journal.has(self, fragment: Fragment, stack: WholeStack<Frame>) -> Bool {
+spec fn Journal.has(self, fragment: Fragment<Frame>, stack: WholeStack<Frame>) -> Bool {
   0 < fragment.serial < @lines.size
     and @is_true(fragment.parent)
     and @first_attempts[fragment.serial] == @first_attempt_after(fragment.parent, fragment.cause)

@@ -1,8 +1,10 @@
 // Operations within one another, each with its own chain of retries.
 
 import sim
-import ../backtrace { Via }
-import ../stitcher { Counts, Finished, NotOpen, OperationCount, Stitcher, Task, TooManyOperations }
+import ../backtrace { Gap, Stack, Step, Via }
+import ../stitcher {
+  Budget, Counts, Finished, NotOpen, OperationCount, Stitcher, Task, TooManyOperations,
+}
 
 type Frame = route | bank | layer(Int)
 
@@ -14,8 +16,8 @@ fn expect_counts(stitcher: Stitcher<Frame>, task: Task, unnamed: Int, named: [(F
 // A line of tasks, each of which finishes as soon as it has made the next.
 data Line { stitcher: Stitcher<Frame>, task: Task }
 
-fn Line.new() -> Line {
-  var stitcher = Stitcher<Frame>.new()
+fn Line.new(budget: Budget = Budget {}) -> Line {
+  var stitcher = Stitcher<Frame>.new(budget)
   task = stitcher.start(1)
   Line { stitcher, task }
 }
@@ -28,7 +30,78 @@ fn Line.retry(edit self, times: Int = 1, via: Via = :timer) {
   for _ in 0..times { @give_way(@stitcher.retry(@task, via)) }
 }
 
+fn Line.schedule(edit self) { @give_way(@stitcher.schedule(@task, :queue)) }
+
 fn Line.give_way(edit self, next: Task) { @stitcher.finish(replace(edit @task, next)) }
+
+fn Line.steps(self) -> List<Step<Frame>> { @stitcher.backtrace(@task).own().steps }
+
+fn Line.render(self) -> Text { @stitcher.backtrace(@task).render() }
+
+// These are retries by timer, from an empty stack.
+fn retried(number: Int) -> Step<Frame> { :retried(:timer, number, Stack { frames: [] }) }
+
+fn retried_bank(number: Int) -> Step<Frame> {
+  :retried_operation(:bank, :timer, number, Stack { frames: [] })
+}
+
+// A queue redelivers a payment 1,000 times, and each delivery retries its call to the bank.
+fn redeliveries(budget: Budget) -> Line {
+  var line = Line.new(budget)
+  line.schedule()
+  for _ in 0..1000 {
+    line.open(:bank)
+    line.retry(3)
+    line.close(:bank)
+    line.retry(via: :queue)
+  }
+
+  line.open(:bank)
+  line.retry()
+  line
+}
+
+test "the attempts that are kept keep their inner chains, and a fold counts those of the rest" {
+  line = redeliveries(Budget {})
+  expect_counts(line.stitcher, line.task, 1000, [(:bank, 1)])
+  expect line.stitcher.fragment_count() == 8
+  expect line.render() == """
+    request 1
+      #0 retry 1 of bank by timer
+      #1 retry 1,000 by queue
+      #2 retry 3 of bank by timer
+      #3 retry 2 of bank by timer
+      #4 ... folded: 1 retry in 1 step
+      #5 retry 999 by queue
+      #6 ... folded: 998 retries and 2,994 inner retries in 3,992 steps
+      #7 retry 3 of bank by timer
+      #8 retry 2 of bank by timer
+      #9 ... folded: 1 retry in 1 step
+      #10 scheduled by queue
+      start of the request
+
+    """
+}
+
+test "the counts are exact whatever is cut, and a cut counts all retries together" {
+  line = redeliveries(Budget { fragments: 1 })
+  expect_counts(line.stitcher, line.task, 1000, [(:bank, 1)])
+  expect line.render() == """
+    request 1
+      #0 retry 1 of bank by timer
+      ... cut to save space: 4,000 retries in 4,001 steps
+
+    """
+}
+
+// The newest is fourth, after the schedule, one retry of the bank and one by the queue.
+test "a step's distance from its start leaves out the attempts in between, at any depth" {
+  short_chain = each(3, 4)
+  var line = redeliveries(Budget { fragments: 30, short_chain })
+  waiting = replace(edit line.task, line.stitcher.start(2))
+  for _ in 0..100 { line.schedule() }
+  expect line.stitcher.backtrace(waiting).own().steps.size == if short_chain == 4 { 11 } else { 0 }
+}
 
 test "opening an operation again keeps its count, and closes those within it" {
   var line = Line.new()
@@ -45,6 +118,14 @@ test "opening an operation again keeps its count, and closes those within it" {
 
   expect_counts(line.stitcher, line.task, 0, [(:route, 3)])
   expect line.stitcher.fragment_count() == 2
+  expect line.render() == """
+    request 1
+      #0 retry 3 of route by timer
+      #1 retry 2 of route by timer
+      #2 ... folded: 1 retry and 1 inner retry in 2 steps
+      start of the request
+
+    """
 }
 
 test "a new count is the innermost's, and closing an operation closes those within it" {
@@ -59,6 +140,9 @@ test "a new count is the innermost's, and closing an operation closes those with
   expect_counts(line.stitcher, line.task, 1, [(:route, 2), (:bank, 0)])
   line.close(:route)
   expect_counts(line.stitcher, line.task, 1)
+  line.retry(2)
+  expect line.steps()
+    == [retried(3), retried(2), :folded(Gap { steps: 4, retries: 1, inner_retries: 3 })]
 }
 
 test "a task starts with its caller's operations, which are then its own, and a join passes none" {
@@ -75,6 +159,67 @@ test "a task starts with its caller's operations, which are then its own, and a 
   expect_counts(stitcher, reply, 0, [(:bank, 1)])
   expect_counts(stitcher, attempt, 0)
   expect_counts(stitcher, waiter, 0)
+  next_retries = [task, reply, attempt, waiter].map(caller => stitcher.retry(caller, :timer))
+  expect next_retries.map(next => stitcher.backtrace(next).own().steps[0])
+    == [retried_bank(1), retried_bank(2), retried(1), retried(1)]
+}
+
+test "a supervisor retries its innermost operation" {
+  var line = Line.new()
+  line.supervise()
+  line.open(:bank)
+  for _ in 0..2 { line.supervise() }
+  line.close(:bank)
+  line.supervise()
+  expect_counts(line.stitcher, line.task, 2)
+  expect line.steps() == [retried(2), retried_bank(2), retried_bank(1), retried(1)]
+}
+
+// The task stays, and its attempt finishes.
+fn Line.supervise(edit self) {
+  @stitcher.finish(@stitcher.retry_as_supervisor(@task, :timer))
+}
+
+test "a fold sums its inner retries over every depth" {
+  var line = Line.new()
+  for _ in 0..100 {
+    line.open(:route)
+    for _ in 0..100 {
+      line.open(:bank)
+      line.retry(100)
+      line.close(:bank)
+      line.retry()
+    }
+
+    line.close(:route)
+    line.retry()
+  }
+
+  expect_counts(line.stitcher, line.task, 100)
+  expect line.stitcher.fragment_count() == 14
+  steps = line.steps()
+  expect steps.find(retried(99)) is some(at)
+    and steps[at + 1] == :folded(Gap { steps: 989_898, retries: 98, inner_retries: 989_800 })
+}
+
+// The present chain fails this many times, and in each attempt so does every layer from `depth` on.
+fn Line.fail_every_layer(edit self, depth: Int, times: Int) {
+  for _ in 0..times {
+    if depth < 8 {
+      @open(:layer(depth))
+      @fail_every_layer(depth + 1, times)
+      @close(:layer(depth))
+    }
+
+    @retry()
+  }
+}
+
+// Each of the nine chains keeps two retries, and two attempts that have an inner chain.
+test "more retries at all 8 depths take no more fragments" {
+  var line = Line.new()
+  line.fail_every_layer(0, times: each(2, 3, 4))
+  expect line.stitcher.fragment_count() == 1022
 }
 
 test "at most 8 operations are open, and each failure has its own error" {
