@@ -105,6 +105,7 @@ pub fn Tasks.add_child(edit self, caller: Task, state: State) -> Task {
   }
 
   child = @add(state)
+  if @slots[caller.index].entry.operations.is_empty() { return child }
   @slots.edit_two(caller.index, child.index, (from, to) => {
     to.entry.operations.extend(from.entry.operations)
   })
