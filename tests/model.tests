@@ -2,14 +2,21 @@
 // them, and works out what's still stored by searching from each task after every change.
 
 import ../backtrace { Backtrace, Branch, Gap, Position, Stack, Step, Via }
-import ../stitcher { Budget }
+import ../stitcher { Budget, Counts, OperationCount }
 
 // Events are named by their place in `Model.events`.
 data Line { request: Int, last: Int? }
-data Retry { via: Via, previous: Int?, first_attempt: Line }
+data Retry { open: List<Int>, via: Via, previous: Int?, first_attempt: Line }
 type Kind = scheduled(Via) | retried(Retry) | joined(Line)
 data Event { kind: Kind, before: Line, stack: List<Int>, is_folded: Bool = false }
-pub data ModelTask { line: Line, last_retry: Int? = none, stack: List<Int> = [] }
+
+// `open` has the names of its operations. There's a last retry for the unnamed chain, and for each.
+pub data ModelTask {
+  line: Line,
+  open: List<Int> = [],
+  last_retries: List<Int?> = [none],
+  stack: List<Int> = [],
+}
 
 pub data Model {
   budget: Budget,
@@ -24,11 +31,12 @@ pub fn Model.start(edit self, request: Int) {
 
 pub fn Model.schedule(edit self, task: Int, via: Via) {
   line = @record(:scheduled(via), @tasks[task].line, @tasks[task].stack)
-  @tasks.push(ModelTask { line, last_retry: @tasks[task].last_retry })
+  @tasks.push(ModelTask { ..@tasks[task], line, stack: [] })
 }
 
 pub fn Model.retry(edit self, task: Int, via: Via) {
-  previous = @tasks[task].last_retry
+  open = @tasks[task].open
+  previous = @tasks[task].last_retries[open.size]
   var first_attempt = @tasks[task].line
   if previous is some(id) and @events[id].kind is :retried(retry) {
     first_attempt = retry.first_attempt
@@ -36,14 +44,49 @@ pub fn Model.retry(edit self, task: Int, via: Via) {
     @sweep()
   }
 
-  kind: Kind = :retried(Retry { via, previous, first_attempt })
+  kind: Kind = :retried(Retry { open, via, previous, first_attempt })
   line = @record(kind, @tasks[task].line, @tasks[task].stack)
-  @tasks.push(ModelTask { line, last_retry: line.last })
+  var child = ModelTask { ..@tasks[task], line, stack: [] }
+  child.last_retries[open.size] = line.last
+  @tasks.push(child)
 }
 
 pub fn Model.retry_as_supervisor(edit self, task: Int, via: Via) {
   @retry(task, via)
   @tasks[task] = ModelTask { ..@tasks[@tasks.size - 1], stack: @tasks[task].stack }
+}
+
+pub fn ModelTask.begin_retries(edit self) { @last_retries[@open.size] = none }
+
+// Returns false if it's refused, as `close_operation` does.
+pub fn ModelTask.open_operation(edit self, name: Int) -> Bool {
+  if not @open.has(name) {
+    if @open.size == 8 { return false }
+    @open.push(name)
+    @last_retries.push(none)
+  }
+
+  while @open.last() != name { @close_innermost() }
+  true
+}
+
+pub fn ModelTask.close_operation(edit self, name: Int) -> Bool {
+  was_open = @open.has(name)
+  while @open.has(name) { @close_innermost() }
+  was_open
+}
+
+fn ModelTask.close_innermost(edit self) {
+  _ = @open.pop()
+  _ = @last_retries.pop()
+}
+
+pub fn Model.retry_counts(self, task: Int) -> Counts<Int> {
+  ModelTask { open, last_retries, .. } = @tasks[task]
+  counts = last_retries.map(last => if last is some(id) { @retry_number(id) } else { 0 })
+  operations =
+    List.filled_by(open.size, at => OperationCount { name: open[at], count: counts[at + 1] })
+  Counts { unnamed: counts[0], operations }
 }
 
 pub fn Model.join(edit self, branch: Int, into: Int) {
@@ -100,13 +143,22 @@ fn Model.sweep(edit self) {
   @stored = reached
 }
 
-// Counts the events from `newest` back to `end`, which isn't included.
-fn Model.between(self, newest: Int?, end: Int?) -> Gap {
+// Counts the events from `newest` back to `end`, which isn't included. For a fold, `chain` has the
+// operations that were open at its retries.
+fn Model.between(self, newest: Int?, end: Int?, chain: List<Int>? = none) -> Gap {
   var gap = Gap { steps: 0, retries: 0 }, next = newest
   while next != end {
     event = @events[next else panic("the end isn't on this line")]
     gap.steps += 1
-    if event.kind is :retried(_) { gap.retries += 1 }
+    if event.kind is :retried(retry) {
+      if chain is some(open) and retry.open != open {
+        expect retry.open.first_items(open.size) == open  // It never hides an outer retry.
+        gap.inner_retries += 1
+      } else {
+        gap.retries += 1
+      }
+    }
+
     next = event.before.last
   }
 
@@ -149,7 +201,10 @@ pub fn Model.backtrace(self, task: Int) -> Backtrace<Int> {
       stack = Stack { frames, cut: event.stack.size - frames.size }
       match event.kind {
         :scheduled(via) => branch.steps.push(:scheduled(via, stack))
-        :retried(retry) => branch.steps.push(:retried(retry.via, @retry_number(id), stack))
+        :retried(retry) => branch.steps.push(match retry.open.last() {
+          some(name) => :retried_operation(name, retry.via, @retry_number(id), stack)
+          none => :retried(retry.via, @retry_number(id), stack)
+        })
         :joined(other) => {
           branch.steps.push(:joined(tips.size))
           tips.push((other, stack))
@@ -157,8 +212,8 @@ pub fn Model.backtrace(self, task: Int) -> Backtrace<Int> {
       }
 
       next = event.shown_before().last
-      if next != event.before.last {
-        branch.steps.push(:folded(@between(event.before.last, next)))
+      if next != event.before.last and event.kind is :retried(retry) {
+        branch.steps.push(:folded(@between(event.before.last, next, retry.open)))
       }
     }
 

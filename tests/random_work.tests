@@ -2,10 +2,13 @@
 
 import random
 import ../backtrace { Backtrace, Gap, Stack, Step, Via }
-import ../stitcher { Budget, EmptyStack, Finished, Stitcher, Task }
+import ../stitcher { Budget, EmptyStack, Finished, NotOpen, Stitcher, Task, TooManyOperations }
 import ./model { Model }
 
 type Caller = ordinary | supervisor
+
+// There are a few more names than a task can have open.
+type Name = Int where 0 <= it < 12
 
 // Each u8 picks one of the unfinished tasks, or for `use_finished`, one of the others.
 type Action =
@@ -16,6 +19,8 @@ type Action =
   | schedule(u8, Via)
   | retry(u8, Via, Caller)
   | begin_retries(u8)
+  | open(u8, Name)
+  | close(u8, Name)
   | join(u8, u8)
   | finish(u8)
   | finish_all(u8)
@@ -24,7 +29,7 @@ type Action =
 // What really led to a task. It knows nothing of fragments, folds or budgets. Every frame and every
 // request has a different number, so one that's in the wrong backtrace can't pass for another. A
 // frame is related only once a step that led to the task has captured it.
-data Truth { handle: Task, related: Set<Int>, length: Gap, retry_number: Int }
+data Truth { handle: Task, related: Set<Int>, length: Gap, counts: List<Int> }
 
 data World {
   real: Stitcher<Int>,
@@ -48,7 +53,7 @@ fn World.apply(edit self, action: Action) {
       handle = @real.start(@next_number)
       @model.start(@next_number)
       length = Gap { steps: 0, retries: 0 }
-      @tasks.push(Truth { handle, related: Set.of([@next_number]), length, retry_number: 0 })
+      @tasks.push(Truth { handle, related: Set.of([@next_number]), length, counts: [0] })
     }
     :enter(choice) => {
       at = @pick(choice)
@@ -92,17 +97,36 @@ fn World.apply(edit self, action: Action) {
       child.related.extend(@model.tasks[at].stack)
       child.length.steps += 1
       child.length.retries += 1
-      child.retry_number += 1
+      child.counts[child.counts.size - 1] += 1
       newest = @real.backtrace(child.handle).own().steps[0]
-      expect newest is :retried(_, number, _) and number == child.retry_number
+      expect retry_number(newest) == child.counts.last()
       if caller is :supervisor { @tasks[at] = Truth { ..child, handle: @tasks[at].handle } }
       @tasks.push(child)
     }
     :begin_retries(choice) => {
       at = @pick(choice)
       @real.begin_retries(@tasks[at].handle)
-      @model.tasks[at].last_retry = none
-      @tasks[at].retry_number = 0
+      @model.tasks[at].begin_retries()
+      @tasks[at].counts[@tasks[at].counts.size - 1] = 0
+    }
+    :open(choice, name) => {
+      at = @pick(choice)
+      if @model.tasks[at].open_operation(name) {
+        @real.open_operation(@tasks[at].handle, name)
+        @tasks[at].counts.push(0)
+        @tasks[at].counts.truncate(@model.tasks[at].open.size + 1)
+      } else {
+        expect @real.open_operation(@tasks[at].handle, name) fails TooManyOperations {}
+      }
+    }
+    :close(choice, name) => {
+      at = @pick(choice)
+      if @model.tasks[at].close_operation(name) {
+        @real.close_operation(@tasks[at].handle, name)
+        @tasks[at].counts.truncate(@model.tasks[at].open.size + 1)
+      } else {
+        expect @real.close_operation(@tasks[at].handle, name) fails NotOpen {}
+      }
     }
     :join(first, second) => {
       (branch, into) = (@pick(first), @pick(second))
@@ -135,6 +159,9 @@ fn World.expect_refused(edit self, finished: Task, unfinished: Task) {
   expect @real.retry(finished, :timer) fails Finished {}
   expect @real.retry_as_supervisor(finished, :timer) fails Finished {}
   expect @real.begin_retries(finished) fails Finished {}
+  expect @real.open_operation(finished, 0) fails Finished {}
+  expect @real.close_operation(finished, 0) fails Finished {}
+  expect @real.retry_counts(finished) fails Finished {}
   expect @real.join(finished, into: unfinished) fails Finished {}
   expect @real.join(unfinished, into: finished) fails Finished {}
   expect @real.finish(finished) fails Finished {}
@@ -148,7 +175,9 @@ fn mentioned(trace: Backtrace<Int>) -> List<Int> {
     numbers.push(branch.request)
     if at > 0 { numbers.extend(branch.stack.frames) }
     for step in branch.steps {
-      if step is :scheduled(_, stack) | :retried(_, _, stack) { numbers.extend(stack.frames) }
+      if step is :scheduled(_, stack) | :retried(_, _, stack) | :retried_operation(_, _, _, stack) {
+        numbers.extend(stack.frames)
+      }
     }
   }
 
@@ -160,19 +189,21 @@ fn accounted_for(trace: Backtrace<Int>) -> Gap {
   var parts = trace.own().steps.map(step => match step {
     :scheduled(_, _) | :joined(_) => Gap { steps: 1, retries: 0 }
     :retried(_, _, _) | :retried_operation(_, _, _, _) => Gap { steps: 1, retries: 1 }
-    :folded(gap) => gap
+    :folded(gap) => Gap { steps: gap.steps, retries: gap.retries + gap.inner_retries }
   })
 
   if trace.own().end is :cut(gap) { parts.push(gap) }
   Gap { steps: parts.sum(part => part.steps), retries: parts.sum(part => part.retries) }
 }
 
+fn retry_number(step: Step<Int>) -> Int? {
+  if step is :retried(_, number, _) | :retried_operation(_, _, number, _) { number } else { none }
+}
+
 // A fold that leads up to a retry has all the retries with lower numbers.
 fn expect_exact_folds(steps: [Step<Int>]) {
   for at, step in steps {
-    if step is :folded(gap) {
-      expect steps[at - 1] is :retried(_, number, _) and gap.retries == number - 1
-    }
+    if step is :folded(gap) { expect retry_number(steps[at - 1]) == gap.retries + 1 }
   }
 }
 
@@ -183,6 +214,9 @@ fn World.check(self) {
   for handle in @finished { expect @real.depth(handle) fails Finished {} }
   for at, task in @tasks {
     expect @real.depth(task.handle) == @model.tasks[at].stack.size
+    counts = @real.retry_counts(task.handle)
+    expect counts == @model.retry_counts(at)
+    expect [counts.unnamed] + counts.operations.map(open => open.count) == task.counts
     trace = @real.backtrace(task.handle)
     expect trace.own().stack.frames == @model.tasks[at].stack.reversed()
     expect mentioned(trace).all(number => task.related.has(number))
@@ -240,6 +274,30 @@ test "long runs agree with the plain version, whether or not they fill the budge
     var rng = random.new(seed)
     var world = World.new(Budget { fragments, frames: 2, short_chain: rng.below(12) })
     for _ in 0..210 { world.run(busy_action(edit rng, world.tasks.size)) }
+    world.finish_all()
+  }
+}
+
+// Most of the work is done by the newest task, so that inner chains are folded within outer ones.
+fn nested_action(edit rng: random.Rng, task_count: Int, names: Int) -> Action {
+  if task_count is not 1..=5 { return busy_action(edit rng, task_count) }
+  (newest, name) = (u8(task_count - 1), rng.below(names))
+  match rng.below(12) {
+    0..=1 => :open(newest, name)
+    2 => :close(newest, name)
+    3..=8 => :retry(newest, :timer, Caller.all[rng.below(2)])
+    else => busy_action(edit rng, task_count)
+  }
+}
+
+test "long runs of retries within retries agree with the plain version" (seed: u32) {
+  set_time_limit(120s)
+  for fragments in [1, 5, 20, 1000] {
+    var rng = random.new(seed)
+    var world = World.new(Budget { fragments, frames: 2, short_chain: rng.below(12) })
+    names = [2, 3, 12][rng.below(3)]
+    for name in 0..names { world.run(:open(0, name)) }
+    for _ in 0..210 { world.run(nested_action(edit rng, world.tasks.size, names)) }
     world.finish_all()
   }
 }
