@@ -80,6 +80,39 @@ fn supervised_retries(count: Int) {
   check(stitcher.fragment_count() == 4, "the supervised retries took more than four fragments")
 }
 
+// All 8 operations are open for the innermost retries. Every chain is retried `times` times, and
+// each of its failed attempts has a whole chain within it.
+fn fail_every_layer(edit stitcher: Stitcher<u32>, edit task: Task, depth: u32, times: Int) {
+  for _ in 0..times {
+    if depth < 8 {
+      stitcher.open_operation(task, depth)
+      fail_every_layer(edit stitcher, edit task, depth + 1, times)
+      stitcher.close_operation(task, depth)
+    }
+
+    task = hand_on(edit stitcher, task, is_retry: true)
+  }
+}
+
+fn nested_retries(times: Int) {
+  var stitcher = Stitcher<u32>.new(), task = stitcher.start(1), inner_each = 0
+  for depth in 1..=8 { inner_each += times.pow(depth) }
+  start = Clock.monotonic()
+  fail_every_layer(edit stitcher, edit task, 0, times)
+  report("nested retries", times * (inner_each + 1), start)
+
+  folded = times - 2
+  gap = Gap {
+    steps: folded * (inner_each + 1),
+    retries: folded,
+    inner_retries: folded * inner_each,
+  }
+
+  check(stitcher.backtrace(task).own().steps.has(:folded(gap)), "the outermost fold")
+  check(stitcher.retry_counts(task).unnamed == times, "the outermost count")
+  check(stitcher.fragment_count() == 1022, "the nested retries' fragments")
+}
+
 // A timer retries each payment once, and all of the attempts are unfinished at once.
 fn sweep(count: Int) {
   var stitcher = Stitcher<u32>.new(Budget { fragments: count }), attempts = List<Task>()
@@ -144,6 +177,7 @@ fn main() {
   payments(2_000_000)
   retries(5_000_000)
   supervised_retries(5_000_000)
+  nested_retries(6)
   sweep(1_000_000)
   runaway(10_000_000, Budget {}.fragments)
   runaway(10_000_000, 1_000_000)

@@ -47,6 +47,24 @@ fn work(edit stitcher: Stitcher<u32>, rounds: Int) {
   for task in [runaway, attempt, collector, supervisor] { stitcher.finish(task) }
 }
 
+// A payment is redelivered without end. Each delivery retries up to 8 operations, one within
+// another, and leaves a straggler that finishes without closing them.
+fn nested_work(edit stitcher: Stitcher<u32>, rounds: Int) {
+  var task = stitcher.start(1)
+  for round in 0..rounds {
+    for name in 0..=round % 8 {
+      stitcher.open_operation(task, u32(name))
+      task = hand_on(edit stitcher, task, is_retry: true)
+    }
+
+    stitcher.finish(stitcher.schedule(task, :callback))
+    stitcher.close_operation(task, 0)
+    task = hand_on(edit stitcher, task, is_retry: true)
+  }
+
+  stitcher.finish(task)
+}
+
 // Gives a task a stack of any depth, uses that in any way, and then finishes the task.
 fn recurse(edit stitcher: Stitcher<u32>, edit rng: random.Rng, task: Task, other: Task) {
   for frame in 0..rng.below(20_000) { stitcher.enter(task, u32(frame)) }
@@ -98,6 +116,8 @@ fn main() {
   // A leak of one byte a round would be twice the limit.
   work(edit stitcher, 2_000_000)
   check_growth("two million more rounds", since: full, limit: megabyte)
+  nested_work(edit stitcher, 2_000_000)
+  check_growth("retries within retries", since: full, limit: megabyte)
 
   // Only one stack is ever deep, and it needs at most 80 KB.
   deep_work(edit stitcher)
