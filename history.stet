@@ -13,7 +13,8 @@ part spec/journal, spec/references
 import ./backtrace { Stack, Via }
 import ./ages { Ages, Queued, Rank }
 import ./frames { Frames }
-import ./spec/truth { Event, Kind, Line, WholeStack }
+import ./spec/chains { is_nested, reached }
+import ./spec/truth { Event, Kind, Line, TrueRetry, WholeStack }
 
 pub type Capacity = Int where 1 <= it <= ages.max_capacity
 
@@ -50,6 +51,8 @@ internal fn Link.start(request: Int) -> Link {
 pub type Retry<Frame: Plain> {
   // It's none for a retry of the unnamed chain.
   pub readonly operation: Frame?,
+  // How many operations were open.
+  pub readonly level: ProofOnly<Int>,
   pub readonly via: Via,
   pub readonly number: Int,
   first_attempt: Link,
@@ -137,7 +140,9 @@ pub type History<Frame: Plain> {
   // Each stored fragment is true to what happened.
   claim @journal.lines.size == @next_serial
   claim every index, fragment in @fragments {
-    if fragment.is_stored() { @journal.has(fragment, @frames.stacks[index]) }
+    if fragment.is_stored() {
+      @journal.has(fragment, @frames.stacks[index]) and @journal.indexes[fragment.serial] == index
+    }
   }
   claim every method { @max_frames() == (old self).max_frames() }
 
@@ -191,7 +196,7 @@ internal fn History.add(edit self, parent: Link, cause: Cause<Frame>, stack: [Fr
   claim @is_settled() and @has_traded(old self, gained: result.id, lost: none)
   claim result.id.serial == old @next_serial and @next_serial == old @next_serial + 1
   claim @last_full == if (old self).size() == @capacity { old @next_serial } else { old @last_full }
-  claim identical(@journal, (old @journal).with_step(parent, cause, stack))
+  claim identical(@journal, (old @journal).with_step(parent, cause, stack, result.id.index))
     and @journal.is_true(result)
   claim @get(result.id) is some(added)
     and identical(added.parent, parent)
@@ -219,12 +224,13 @@ internal fn History.add_retry(
   edit self,
   parent: Link,
   operation: Frame?,
+  level: ProofOnly<Int>,
   via: Via,
   stack: [Frame],
   edit retries: Retries,
 ) -> Link {
   proved require @is_settled()
-  proved require @journal.allows_task(parent, retries) and @is_held(parent.id)
+  proved require @journal.allows_task(parent, level, retries) and @is_held(parent.id)
   claim @is_settled() and @has_traded(old self, gained: result.id, lost: none)
   claim result.id.serial == old @next_serial and @next_serial == old @next_serial + 1
   claim @last_full == old @last_full
@@ -232,9 +238,13 @@ internal fn History.add_retry(
   claim @journal.keeps(old @journal)
   claim identical(
     @journal.line(result),
-    (old @journal).line_after(parent, :retried(via, retries.count), stack),
+    (old @journal).line_after(
+      parent,
+      :retried(TrueRetry { operation, level, via, number: retries.count }),
+      stack,
+    ),
   )
-  claim @journal.allows_task(result, retries)
+  claim @journal.allows_task(result, level, retries)
   claim retries.count == old retries.count + 1
   claim @get(result.id) is some(added)
     and added.cause is :retried(made)
@@ -243,6 +253,7 @@ internal fn History.add_retry(
   @fold(retries.latest)
   retry = Retry {
     operation,
+    level,
     via,
     number: retries.count + 1,
     first_attempt: retries.first_attempt else parent,
@@ -265,7 +276,7 @@ fn History.fold(edit self, id: Id) {
   fragment = @get(id) else return
   :retried(retry) = fragment.cause else panic("only a retry is folded")
   proof if retry.first_attempt.id.serial >= @last_full {
-    first_attempt_is_stored(self, id, retry.first_attempt)
+    first_attempt_is_stored(self, id, retry.level, retry.first_attempt)
   }
 
   @retain(retry.first_attempt.id)
@@ -324,7 +335,10 @@ fn History.store(edit self, fragment: Fragment<Frame>, stack: [Frame]) -> u32 {
 
   claim @is_settled() and result < @fragments.size and identical(@fragments[result], fragment)
   claim @next_serial == old @next_serial + 1 and @last_full == old @last_full
-  claim identical(@journal, (old @journal).with_step(fragment.parent, fragment.cause, stack))
+  claim identical(
+    @journal,
+    (old @journal).with_step(fragment.parent, fragment.cause, stack, result),
+  )
   claim every id: Id {
     if @is_counted(id) {
       (old self).is_counted(id)
@@ -335,9 +349,9 @@ fn History.store(edit self, fragment: Fragment<Frame>, stack: [Frame]) -> u32 {
     }
   }
 
-  @journal = proof_only(@journal.with_step(fragment.parent, fragment.cause, stack))
   @next_serial += 1
   index = @vacant.pop() else u32(@fragments.size)
+  @journal = proof_only(@journal.with_step(fragment.parent, fragment.cause, stack, index))
   if index < @fragments.size { @fragments[index] = fragment } else { @fragments.push(fragment) }
   @ages.add(index, fragment.rank, proof_only(fragment.serial))
   @frames.capture(index, stack)

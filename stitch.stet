@@ -3,6 +3,7 @@
 part spec/walk
 
 import ./backtrace { Backtrace, Branch, Gap, Position, Stack, Step }
+import ./spec/chains
 import ./spec/faithful {
   Limits, Reading, Route, Source, is_faithful, is_listed, joins_earlier, shows_end, shows_steps,
 }
@@ -183,6 +184,7 @@ fn list_step<Frame: Plain>(
         inner_retries: link.length.retries - retry.number - fragment.parent.length.retries,
       }
 
+      proof chains.chain_is_whole(history.journal.line(link), retry.level)
       if gap.steps > 0 { steps.push(:folded(gap)) }
     }
     :joined(newest) => {

@@ -15,7 +15,7 @@ import ./history { History, Id, Link, Retries }
 import ./operations { Operation, close_within, max_open }
 import ./stitch { limits_of, stitch }
 import ./tasks { Tasks }
-import ./spec/truth { Truth, WholeStack }
+import ./spec/truth { TrueOperation, Truth, WholeStack }
 
 // A handle that can be copied and stored anywhere. Use it only with the stitcher that it came from.
 pub type Task = tasks.Task
@@ -78,8 +78,18 @@ pub type Stitcher<Frame: Plain> { tasks: Tasks<Frame, Past>, history: History<Fr
   }
   claim every task: Task {
     if @tasks.get(task) is some(entry) {
-      @history.journal.allows_task(entry.state.newest, entry.state.retries)
+      @history.journal.allows_task(entry.state.newest, entry.operations.size, entry.state.retries)
     }
+  }
+  claim every task: Task {
+    if @tasks.get(task) is some(entry) {
+      every level, open in entry.operations {
+        @history.journal.allows_task(entry.state.newest, level, open.outer)
+      }
+    }
+  }
+  claim every task: Task {
+    if @tasks.get(task) is some(entry) { entry.operations.size <= 8 }
   }
   claim every method { @history.capacity == old @history.capacity }
   claim every method { @history.max_frames() == (old @history).max_frames() }
@@ -195,7 +205,9 @@ pub fn Stitcher.schedule(edit self, task: Task, via: Via) -> Task fails Finished
     (old self).is_unused(result) and @changed_only(old self, [result])
   }
 
-  claim if succeeds { @has(result, Truth { line, retry_count: was.retry_count }) }
+  claim if succeeds {
+    @has(result, Truth { line, retry_count: was.retry_count, operations: was.operations })
+  }
 
   entry = @tasks.get(task) else fail Finished {}
   newest = @history.add(entry.state.newest, :scheduled(via), entry.stack)
@@ -209,18 +221,27 @@ pub fn Stitcher.schedule(edit self, task: Task, via: Via) -> Task fails Finished
 pub fn Stitcher.retry(edit self, task: Task, via: Via) -> Task fails Finished {
   spec was = (old self).truth(task)
   spec retry_count = was.retry_count + 1
-  spec line = was.then((old self).next_event(), :retried(via, retry_count), was.stack)
+  spec line = was.then((old self).next_event(), was.next_retry(via), was.stack)
 
   claim succeeds == (old self).is_unfinished(task)
   claim if succeeds {
     (old self).is_unused(result) and @changed_only(old self, [result])
   }
 
-  claim if succeeds { @has(result, Truth { line, retry_count }) }
+  claim if succeeds {
+    @has(result, Truth { line, retry_count, operations: was.operations })
+  }
 
   entry = @tasks.get(task) else fail Finished {}
   var retries = entry.state.retries
-  newest = @history.add_retry(entry.state.newest, entry.operation(), via, entry.stack, edit retries)
+  newest = @history.add_retry(
+    entry.state.newest,
+    entry.operation(),
+    proof_only(entry.operations.size),
+    via,
+    entry.stack,
+    edit retries,
+  )
   add_task(edit @tasks, Past { newest, retries }, caller: task)
 }
 
@@ -230,20 +251,29 @@ pub fn Stitcher.retry(edit self, task: Task, via: Via) -> Task fails Finished {
 pub fn Stitcher.retry_as_supervisor(edit self, task: Task, via: Via) -> Task fails Finished {
   spec was = (old self).truth(task)
   spec retry_count = was.retry_count + 1
-  spec line = was.then((old self).next_event(), :retried(via, retry_count), was.stack)
+  spec line = was.then((old self).next_event(), was.next_retry(via), was.stack)
 
   claim succeeds == (old self).is_unfinished(task)
   claim if succeeds {
     (old self).is_unused(result) and @changed_only(old self, [task, result])
   }
 
-  claim if succeeds { @has(result, Truth { line, retry_count }) }
+  claim if succeeds {
+    @has(result, Truth { line, retry_count, operations: was.operations })
+  }
+
   claim if succeeds { @has(task, Truth { ..was, line, retry_count }) }
 
   edit entry = @tasks.get(task) else fail Finished {}
   before = entry.state.newest
-  entry.state.newest =
-    @history.add_retry(before, entry.operation(), via, entry.stack, edit entry.state.retries)
+  entry.state.newest = @history.add_retry(
+    before,
+    entry.operation(),
+    proof_only(entry.operations.size),
+    via,
+    entry.stack,
+    edit entry.state.retries,
+  )
   @history.release(before.id)
 
   past = entry.state
@@ -273,6 +303,18 @@ pub fn Stitcher.begin_retries(edit self, task: Task) fails Finished {
 // open, as when a handler runs again, it keeps its count, and the operations within it are closed.
 pub fn Stitcher.open_operation<Frame: Plain + Equal>(edit self, task: Task, name: Frame)
     fails Finished | TooManyOperations {
+  spec was = (old self).truth(task)
+  spec found = was.operations.find_where(open => open.name == name)
+  spec opened = was.operations + [TrueOperation { name, outer_count: was.retry_count }]
+
+  claim (fails Finished) == not (old self).is_unfinished(task)
+  claim (fails TooManyOperations) == (found is none and was.operations.size == 8)
+  claim @changed_only(old self, [task]) and identical(@history, old @history)
+  claim if succeeds and found is some(at) { @has(task, was.closed_within(at + 1)) }
+  claim if succeeds and found is none {
+    @has(task, Truth { ..was, retry_count: 0, operations: opened })
+  }
+
   edit entry = @tasks.get(task) else fail Finished {}
   if entry.operations.find_where(open => open.name == name) is some(at) {
     return close_within(edit entry.operations, edit entry.state.retries, kept: at + 1)
@@ -286,6 +328,14 @@ pub fn Stitcher.open_operation<Frame: Plain + Equal>(edit self, task: Task, name
 // Closes the operation and any within it. The chain outside it goes on where it left off.
 pub fn Stitcher.close_operation<Frame: Plain + Equal>(edit self, task: Task, name: Frame)
     fails Finished | NotOpen {
+  spec was = (old self).truth(task)
+  spec found = was.operations.find_where(open => open.name == name)
+
+  claim (fails Finished) == not (old self).is_unfinished(task)
+  claim succeeds == (found is not none)
+  claim @changed_only(old self, [task]) and identical(@history, old @history)
+  claim if found is some(kept) { @has(task, was.closed_within(kept)) }
+
   edit entry = @tasks.get(task) else fail Finished {}
   at = entry.operations.find_where(open => open.name == name) else fail NotOpen {}
   close_within(edit entry.operations, edit entry.state.retries, kept: at)
@@ -293,6 +343,19 @@ pub fn Stitcher.close_operation<Frame: Plain + Equal>(edit self, task: Task, nam
 
 // The task's unnamed count, and that of each open operation. They're exact whatever has been cut.
 pub fn Stitcher.retry_counts(self, task: Task) -> Counts<Frame> fails Finished {
+  spec now = @truth(task)
+
+  claim succeeds == @is_unfinished(task)
+  claim if succeeds {
+    result.unnamed == now.count(0) and result.operations.size == now.operations.size
+  }
+
+  claim if succeeds {
+    every at, open in result.operations {
+      identical(open.name, now.operations[at].name) and open.count == now.count(at + 1)
+    }
+  }
+
   entry = @tasks.get(task) else fail Finished {}
   operations.counts(entry.operations, entry.state.retries)
 }

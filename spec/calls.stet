@@ -15,6 +15,10 @@ spec fn Stitcher.truth(self, task: Task) -> Truth<Frame> {
     line: @history.journal.line(entry.state.newest),
     stack: WholeStack { frames: entry.stack },
     retry_count: entry.state.retries.count,
+    operations: entry.operations.map(open => TrueOperation {
+      name: open.name,
+      outer_count: open.outer.count,
+    }),
   }
 }
 

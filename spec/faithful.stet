@@ -2,7 +2,7 @@
 // against, and it knows nothing of fragments. None of it is built.
 
 import ../backtrace { Backtrace, Branch, End, Gap, Position, Step }
-import ./truth { Line, WholeStack, shows_stack }
+import ./truth { Line, TrueRetry, WholeStack, shows_stack }
 
 // A fragment captures at most `max_frames`, and only an event with a number below `last_full` may
 // have been cut.
@@ -83,13 +83,33 @@ pub spec fn shows_steps<Frame: Plain>(
   limits: Limits,
 ) -> Bool {
   left.size == steps.size + 1
-    // A fold comes just before a retry that's listed, and has all the earlier retries of its chain.
+    // A fold comes just before a retry that's listed.
     and (every at, step in steps {
       if step is :folded(gap) {
-        at > 0 and steps[at - 1] is :retried(_, number, _) and gap.retries == number - 1
+        at > 0
+          and steps[at - 1] is :retried(_, _, _) | :retried_operation(_, _, _, _)
+          and left[at - 1] is :step(event)
+          and event.kind is :retried(retry)
+          and shows_fold(gap, retry, left[at], left[at + 1])
       }
     })
     and every at, step in steps { shows_step(step, left[at], left[at + 1], sources, limits) }
+}
+
+// A fold has all the earlier retries of its retry's chain, and all those of inner chains since its
+// first attempt. It hides no retry of an outer chain.
+pub spec fn shows_fold<Frame: Plain>(
+  gap: Gap,
+  retry: TrueRetry<Frame>,
+  line: Line<Frame>,
+  rest: Line<Frame>,
+) -> Bool {
+  level = retry.level
+  identical(rest, line.first_attempt(level))
+    and gap.retries == line.retries_at(level) - rest.retries_at(level) == retry.number - 1
+    and gap.retries > 0
+    and gap.inner_retries == line.retries_within(level) - rest.retries_within(level) >= 0
+    and line.retries_outside(level) == rest.retries_outside(level)
 }
 
 // The step shows all that `line` has beyond `rest`. That's one event, unless it's a fold.
@@ -106,21 +126,24 @@ pub spec fn shows_step<Frame: Plain>(
       and via == true_via
       and shows_stack(stack, event.stack, limits.max_frames)
       and identical(rest, event.before)
-    :retried(via, number, stack) => event.kind is :retried(true_via, true_number)
-      and via == true_via
-      and number == true_number
+    :retried(via, number, stack) | :retried_operation(_, via, number, stack) => event.kind
+        is :retried(retry)
+      and identical(
+        retry.operation,
+        if step is :retried_operation(name, _, _, _) { some(name) } else { none },
+      )
+      and via == retry.via
+      and number == retry.number
       and shows_stack(stack, event.stack, limits.max_frames)
       and identical(rest, event.before)
-    :retried_operation(_, _, _, _) => false
     :joined(number) => event.kind is :joined(arrived)
       and 0 < number < sources.size
       and identical(sources[number].line, arrived)
       and identical(sources[number].stack, event.stack)
       and identical(rest, event.before)
     :folded(gap) => line.continues(rest)
-      and identical(rest, line.first_attempt())
       and gap.steps == line.steps() - rest.steps() > 0
-      and gap.retries == line.retries() - rest.retries() > 0
+      and gap.retries + gap.inner_retries == line.retries() - rest.retries()
   }
 }
 
@@ -138,6 +161,7 @@ pub spec fn shows_end<Frame: Plain>(
       and 1 <= event.number < limits.last_full
       and gap.steps == rest.steps()
       and gap.retries == rest.retries()
+      and gap.inner_retries == 0
   }
 }
 

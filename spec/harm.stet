@@ -39,7 +39,11 @@ spec fn steps_in<Frame: Plain>(steps: [Step<Frame>]) -> Int {
 }
 
 spec fn retries_in<Frame: Plain>(steps: [Step<Frame>]) -> Int {
-  steps.sum(step => if step is :folded(gap) { gap.retries } else { Int(step is :retried(_, _, _)) })
+  steps.sum(step => match step {
+    :scheduled(_, _) | :joined(_) => 0
+    :retried(_, _, _) | :retried_operation(_, _, _, _) => 1
+    :folded(gap) => gap.retries + gap.inner_retries
+  })
 }
 
 pub proof fn does_no_harm<Frame: Plain>(

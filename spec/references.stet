@@ -39,17 +39,32 @@ pub spec fn History.has_same_steps(self, before: History<Frame>) -> Bool {
 }
 
 // A retry needn't count a reference to its first attempt, since its parent leads there.
-proof fn first_attempt_is_stored<Frame: Plain>(history: History<Frame>, id: Id, first: Link) {
-  require history.get(id) is not none, history.journal.first_attempt(id) == first
+proof fn first_attempt_is_stored<Frame: Plain>(
+  history: History<Frame>,
+  id: Id,
+  level: Int,
+  first: Link,
+) {
+  spec line = history.journal.line_at(id)
+
+  require history.get(id) is not none
+  require history.journal.has_chain(line, level, first, reached(line, level))
   require first.id.serial >= history.last_full
   decreases id.serial
+
   claim history.get(first.id) is not none
 
-  parent = history.fragments[id.index].parent
+  fragment = history.fragments[id.index]
+  parent = fragment.parent
+  if fragment.cause is :retried(retry) and retry.level > level {
+    chains.outer_chain_is_kept(line, retry.level, level)
+  }
+
+  if parent.id != first.id { chains.chain_is_whole(history.journal.line(parent), level) }
   prove history.fragments[id.index].links_to(parent.id) > 0
   prove history.is_counted(parent.id)
   prove history.get(parent.id) is not none
-  if parent != first { first_attempt_is_stored(history, parent.id, first) }
+  if parent.id != first.id { first_attempt_is_stored(history, parent.id, level, first) }
 }
 
 spec fn Fragment.is_stored(self) -> Bool { @serial != vacant_serial }
@@ -85,8 +100,13 @@ pub proof fn has_a_fragment<Frame: Plain>(history: History<Frame>) {
   claim any id: Id { history.get(id) is not none }
 
   if history.fragments.find_where(fragment => fragment.is_stored()) is some(index) {
-    prove history.get(Id { index: u32(index), serial: history.fragments[index].serial }) is not none
+    is_a_fragment(history, Id { index: u32(index), serial: history.fragments[index].serial })
   }
+}
+
+proof fn is_a_fragment<Frame: Plain>(history: History<Frame>, found: Id) {
+  require history.get(found) is not none
+  claim any id: Id { history.get(id) is not none }
 }
 
 // The link is true, and finds its fragment unless the budget has been full since that was added.

@@ -32,8 +32,11 @@ pub spec data Event<Frame: Plain> {
   before: Line<Frame>,
 }
 
-// A retry has its number, and a join has the line of the branch that arrived.
-pub spec type Kind<Frame: Plain> = scheduled(Via) | retried(Via, Int) | joined(Line<Frame>)
+// A join has the line of the branch that arrived.
+pub spec type Kind<Frame: Plain> = scheduled(Via) | retried(TrueRetry<Frame>) | joined(Line<Frame>)
+
+// Its level is how many operations were open, so an inner chain has a greater level than an outer.
+pub spec data TrueRetry<Frame: Plain> { operation: Frame?, level: Int, via: Via, number: Int }
 
 pub spec fn Line.request(self) -> Int {
   match self {
@@ -49,13 +52,34 @@ pub spec fn Line.steps(self) -> Int {
 }
 
 pub spec fn Line.retries(self) -> Int {
-  if self is :step(event) { event.before.retries() + Int(event.kind is :retried(_, _)) } else { 0 }
+  if self is :step(event) { event.before.retries() + Int(event.kind is :retried(_)) } else { 0 }
 }
 
-// The line as it was at the end of the first attempt, just before its latest retry number 1.
-pub spec fn Line.first_attempt(self) -> Line<Frame> {
+pub spec fn Line.retries_at(self, level: Int) -> Int {
+  :step(event) = self else return 0
+  event.before.retries_at(level) + Int(event.kind is :retried(retry) and retry.level == level)
+}
+
+pub spec fn Line.retries_outside(self, level: Int) -> Int {
+  :step(event) = self else return 0
+  event.before.retries_outside(level) + Int(event.kind is :retried(retry) and retry.level < level)
+}
+
+pub spec fn Line.retries_within(self, level: Int) -> Int {
+  claim @retries_outside(level) + @retries_at(level) + result == @retries()
+
+  :step(event) = self else return 0
+  event.before.retries_within(level) + Int(event.kind is :retried(retry) and retry.level > level)
+}
+
+// The line as it was at the end of the first attempt, just before this level's latest retry 1.
+pub spec fn Line.first_attempt(self, level: Int) -> Line<Frame> {
   :step(event) = self else return self
-  if event.kind is :retried(_, 1) { event.before } else { event.before.first_attempt() }
+  if event.kind is :retried(retry) and retry.level == level and retry.number == 1 {
+    event.before
+  } else {
+    event.before.first_attempt(level)
+  }
 }
 
 // It's `earlier`, with none or more steps after it.
@@ -65,12 +89,40 @@ pub spec fn Line.continues(self, earlier: Line<Frame>) -> Bool {
   identical(self, earlier) or (self is :step(event) and event.before.continues(earlier))
 }
 
-// All there is to know about an unfinished task. `retry_count` is the number of its latest retry,
-// or 0 if it has had none since `begin_retries`.
+// An open operation, and the count of the chain just outside it.
+pub spec data TrueOperation<Frame: Plain> { name: Frame, outer_count: Int }
+
+// All there is to know about an unfinished task. `retry_count` is the number of its innermost
+// chain's latest retry, or 0 if that has had none since it began. The outermost operation is first.
 pub spec data Truth<Frame: Plain> {
   line: Line<Frame>,
   stack: WholeStack<Frame> = WholeStack {},
   retry_count: Int = 0,
+  operations: List<TrueOperation<Frame>> = [],
+}
+
+// The unnamed chain is at level 0, and the outermost operation's is at level 1.
+pub spec fn Truth.count(self, level: Int) -> Int {
+  @operations.get(level)?.outer_count else @retry_count
+}
+
+// The task with all but this many of its outermost operations closed.
+pub spec fn Truth.closed_within(self, kept: Int) -> Truth<Frame> {
+  Truth {
+    ..self,
+    retry_count: @count(kept),
+    operations: @operations[..max(0, min(kept, @operations.size))],
+  }
+}
+
+// A task retries its innermost chain.
+pub spec fn Truth.next_retry(self, via: Via) -> Kind<Frame> {
+  :retried(TrueRetry {
+    operation: @operations.last()?.name,
+    level: @operations.size,
+    via,
+    number: @retry_count + 1,
+  })
 }
 
 // The task's line with one more event, which captured `stack`.

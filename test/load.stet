@@ -83,6 +83,8 @@ fn supervised_retries(count: Int) {
 // All 8 operations are open for the innermost retries. Every chain is retried `times` times, and
 // each of its failed attempts has a whole chain within it.
 fn fail_every_layer(edit stitcher: Stitcher<u32>, edit task: Task, depth: u32, times: Int) {
+  decreases 8 - Int(depth)
+
   for _ in 0..times {
     if depth < 8 {
       stitcher.open_operation(task, depth)
