@@ -2,7 +2,7 @@
 
 import ./backtrace { Via }
 import ./spec/harm { retries_shown }
-import ./stitcher { Stitcher, Task }
+import ./stitcher { Counts, NotOpen, Stitcher, Task }
 
 // A retry is never blamed on a bystander, such as its caller, or on work that a bystander schedules
 // afterward. Someone who reads their backtraces counts as many retries as there were before.
@@ -22,4 +22,42 @@ pub fn retry_blames_no_bystander(
   later = stitcher.schedule(bystander, later_via)
   (after, of_later) = (stitcher.backtrace(bystander), stitcher.backtrace(later))
   proof_only(retries_shown(before) == retries_shown(after) == retries_shown(of_later))
+}
+
+// Nothing that's done to an operation changes a count outside it. Someone who reads the counts
+// after each call finds the outer ones as they were, whether or not the operation was already open.
+pub fn operation_changes_no_outer_count(
+  edit stitcher: Stitcher<Int>,
+  task: Task,
+  name: Int,
+  via: Via,
+) -> ProofOnly<Bool> {
+  claim never (fails NotOpen)
+  claim if succeeds { result }
+
+  before = stitcher.retry_counts(task)
+  kept = before.operations.find_where(open => open.name == name) else before.operations.size
+  outside = Counts { unnamed: before.unnamed, operations: copy before.operations[..kept] }
+
+  stitcher.open_operation(task, name)
+  opened = stitcher.retry_counts(task)
+  attempt = stitcher.retry(task, via)
+  retried = stitcher.retry_counts(attempt)
+  _ = stitcher.retry_as_supervisor(attempt, via)
+  supervised = stitcher.retry_counts(attempt)
+  stitcher.begin_retries(attempt)
+  begun = stitcher.retry_counts(attempt)
+  stitcher.close_operation(attempt, name)
+  closed = stitcher.retry_counts(attempt)
+  proof_only(
+    is_within(opened, outside)
+      and is_within(retried, outside)
+      and is_within(supervised, outside)
+      and is_within(begun, outside)
+      and closed == outside
+  )
+}
+
+spec fn is_within(counts: Counts<Int>, outside: Counts<Int>) -> Bool {
+  counts.unnamed == outside.unnamed and outside.operations.is_prefix_of(counts.operations)
 }
