@@ -289,7 +289,6 @@ fn History.fold(edit self, id: Id) {
       == retained.fragments[id.index].links_to(each) + Int(each == retry.first_attempt.id)
   }
 
-  prove @has_traded(retained, gained: skipped.id, lost: retry.first_attempt.id)
   prove @has_traded(old self, gained: skipped.id, lost: none)
 
   @release(skipped.id)

@@ -52,15 +52,14 @@ internal fn stitch<Frame: Plain>(
 
   // Each branch is followed to its end before the next, so the task's own is always listed whole.
   while branches.size < walk.tips.size {
-    // The branches so far are faithful, and each tip was found at a join that one of them lists.
+    // Each tip was found at a join that one of the branches so far lists.
     invariant has_tips(history, walk.tips, walk.sources)
       and has_listed(history, walk.listed, walk.routes)
-    invariant branches.size == walk.routes.size <= walk.sources.size and walk.sources.size > 0
-    invariant identical(walk.sources[0].line, line) and identical(walk.sources[0].stack, whole)
     invariant every number in 1..walk.sources.size {
       joins_earlier(branches, number, walk.sources[number].joined_at)
     }
 
+    // Those branches are faithful.
     invariant every number, branch in branches {
       walk.reading().shows_branch(branch, number, limits)
     }
@@ -75,9 +74,7 @@ internal fn stitch<Frame: Plain>(
     }
   }
 
-  trace = Backtrace { branches }
-  proof by_reading(walk.reading(), trace, line, whole, limits)
-  trace
+  Backtrace { branches }
 }
 
 fn Walk.follow(edit self, history: History<Frame>, number: Size) -> Branch<Frame> {

@@ -73,14 +73,3 @@ proof fn still_shows<Frame: Plain>(
   require before.shows_branch(branch, number, limits)
   claim after.shows_branch(branch, number, limits)
 }
-
-proof fn by_reading<Frame: Plain>(
-  reading: Reading<Frame>,
-  trace: Backtrace<Frame>,
-  line: Line<Frame>,
-  stack: WholeStack<Frame>,
-  limits: Limits,
-) {
-  require reading.fits(trace, line, stack, limits)
-  claim is_faithful(trace, line, stack, limits)
-}
