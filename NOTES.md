@@ -1,7 +1,7 @@
 # Notes
 
 ## Open questions about the spec
-None.
+- **Should an inner chain outlast opening the operation outside it again?** It doesn't, since opening a name that's open closes those within it. So a handler that opens `route` and then `bank` on every attempt, and only ever retries `bank`, makes retry 1 of `bank` each time. Those are taken as separate chains, and not as the endless retries of rule 6, so they grow until they're cut, or until an outer chain folds their attempt. The alternative is to leave inner operations open until the outer one is retried.
 
 ## Rules that must always hold
 1. A task's backtrace shows the work that led to it, in order, including every branch that met at a join.
@@ -23,6 +23,3 @@ None.
 - The branch that joined last is listed first. A step that several branches share is listed once, and the others say where they continue.
 - A task's present stack is always shown whole.
 - Unwinding to a depth that the stack doesn't reach changes nothing.
-- A task has at most 8 operations open, one within another. Opening one that's already open keeps its count and closes those within it, even if 8 are open. Closing one closes those within it too.
-- A scheduled or retried task starts with its caller's open operations and counts, and a join passes none. Retries and `begin_retries` act on the innermost.
-- An operation that's closed and opened again begins a new chain, which isn't folded together with the earlier one.

@@ -61,7 +61,7 @@ pub data Budget {
   // fill more than half of the budget. That protects ordinary requests from a chain that never
   // ends, unless short branches keep joining it. It doesn't protect that chain's own first steps,
   // which go with a later one that's cut, unless another task shares them. Attempts between the
-  // first and the present one don't count.
+  // first and the present one don't count, at any depth.
   short_chain: Size = 64,
 }
 

@@ -279,3 +279,21 @@ test "a steady turnover of tasks with open operations doesn't allocate" {
     }
   ) == 0
 }
+
+// This shows a limit that README.md gives.
+test "an inner chain is counted and folded only if its attempts don't open the outer operation again" {
+  opens_outer = each(false, true)
+  var line = Line.new()
+  line.open(:route)
+  for _ in 0..100 {
+    if opens_outer { line.open(:route) }
+    line.open(:bank)
+    line.retry()
+  }
+
+  expect_counts(line.stitcher, line.task, 0, [
+    (:route, 0),
+    (:bank, if opens_outer { 1 } else { 100 }),
+  ])
+  expect line.stitcher.fragment_count() == if opens_outer { 100 } else { 2 }
+}
