@@ -1,49 +1,9 @@
 // Operations within one another, each with its own chain of retries.
 
 import sim
-import ../backtrace { Gap, Stack, Step, Via }
-import ../stitcher {
-  Budget, Counts, Finished, NotOpen, OperationCount, Stitcher, Task, TooManyOperations,
-}
-
-type Frame = route | bank | layer(Int)
-
-fn expect_counts(stitcher: Stitcher<Frame>, task: Task, unnamed: Int, named: [(Frame, Int)] = []) {
-  operations = named.map(((name, count)) => OperationCount { name, count })
-  expect stitcher.retry_counts(task) == Counts { unnamed, operations }
-}
-
-// A line of tasks, each of which finishes as soon as it has made the next.
-data Line { stitcher: Stitcher<Frame>, task: Task }
-
-fn Line.new(budget: Budget = Budget {}) -> Line {
-  var stitcher = Stitcher<Frame>.new(budget)
-  task = stitcher.start(1)
-  Line { stitcher, task }
-}
-
-fn Line.open(edit self, name: Frame) { @stitcher.open_operation(@task, name) }
-
-fn Line.close(edit self, name: Frame) { @stitcher.close_operation(@task, name) }
-
-fn Line.retry(edit self, times: Int = 1, via: Via = :timer) {
-  for _ in 0..times { @give_way(@stitcher.retry(@task, via)) }
-}
-
-fn Line.schedule(edit self) { @give_way(@stitcher.schedule(@task, :queue)) }
-
-fn Line.give_way(edit self, next: Task) { @stitcher.finish(replace(edit @task, next)) }
-
-fn Line.steps(self) -> List<Step<Frame>> { @stitcher.backtrace(@task).own().steps }
-
-fn Line.render(self) -> Text { @stitcher.backtrace(@task).render() }
-
-// These are retries by timer, from an empty stack.
-fn retried(number: Int) -> Step<Frame> { :retried(:timer, number, Stack { frames: [] }) }
-
-fn retried_bank(number: Int) -> Step<Frame> {
-  :retried_operation(:bank, :timer, number, Stack { frames: [] })
-}
+import ../backtrace { Gap }
+import ../stitcher { Budget, Finished, NotOpen, Stitcher, TooManyOperations }
+import ./helpers { Frame, Line, expect_counts, retried, retried_bank }
 
 // A queue redelivers a payment 1,000 times, and each delivery retries its call to the bank.
 fn redeliveries(budget: Budget) -> Line {
@@ -173,11 +133,6 @@ test "a supervisor retries its innermost operation" {
   line.supervise()
   expect_counts(line.stitcher, line.task, 2)
   expect line.steps() == [retried(2), retried_bank(2), retried_bank(1), retried(1)]
-}
-
-// The task stays, and its attempt finishes.
-fn Line.supervise(edit self) {
-  @stitcher.finish(@stitcher.retry_as_supervisor(@task, :timer))
 }
 
 test "a fold sums its inner retries over every depth" {
