@@ -46,6 +46,12 @@ internal fn Link.start(request: Int) -> Link {
   Link { id: no_fragment, request, length: Length { steps: 0, retries: 0 }, folded_steps: 0 }
 }
 
+pub const max_base = 1_000_000_000
+
+// The count that a chain began from, which is 0 unless it was set. It adds to the numbers of the
+// chain's retries, but stands for no steps, so a fold doesn't count it.
+pub type Base = u32 where it <= max_base
+
 // `first_attempt` is where the first attempt ended, which is the parent that folding will give this
 // retry. Until then it isn't counted as a reference, since the parent leads to it.
 pub type Retry<Frame: Plain> {
@@ -54,6 +60,7 @@ pub type Retry<Frame: Plain> {
   // How many operations were open.
   pub readonly level: ProofOnly<Int>,
   pub readonly via: Via,
+  pub readonly base: Base,
   pub readonly number: Int,
   first_attempt: Link,
 }
@@ -61,7 +68,12 @@ pub type Retry<Frame: Plain> {
 // One chain's retries that have led to a task. They're kept here, in the task, so that the count
 // and the first attempt are known even if every fragment is cut. Neither link is counted as a
 // reference.
-pub data Retries { count: Int = 0, latest: Id = no_fragment, first_attempt: Link? = none }
+pub data Retries {
+  base: Base = 0,
+  count: Int = 0,
+  latest: Id = no_fragment,
+  first_attempt: Link? = none,
+}
 
 // A join links to the history of the branch that arrived, and captures that branch's stack.
 pub type Cause<Frame: Plain> = scheduled(Via) | retried(Retry<Frame>) | joined(Link)
@@ -255,12 +267,19 @@ internal fn History.add_retry(
     operation,
     level,
     via,
+    base: retries.base,
     number: retries.count + 1,
     first_attempt: retries.first_attempt else parent,
   }
 
   link = @add(parent, :retried(retry), stack)
-  retries = Retries { count: retry.number, latest: link.id, first_attempt: retry.first_attempt }
+  retries = Retries {
+    ..retries,
+    count: retry.number,
+    latest: link.id,
+    first_attempt: retry.first_attempt,
+  }
+
   link
 }
 

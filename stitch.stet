@@ -175,10 +175,11 @@ fn list_step<Frame: Plain>(
       // The link knows how long the line really is, so whatever the parent lacks was folded. That
       // has all the earlier retries of this chain. Any others are inner ones, since an outer chain
       // can't be retried while this one is open.
+      earlier = retry.number - 1 - retry.base
       gap = Gap {
         steps: link.length.steps - 1 - fragment.parent.length.steps,
-        retries: retry.number - 1,
-        inner_retries: link.length.retries - retry.number - fragment.parent.length.retries,
+        retries: earlier,
+        inner_retries: link.length.retries - 1 - fragment.parent.length.retries - earlier,
       }
 
       proof chains.chain_is_whole(history.journal.line(link), retry.level)

@@ -11,7 +11,7 @@ part spec/calls
 import ./backtrace { Backtrace, Via }
 import ./spec/faithful { is_faithful }
 import ./spec/harm { adds_up, names_no_stranger }
-import ./history { History, Id, Link, Retries }
+import ./history { Base, History, Id, Link, Retries, max_base }
 import ./operations { Operation, close_within, max_open }
 import ./stitch { limits_of, stitch }
 import ./tasks { Tasks }
@@ -42,6 +42,15 @@ pub data NotOpen {}
 
 pub NotOpen is Shown {
   fn text(self) -> Text { "the task has no open operation with that name" }
+}
+
+// What `set_retry_count` fails with if its number is below 0 or above 1,000,000,000.
+pub data CountOutOfRange {}
+
+pub CountOutOfRange is Shown {
+  fn text(self) -> Text {
+    "a retry count can only be set from 0 to {max_base.with_commas()}"
+  }
 }
 
 // What `retry_counts` returns.
@@ -297,6 +306,16 @@ pub fn Stitcher.begin_retries(edit self, task: Task) fails Finished {
 
   edit entry = @tasks.get(task) else fail Finished {}
   entry.state.retries = Retries {}
+}
+
+// Goes on from a count that was kept elsewhere, such as in a redelivered message. If the task's
+// innermost chain already has that count, nothing changes, so a handler may call it on every
+// attempt. Otherwise it's like `begin_retries`, but the next retry is number `count + 1`.
+pub fn Stitcher.set_retry_count(edit self, task: Task, count: Int)
+    fails Finished | CountOutOfRange {
+  edit entry = @tasks.get(task) else fail Finished {}
+  base = Base.of(count) else fail CountOutOfRange {}
+  if count != entry.state.retries.count { entry.state.retries = Retries { base, count } }
 }
 
 // Makes `name` the task's innermost operation, with a chain of retries of its own. If it's already
