@@ -6,15 +6,19 @@ import ../stitcher { Budget, Counts, OperationCount }
 
 // Events are named by their place in `Model.events`.
 data Line { request: Int, last: Int? }
-data Retry { open: List<Int>, via: Via, previous: Int?, first_attempt: Line }
+
+// A chain is known by the count that it began from, until it has a retry.
+type Chain = begun(Int) | last_retry(Int)
+
+data Retry { open: List<Int>, via: Via, previous: Chain, first_attempt: Line }
 type Kind = scheduled(Via) | retried(Retry) | joined(Line)
 data Event { kind: Kind, before: Line, stack: List<Int>, is_folded: Bool = false }
 
-// `open` has the names of its operations. There's a last retry for the unnamed chain, and for each.
+// `open` has the names of its operations. `chains` has the unnamed one, and one for each of those.
 pub data ModelTask {
   line: Line,
   open: List<Int> = [],
-  last_retries: List<Int?> = [none],
+  chains: List<Chain> = [:begun(0)],
   stack: List<Int> = [],
 }
 
@@ -36,9 +40,9 @@ pub fn Model.schedule(edit self, task: Int, via: Via) {
 
 pub fn Model.retry(edit self, task: Int, via: Via) {
   open = @tasks[task].open
-  previous = @tasks[task].last_retries[open.size]
+  previous = @tasks[task].chains[open.size]
   var first_attempt = @tasks[task].line
-  if previous is some(id) and @events[id].kind is :retried(retry) {
+  if previous is :last_retry(id) and @events[id].kind is :retried(retry) {
     first_attempt = retry.first_attempt
     @events[id].is_folded = true
     @sweep()
@@ -47,7 +51,7 @@ pub fn Model.retry(edit self, task: Int, via: Via) {
   kind: Kind = :retried(Retry { open, via, previous, first_attempt })
   line = @record(kind, @tasks[task].line, @tasks[task].stack)
   var child = ModelTask { ..@tasks[task], line, stack: [] }
-  child.last_retries[open.size] = line.last
+  child.chains[open.size] = :last_retry(@events.size - 1)
   @tasks.push(child)
 }
 
@@ -56,14 +60,25 @@ pub fn Model.retry_as_supervisor(edit self, task: Int, via: Via) {
   @tasks[task] = ModelTask { ..@tasks[@tasks.size - 1], stack: @tasks[task].stack }
 }
 
-pub fn ModelTask.begin_retries(edit self) { @last_retries[@open.size] = none }
+pub fn ModelTask.begin_retries(edit self) { @chains[@open.size] = :begun(0) }
+
+// Returns false if it's refused.
+pub fn Model.set_retry_count(edit self, task: Int, count: Int) -> Bool {
+  if count < 0 or count > 1_000_000_000 { return false }
+  innermost = @tasks[task].open.size
+  if @count(@tasks[task].chains[innermost]) != count {
+    @tasks[task].chains[innermost] = :begun(count)
+  }
+
+  true
+}
 
 // Returns false if it's refused, as `close_operation` does.
 pub fn ModelTask.open_operation(edit self, name: Int) -> Bool {
   if not @open.has(name) {
     if @open.size == 8 { return false }
     @open.push(name)
-    @last_retries.push(none)
+    @chains.push(:begun(0))
   }
 
   while @open.last() != name { @close_innermost() }
@@ -78,12 +93,12 @@ pub fn ModelTask.close_operation(edit self, name: Int) -> Bool {
 
 fn ModelTask.close_innermost(edit self) {
   _ = @open.pop()
-  _ = @last_retries.pop()
+  _ = @chains.pop()
 }
 
 pub fn Model.retry_counts(self, task: Int) -> Counts<Int> {
-  ModelTask { open, last_retries, .. } = @tasks[task]
-  counts = last_retries.map(last => if last is some(id) { @retry_number(id) } else { 0 })
+  ModelTask { open, chains, .. } = @tasks[task]
+  counts = chains.map(chain => @count(chain))
   operations =
     List.filled_by(open.size, at => OperationCount { name: open[at], count: counts[at + 1] })
   Counts { unnamed: counts[0], operations }
@@ -165,14 +180,15 @@ fn Model.between(self, newest: Int?, end: Int?, chain: List<Int>? = none) -> Gap
   gap
 }
 
-fn Model.retry_number(self, id: Int) -> Int {
-  var number = 0, next: Int? = id
-  while next is some(at) and @events[at].kind is :retried(retry) {
-    number += 1
+fn Model.count(self, chain: Chain) -> Int {
+  var retries = 0, next = chain
+  while next is :last_retry(at) and @events[at].kind is :retried(retry) {
+    retries += 1
     next = retry.previous
   }
 
-  number
+  :begun(count) = next else panic("a chain has only retries")
+  count + retries
 }
 
 pub fn Model.backtrace(self, task: Int) -> Backtrace<Int> {
@@ -202,8 +218,8 @@ pub fn Model.backtrace(self, task: Int) -> Backtrace<Int> {
       match event.kind {
         :scheduled(via) => branch.steps.push(:scheduled(via, stack))
         :retried(retry) => branch.steps.push(match retry.open.last() {
-          some(name) => :retried_operation(name, retry.via, @retry_number(id), stack)
-          none => :retried(retry.via, @retry_number(id), stack)
+          some(name) => :retried_operation(name, retry.via, @count(:last_retry(id)), stack)
+          none => :retried(retry.via, @count(:last_retry(id)), stack)
         })
         :joined(other) => {
           branch.steps.push(:joined(tips.size))

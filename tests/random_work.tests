@@ -2,13 +2,19 @@
 
 import random
 import ../backtrace { Backtrace, Gap, Stack, Step, Via }
-import ../stitcher { Budget, EmptyStack, Finished, NotOpen, Stitcher, Task, TooManyOperations }
+import ../stitcher {
+  Budget, CountOutOfRange, EmptyStack, Finished, NotOpen, Stitcher, Task, TooManyOperations,
+}
 import ./model { Model }
 
 type Caller = ordinary | supervisor
 
 // There are a few more names than a task can have open.
 type Name = Int where 0 <= it < 12
+
+// A count is set to any number, or to one that's near the count that the task has.
+type NewCount = exactly(Int) | nearby(Offset)
+type Offset = Int where -2 <= it <= 2
 
 // Each u8 picks one of the unfinished tasks, or for `use_finished`, one of the others.
 type Action =
@@ -19,6 +25,7 @@ type Action =
   | schedule(u8, Via)
   | retry(u8, Via, Caller)
   | begin_retries(u8)
+  | set_count(u8, NewCount)
   | open(u8, Name)
   | close(u8, Name)
   | join(u8, u8)
@@ -28,8 +35,15 @@ type Action =
 
 // What really led to a task. It knows nothing of fragments, folds or budgets. Every frame and every
 // request has a different number, so one that's in the wrong backtrace can't pass for another. A
-// frame is related only once a step that led to the task has captured it.
-data Truth { handle: Task, related: Set<Int>, length: Gap, counts: List<Int> }
+// frame is related only once a step that led to the task has captured it. `bases` has each count
+// that a related chain began from.
+data Truth {
+  handle: Task,
+  related: Set<Int>,
+  length: Gap,
+  counts: List<Int>,
+  bases: Set<Int> = Set.of([0]),
+}
 
 data World {
   real: Stitcher<Int>,
@@ -109,6 +123,22 @@ fn World.apply(edit self, action: Action) {
       @model.tasks[at].begin_retries()
       @tasks[at].counts[@tasks[at].counts.size - 1] = 0
     }
+    :set_count(choice, new_count) => {
+      at = @pick(choice)
+      innermost = @tasks[at].counts.size - 1
+      count = match new_count {
+        :exactly(number) => number
+        :nearby(offset) => @tasks[at].counts[innermost] + offset
+      }
+
+      if @model.set_retry_count(at, count) {
+        @real.set_retry_count(@tasks[at].handle, count)
+        if count != @tasks[at].counts[innermost] { @tasks[at].bases.add(count) }
+        @tasks[at].counts[innermost] = count
+      } else {
+        expect @real.set_retry_count(@tasks[at].handle, count) fails CountOutOfRange {}
+      }
+    }
     :open(choice, name) => {
       at = @pick(choice)
       if @model.tasks[at].open_operation(name) {
@@ -134,6 +164,7 @@ fn World.apply(edit self, action: Action) {
       @model.join(branch, into)
       @tasks[into].related = @tasks[into].related.union(@tasks[branch].related)
       @tasks[into].related.extend(@model.tasks[branch].stack)
+      @tasks[into].bases = @tasks[into].bases.union(@tasks[branch].bases)
       @tasks[into].length.steps += 1
     }
     :finish(choice) => {
@@ -159,6 +190,7 @@ fn World.expect_refused(edit self, finished: Task, unfinished: Task) {
   expect @real.retry(finished, :timer) fails Finished {}
   expect @real.retry_as_supervisor(finished, :timer) fails Finished {}
   expect @real.begin_retries(finished) fails Finished {}
+  expect @real.set_retry_count(finished, @next_number) fails Finished {}
   expect @real.open_operation(finished, 0) fails Finished {}
   expect @real.close_operation(finished, 0) fails Finished {}
   expect @real.retry_counts(finished) fails Finished {}
@@ -200,10 +232,12 @@ fn retry_number(step: Step<Int>) -> Int? {
   if step is :retried(_, number, _) | :retried_operation(_, _, number, _) { number } else { none }
 }
 
-// A fold that leads up to a retry has all the retries with lower numbers.
-fn expect_exact_folds(steps: [Step<Int>]) {
+// A fold that leads up to a retry has all the retries with lower numbers, down to its chain's base.
+fn expect_exact_folds(steps: [Step<Int>], bases: Set<Int>) {
   for at, step in steps {
-    if step is :folded(gap) { expect retry_number(steps[at - 1]) == gap.retries + 1 }
+    if step is :folded(gap) {
+      expect retry_number(steps[at - 1]) is some(number) and bases.has(number - 1 - gap.retries)
+    }
   }
 }
 
@@ -221,7 +255,7 @@ fn World.check(self) {
     expect trace.own().stack.frames == @model.tasks[at].stack.reversed()
     expect mentioned(trace).all(number => task.related.has(number))
     expect accounted_for(trace) == task.length
-    for branch in trace.branches { expect_exact_folds(branch.steps) }
+    for branch in trace.branches { expect_exact_folds(branch.steps, task.bases) }
     expect trace == @model.backtrace(at)
   }
 }
@@ -298,6 +332,28 @@ test "long runs of retries within retries agree with the plain version" (seed: u
     names = [2, 3, 12][rng.below(3)]
     for name in 0..names { world.run(:open(0, name)) }
     for _ in 0..210 { world.run(nested_action(edit rng, world.tasks.size, names)) }
+    world.finish_all()
+  }
+}
+
+// Half of the counts that are set are the ones that the tasks have, so that chains still grow long.
+fn redelivered_action(edit rng: random.Rng, task_count: Int) -> Action {
+  if task_count == 0 or rng.below(5) > 0 { return nested_action(edit rng, task_count, names: 3) }
+  task = u8(if rng.below(3) > 0 { task_count - 1 } else { rng.below(8) })
+  :set_count(task, match rng.below(8) {
+    0 => :exactly(rng.below(100))
+    1 => :exactly([-1, 0, 999_999_999, 1_000_000_000, 1_000_000_001][rng.below(5)])
+    2..=3 => :nearby(rng.below(5) - 2)
+    else => :nearby(0)
+  })
+}
+
+test "long runs that set their counts agree with the plain version" (seed: u32) {
+  set_time_limit(120s)
+  for fragments in [1, 5, 20, 1000] {
+    var rng = random.new(seed)
+    var world = World.new(Budget { fragments, frames: 2, short_chain: rng.below(12) })
+    for _ in 0..210 { world.run(redelivered_action(edit rng, world.tasks.size)) }
     world.finish_all()
   }
 }
