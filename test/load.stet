@@ -80,6 +80,23 @@ fn supervised_retries(count: Int) {
   check(stitcher.fragment_count() == 4, "the supervised retries took more than four fragments")
 }
 
+// Every attempt sets the count that its message carries, and the last sets the highest that it may.
+fn redeliveries(count: Int) {
+  var stitcher = Stitcher<u32>.new(), task = stitcher.start(1)
+  start = Clock.monotonic()
+  for carried in 1_000_000_001 - count..=1_000_000_000 {
+    stitcher.set_retry_count(task, carried)
+    task = hand_on(edit stitcher, task, is_retry: true)
+  }
+
+  report("redeliveries", count, start)
+
+  steps = stitcher.backtrace(task).own().steps
+  check(steps[0] is :retried(_, 1_000_000_001, _), "the count that was carried")
+  check(steps[2] == :folded(Gap { steps: count - 2, retries: count - 2 }), "the redeliveries' fold")
+  check(stitcher.fragment_count() == 2, "the redeliveries took more than two fragments")
+}
+
 // All 8 operations are open for the innermost retries. Every chain is retried `times` times, and
 // each of its failed attempts has a whole chain within it.
 fn fail_every_layer(edit stitcher: Stitcher<u32>, edit task: Task, depth: u32, times: Int) {
@@ -179,6 +196,7 @@ fn main() {
   payments(2_000_000)
   retries(5_000_000)
   supervised_retries(5_000_000)
+  redeliveries(10_000_000)
   nested_retries(6)
   sweep(1_000_000)
   runaway(10_000_000, Budget {}.fragments)
