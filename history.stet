@@ -252,12 +252,12 @@ internal fn History.add_retry(
     @journal.line(result),
     (old @journal).line_after(
       parent,
-      :retried(TrueRetry { operation, level, via, number: retries.count }),
+      :retried(TrueRetry { operation, level, via, base: retries.base, number: retries.count }),
       stack,
     ),
   )
   claim @journal.allows_task(result, level, retries)
-  claim retries.count == old retries.count + 1
+  claim retries.count == old retries.count + 1 and retries.base == old retries.base
   claim @get(result.id) is some(added)
     and added.cause is :retried(made)
     and made.number == retries.count

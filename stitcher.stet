@@ -15,7 +15,7 @@ import ./history { Base, History, Id, Link, Retries, max_base }
 import ./operations { Operation, close_within, max_open }
 import ./stitch { limits_of, stitch }
 import ./tasks { Tasks }
-import ./spec/truth { TrueOperation, Truth, WholeStack }
+import ./spec/truth { TrueChain, TrueOperation, Truth, WholeStack }
 
 // A handle that can be copied and stored anywhere. Use it only with the stitcher that it came from.
 pub type Task = tasks.Task
@@ -215,7 +215,7 @@ pub fn Stitcher.schedule(edit self, task: Task, via: Via) -> Task fails Finished
   }
 
   claim if succeeds {
-    @has(result, Truth { line, retry_count: was.retry_count, operations: was.operations })
+    @has(result, Truth { line, chain: was.chain, operations: was.operations })
   }
 
   entry = @tasks.get(task) else fail Finished {}
@@ -229,7 +229,7 @@ pub fn Stitcher.schedule(edit self, task: Task, via: Via) -> Task fails Finished
 // a retry of the innermost open operation, or of the unnamed chain if there's none.
 pub fn Stitcher.retry(edit self, task: Task, via: Via) -> Task fails Finished {
   spec was = (old self).truth(task)
-  spec retry_count = was.retry_count + 1
+  spec chain = TrueChain { ..was.chain, count: was.chain.count + 1 }
   spec line = was.then((old self).next_event(), was.next_retry(via), was.stack)
 
   claim succeeds == (old self).is_unfinished(task)
@@ -238,7 +238,7 @@ pub fn Stitcher.retry(edit self, task: Task, via: Via) -> Task fails Finished {
   }
 
   claim if succeeds {
-    @has(result, Truth { line, retry_count, operations: was.operations })
+    @has(result, Truth { line, chain, operations: was.operations })
   }
 
   entry = @tasks.get(task) else fail Finished {}
@@ -259,7 +259,7 @@ pub fn Stitcher.retry(edit self, task: Task, via: Via) -> Task fails Finished {
 // Otherwise it would never get past retry 1. So use a task that serves only this operation.
 pub fn Stitcher.retry_as_supervisor(edit self, task: Task, via: Via) -> Task fails Finished {
   spec was = (old self).truth(task)
-  spec retry_count = was.retry_count + 1
+  spec chain = TrueChain { ..was.chain, count: was.chain.count + 1 }
   spec line = was.then((old self).next_event(), was.next_retry(via), was.stack)
 
   claim succeeds == (old self).is_unfinished(task)
@@ -268,10 +268,10 @@ pub fn Stitcher.retry_as_supervisor(edit self, task: Task, via: Via) -> Task fai
   }
 
   claim if succeeds {
-    @has(result, Truth { line, retry_count, operations: was.operations })
+    @has(result, Truth { line, chain, operations: was.operations })
   }
 
-  claim if succeeds { @has(task, Truth { ..was, line, retry_count }) }
+  claim if succeeds { @has(task, Truth { ..was, line, chain }) }
 
   edit entry = @tasks.get(task) else fail Finished {}
   before = entry.state.newest
@@ -302,7 +302,7 @@ pub fn Stitcher.begin_retries(edit self, task: Task) fails Finished {
 
   claim succeeds == (old self).is_unfinished(task)
   claim @changed_only(old self, [task])
-  claim if succeeds { @has(task, Truth { ..was, retry_count: 0 }) }
+  claim if succeeds { @has(task, Truth { ..was, chain: TrueChain {} }) }
 
   edit entry = @tasks.get(task) else fail Finished {}
   entry.state.retries = Retries {}
@@ -313,6 +313,17 @@ pub fn Stitcher.begin_retries(edit self, task: Task) fails Finished {
 // attempt. Otherwise it's like `begin_retries`, but the next retry is number `count + 1`.
 pub fn Stitcher.set_retry_count(edit self, task: Task, count: Int)
     fails Finished | CountOutOfRange {
+  spec was = (old self).truth(task)
+
+  claim (fails Finished) == not (old self).is_unfinished(task)
+  claim succeeds == ((old self).is_unfinished(task) and 0 <= count <= 1_000_000_000)
+  claim never panics
+  claim @changed_only(old self, [task]) and identical(@history, old @history)
+  claim if count == was.chain.count { identical(self, old self) }
+  claim if succeeds and count != was.chain.count {
+    @has(task, Truth { ..was, chain: TrueChain { base: count, count } })
+  }
+
   edit entry = @tasks.get(task) else fail Finished {}
   base = Base.of(count) else fail CountOutOfRange {}
   if count != entry.state.retries.count { entry.state.retries = Retries { base, count } }
@@ -324,14 +335,14 @@ pub fn Stitcher.open_operation<Frame: Plain + Equal>(edit self, task: Task, name
     fails Finished | TooManyOperations {
   spec was = (old self).truth(task)
   spec found = was.operations.find_where(open => open.name == name)
-  spec opened = was.operations + [TrueOperation { name, outer_count: was.retry_count }]
+  spec opened = was.operations + [TrueOperation { name, outer: was.chain }]
 
   claim (fails Finished) == not (old self).is_unfinished(task)
   claim (fails TooManyOperations) == (found is none and was.operations.size == 8)
   claim @changed_only(old self, [task]) and identical(@history, old @history)
   claim if succeeds and found is some(at) { @has(task, was.closed_within(at + 1)) }
   claim if succeeds and found is none {
-    @has(task, Truth { ..was, retry_count: 0, operations: opened })
+    @has(task, Truth { ..was, chain: TrueChain {}, operations: opened })
   }
 
   edit entry = @tasks.get(task) else fail Finished {}
@@ -366,12 +377,12 @@ pub fn Stitcher.retry_counts(self, task: Task) -> Counts<Frame> fails Finished {
 
   claim succeeds == @is_unfinished(task)
   claim if succeeds {
-    result.unnamed == now.count(0) and result.operations.size == now.operations.size
+    result.unnamed == now.chain_at(0).count and result.operations.size == now.operations.size
   }
 
   claim if succeeds {
     every at, open in result.operations {
-      identical(open.name, now.operations[at].name) and open.count == now.count(at + 1)
+      identical(open.name, now.operations[at].name) and open.count == now.chain_at(at + 1).count
     }
   }
 

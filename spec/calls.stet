@@ -14,12 +14,16 @@ spec fn Stitcher.truth(self, task: Task) -> Truth<Frame> {
   Truth {
     line: @history.journal.line(entry.state.newest),
     stack: WholeStack { frames: entry.stack },
-    retry_count: entry.state.retries.count,
+    chain: true_chain(entry.state.retries),
     operations: entry.operations.map(open => TrueOperation {
       name: open.name,
-      outer_count: open.outer.count,
+      outer: true_chain(open.outer),
     }),
   }
+}
+
+spec fn true_chain(retries: Retries) -> TrueChain {
+  TrueChain { base: retries.base, count: retries.count }
 }
 
 // The number that the next event will have.

@@ -7,11 +7,11 @@ pub spec fn newest<Frame: Plain>(line: Line<Frame>) -> Int {
   if line is :step(event) { event.number } else { 0 }
 }
 
-// The number of the latest retry at this level, or 0 if an outer chain has been retried since.
+// The place of the latest retry at this level, or 0 if an outer chain has been retried since.
 pub spec fn reached<Frame: Plain>(line: Line<Frame>, level: Int) -> Int {
   :step(event) = line else return 0
   if event.kind is :retried(retry) and retry.level <= level {
-    if retry.level == level { retry.number } else { 0 }
+    if retry.level == level { retry.place() } else { 0 }
   } else {
     reached(event.before, level)
   }
@@ -23,7 +23,7 @@ pub spec fn is_nested<Frame: Plain>(line: Line<Frame>) -> Bool {
   is_nested(event.before)
     and newest(event.before) < event.number
     and if event.kind is :retried(retry) {
-      retry.number == 1 or retry.number - 1 == reached(event.before, retry.level) > 0
+      retry.place() == 1 or retry.place() - 1 == reached(event.before, retry.level) > 0
     }
 }
 

@@ -106,7 +106,7 @@ pub spec fn shows_fold<Frame: Plain>(
 ) -> Bool {
   level = retry.level
   identical(rest, line.first_attempt(level))
-    and gap.retries == line.retries_at(level) - rest.retries_at(level) == retry.number - 1
+    and gap.retries == line.retries_at(level) - rest.retries_at(level) == retry.place() - 1
     and gap.retries > 0
     and gap.inner_retries == line.retries_within(level) - rest.retries_within(level) >= 0
     and line.retries_outside(level) == rest.retries_outside(level)

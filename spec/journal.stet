@@ -50,6 +50,7 @@ pub spec fn Journal.kind(self, cause: Cause<Frame>) -> Kind<Frame> {
       operation: retry.operation,
       level: retry.level,
       via: retry.via,
+      base: retry.base,
       number: retry.number,
     })
     :joined(branch) => :joined(@line(branch))
@@ -60,8 +61,8 @@ pub spec fn Journal.kind(self, cause: Cause<Frame>) -> Kind<Frame> {
 pub spec fn Journal.allows(self, parent: Link, cause: Cause<Frame>) -> Bool {
   @is_true(parent) and match cause {
     :scheduled(_) => true
-    :retried(retry) => (retry.number == 1 and retry.first_attempt == parent)
-      or @has_chain(@line(parent), retry.level, retry.first_attempt, retry.number - 1)
+    :retried(retry) => (retry.number - retry.base == 1 and retry.first_attempt == parent)
+      or @has_chain(@line(parent), retry.level, retry.first_attempt, retry.number - retry.base - 1)
     :joined(branch) => @is_true(branch)
   }
 }
@@ -83,9 +84,9 @@ pub spec fn Journal.has_chain(
 pub spec fn Journal.allows_task(self, newest: Link, level: Int, retries: Retries) -> Bool {
   @is_true(newest)
     and if retries.first_attempt is some(first) {
-      @has_chain(@line(newest), level, first, retries.count)
+      @has_chain(@line(newest), level, first, retries.count - retries.base)
     } else {
-      retries.count == 0
+      retries.count == retries.base
     }
 }
 
@@ -140,7 +141,12 @@ spec fn Journal.has(self, fragment: Fragment<Frame>, stack: WholeStack<Frame>) -
     and match fragment.cause {
       :scheduled(_) => true
       :retried(retry) => retry.first_attempt.id.serial < fragment.serial
-        and @has_chain(@lines[fragment.serial], retry.level, retry.first_attempt, retry.number)
+        and @has_chain(
+          @lines[fragment.serial],
+          retry.level,
+          retry.first_attempt,
+          retry.number - retry.base,
+        )
       :joined(branch) => @is_true(branch)
     }
 }

@@ -36,7 +36,17 @@ pub spec data Event<Frame: Plain> {
 pub spec type Kind<Frame: Plain> = scheduled(Via) | retried(TrueRetry<Frame>) | joined(Line<Frame>)
 
 // Its level is how many operations were open, so an inner chain has a greater level than an outer.
-pub spec data TrueRetry<Frame: Plain> { operation: Frame?, level: Int, via: Via, number: Int }
+// `base` is the count that its chain began from.
+pub spec data TrueRetry<Frame: Plain> {
+  operation: Frame?,
+  level: Int,
+  via: Via,
+  base: Int,
+  number: Int,
+}
+
+// A chain's first retry has place 1, whatever its number is.
+pub spec fn TrueRetry.place(self) -> Int { @number - @base }
 
 pub spec fn Line.request(self) -> Int {
   match self {
@@ -72,10 +82,10 @@ pub spec fn Line.retries_within(self, level: Int) -> Int {
   event.before.retries_within(level) + Int(event.kind is :retried(retry) and retry.level > level)
 }
 
-// The line as it was at the end of the first attempt, just before this level's latest retry 1.
+// The line as it was at the end of the first attempt, just before this level's latest chain.
 pub spec fn Line.first_attempt(self, level: Int) -> Line<Frame> {
   :step(event) = self else return self
-  if event.kind is :retried(retry) and retry.level == level and retry.number == 1 {
+  if event.kind is :retried(retry) and retry.level == level and retry.place() == 1 {
     event.before
   } else {
     event.before.first_attempt(level)
@@ -89,28 +99,31 @@ pub spec fn Line.continues(self, earlier: Line<Frame>) -> Bool {
   identical(self, earlier) or (self is :step(event) and event.before.continues(earlier))
 }
 
-// An open operation, and the count of the chain just outside it.
-pub spec data TrueOperation<Frame: Plain> { name: Frame, outer_count: Int }
+// A chain's count is the number of its latest retry, or its base if it has had none.
+pub spec data TrueChain { base: Int = 0, count: Int = 0 }
 
-// All there is to know about an unfinished task. `retry_count` is the number of its innermost
-// chain's latest retry, or 0 if that has had none since it began. The outermost operation is first.
+// An open operation, and the chain just outside it.
+pub spec data TrueOperation<Frame: Plain> { name: Frame, outer: TrueChain }
+
+// All there is to know about an unfinished task. `chain` is its innermost, and the outermost
+// operation is first.
 pub spec data Truth<Frame: Plain> {
   line: Line<Frame>,
   stack: WholeStack<Frame> = WholeStack {},
-  retry_count: Int = 0,
+  chain: TrueChain = TrueChain {},
   operations: List<TrueOperation<Frame>> = [],
 }
 
 // The unnamed chain is at level 0, and the outermost operation's is at level 1.
-pub spec fn Truth.count(self, level: Int) -> Int {
-  @operations.get(level)?.outer_count else @retry_count
+pub spec fn Truth.chain_at(self, level: Int) -> TrueChain {
+  @operations.get(level)?.outer else @chain
 }
 
 // The task with all but this many of its outermost operations closed.
 pub spec fn Truth.closed_within(self, kept: Int) -> Truth<Frame> {
   Truth {
     ..self,
-    retry_count: @count(kept),
+    chain: @chain_at(kept),
     operations: @operations[..max(0, min(kept, @operations.size))],
   }
 }
@@ -121,7 +134,8 @@ pub spec fn Truth.next_retry(self, via: Via) -> Kind<Frame> {
     operation: @operations.last()?.name,
     level: @operations.size,
     via,
-    number: @retry_count + 1,
+    base: @chain.base,
+    number: @chain.count + 1,
   })
 }
 
