@@ -58,6 +58,43 @@ pub fn operation_changes_no_outer_count(
   )
 }
 
+// Setting a count changes only that count. Someone who reads the counts finds the task's outer
+// ones, and all of a bystander's, as they were.
+pub fn set_count_changes_no_other(
+  edit stitcher: Stitcher<Int>,
+  task: Task,
+  bystander: Task,
+  count: Int,
+) -> Bool {
+  claim if succeeds { result }
+
+  var expected = stitcher.retry_counts(task)
+  depth = expected.operations.size
+  if depth == 0 { expected.unnamed = count } else { expected.operations[depth - 1].count = count }
+  before = stitcher.retry_counts(bystander)
+
+  stitcher.set_retry_count(task, count)
+  (own, after) = (stitcher.retry_counts(task), stitcher.retry_counts(bystander))
+  own == expected and (bystander == task or after == before)
+}
+
+// A number from outside never makes a backtrace show retries that weren't recorded, or lose any
+// that were. Someone who reads the next attempt's backtrace counts just one more.
+pub fn set_count_invents_no_retries(
+  edit stitcher: Stitcher<Int>,
+  task: Task,
+  count: Int,
+  via: Via,
+) -> ProofOnly<Bool> {
+  claim if succeeds { result }
+
+  before = stitcher.backtrace(task)
+  stitcher.set_retry_count(task, count)
+  attempt = stitcher.retry(task, via)
+  (after, of_attempt) = (stitcher.backtrace(task), stitcher.backtrace(attempt))
+  proof_only(retries_shown(before) == retries_shown(after) == retries_shown(of_attempt) - 1)
+}
+
 spec fn is_within(counts: Counts<Int>, outside: Counts<Int>) -> Bool {
   counts.unnamed == outside.unnamed and outside.operations.is_prefix_of(counts.operations)
 }
