@@ -53,6 +53,7 @@ Tasks have no machine stack here, so your program reports its calls with `enter`
 | `retry(task, via)` | The same, for work that's tried again. Its number is one more than the task's count. The task keeps the history and the count that it had. |
 | `retry_as_supervisor(task, via)` | The same, but the retry also enters the task's own history, and raises its count. |
 | `begin_retries(task)` | Starts a new count. Call it when a task moves on to another operation that may be retried, or all the retries in its line are counted and folded as one chain. |
+| `set_retry_count(task, count)` | Goes on from a count that was kept elsewhere, such as in a redelivered message. The next retry is one more. |
 | `open_operation(task, name)`, `close_operation(task, name)` | Open and close an operation that has a chain of retries of its own, within the present one. The name is a frame. |
 | `retry_counts(task)` | Returns the `unnamed` count, and the `name` and `count` of each of the open `operations`, outermost first. They're exact whatever has been cut. |
 | `join(branch, into: task)` | Adds a branch's stack and history to the task that waited for it. |
@@ -60,7 +61,7 @@ Tasks have no machine stack here, so your program reports its calls with `enter`
 | `backtrace(task)` | Returns the logical backtrace as data (backtrace.stet), which `render()` turns into text. |
 | `unfinished()`, `fragment_count()` | Return the running and waiting tasks, and how much of the budget is in use. |
 
-A call that's given a finished task fails with `Finished`, and a `leave` too many fails with `EmptyStack`. Opening a ninth operation fails with `TooManyOperations`, and closing one that isn't open fails with `NotOpen`. A task is a plain handle, to be used only with the stitcher that made it. That isn't checked, so another stitcher may take it for one of its own, and answer with a stranger's history.
+A call that's given a finished task fails with `Finished`, and a `leave` too many fails with `EmptyStack`. Opening a ninth operation fails with `TooManyOperations`, and closing one that isn't open fails with `NotOpen`. Setting an unfinished task's count below 0 or above 1,000,000,000 fails with `CountOutOfRange`. A task is a plain handle, to be used only with the stitcher that made it. That isn't checked, so another stitcher may take it for one of its own, and answer with a stranger's history.
 
 ### Which call to use where
 A retry is whatever your program reports as one. An endless chain of `schedule` calls is cut, and not folded.
@@ -114,11 +115,45 @@ request 4711
   start of the request
 ```
 
-Both kinds of retry, and `begin_retries`, act on the innermost open operation, or on the unnamed chain if there's none. A task may have 8 open. One that's scheduled or retried starts with its caller's operations and counts, which are then its own, and a join passes none. Opening and closing record no step and leave the stack alone, and `leave` and `unwind` close nothing.
+Both kinds of retry, `begin_retries` and `set_retry_count` act on the innermost open operation, or on the unnamed chain if there's none. A task may have 8 open. One that's scheduled or retried starts with its caller's operations and counts, which are then its own, and a join passes none. Opening and closing record no step and leave the stack alone, and `leave` and `unwind` close nothing.
 
 - **Closing an operation closes any within it,** since a failure may have skipped those. Their counts end, and the chain outside goes on where it left off.
 - **Operations within one another need different names.** Opening a name that's already open keeps its count, and closes the operations within it. That lets a handler open its operation on every attempt.
-- **In an attempt of an inner operation, don't open the outer one again,** unless you're done with the inner one. That closes it, so its next retry is number 1 of a new chain. Separate chains aren't folded together, so an endless run of them within one attempt grows until it's cut.
+- **In an attempt of an inner operation, don't open the outer one again,** unless you're done with the inner one. That closes it, so its next retry is number 1 of a new chain. Separate chains aren't folded together, however they began, so an endless run of them within one attempt grows until it's cut. A handler can read the counts to see whether the outer operation is already open, as in `stitcher.retry_counts(task).operations.any(open => open.name == :route)`.
+
+### Going on from a message's count
+A payment that's redelivered after a restart begins as a new task. Give it the count that its message carries, and its retries' numbers will agree with the queue's log.
+
+```stet
+import local/stitcher { Stitcher }
+
+fn main() {
+  var stitcher = Stitcher<Int>.new()
+  var task = stitcher.start(4711)
+
+  for carried in 41..46 {
+    stitcher.set_retry_count(task, carried)
+    redelivery = stitcher.retry(task, :queue)
+    stitcher.finish(task)
+    task = redelivery
+  }
+
+  Console.print(stitcher.backtrace(task).render())
+}
+```
+```text
+request 4711
+  #0 retry 46 by queue
+  #1 retry 45 by queue
+  #2 ... folded: 3 retries in 3 steps
+  start of the request
+```
+
+It sets the count of the innermost open operation, or the unnamed one if there's none, and that passes to what the task schedules or retries afterward. It records no step, removes none and leaves the stack alone, and earlier retries keep their numbers. Folds and cuts count only the retries that were recorded, so the fold above has retries 42 to 44, and not the 41 before the restart.
+
+- **If the count is already that number, nothing changes,** so a handler can make the call on every attempt.
+- **Any other number begins a new chain,** as `begin_retries` does, whether it's higher or lower. So if every attempt's message disagrees with its task's count, those are separate chains, which grow until they're cut.
+- **A number below 0 or above 1,000,000,000 fails with `CountOutOfRange`,** and changes nothing. Retries may count on past that limit, but such a number is refused even if the task already has it.
 
 ### If your program reads a backtrace's data
 - `Step` has a new case for a named retry, `:retried_operation(name, via, number, stack)`. A `match` that lists every case needs an arm for it, even if you open no operation. `:retried` is as it was, and is only for the unnamed chain, so once you open operations, code that looks for retries has to look for both.
@@ -126,7 +161,7 @@ Both kinds of retry, and `begin_retries`, act on the innermost open operation, o
 - If you open no operation, there's no such step, and `inner_retries` is 0. Backtraces that were saved as JSON or bytes can still be read.
 
 ## The budget
-`Stitcher<Frame>.new(Budget { fragments: 65_536, frames: 8, short_chain: 64 })` shows the defaults. The memory is reserved at once, and is about 200 bytes a fragment with four-byte frames, or 13 MB in all. Each fragment has room for its `frames` and for an operation's name, and a budget that the machine can't reserve stops the program in `new`. The budget covers the fragments, which are all of the history. Unfinished tasks and their present stacks are extra, and are never limited or dropped. Each task keeps room for the deepest stack that it has had, and when it finishes, that's kept for the next task only if the stack never passed 64 frames. Each open operation takes about 90 bytes more in each task that has it open, and that room is kept for the next task too.
+`Stitcher<Frame>.new(Budget { fragments: 65_536, frames: 8, short_chain: 64 })` shows the defaults. The memory is reserved at once, and is about 200 bytes a fragment with four-byte frames, or 13 MB in all. Each fragment has room for its `frames` and for an operation's name, and a budget that the machine can't reserve stops the program in `new`. The budget covers the fragments, which are all of the history. Unfinished tasks and their present stacks are extra, and are never limited or dropped. Each task keeps room for the deepest stack that it has had, and when it finishes, that's kept for the next task only if the stack never passed 64 frames. Each open operation takes about 100 bytes more in each task that has it open, and that room is kept for the next task too.
 
 History is removed in three ways, and each leaves a mark with an exact count.
 
@@ -138,20 +173,21 @@ History is removed in three ways, and each leaves a mark with an exact count.
 Recording takes amortized constant time, and a steady turnover of tasks doesn't allocate unless their stacks pass 64 frames. In test/load.stet, which runs ten million steps at a time, four `enter`s, a `schedule` and a `finish` take 30 to 50 ns together on one core. With 8 operations open, a step takes about half as long again. A backtrace takes 100 to 200 ns for each step that it lists.
 
 ## What's proved and what's tested
-The proofs compare the stitcher with each task's true history, in which nothing is ever folded or cut (spec/truth.stet). The claims in stitcher.stet say what each call adds to that, and spec/faithful.stet says what a backtrace has to show of it. proved.stet checks from a reader's side that a retry isn't blamed on a bystander, and that an operation changes no count outside it.
+The proofs compare the stitcher with each task's true history, in which nothing is ever folded or cut (spec/truth.stet). The claims in stitcher.stet say what each call adds to that, and spec/faithful.stet says what a backtrace has to show of it. proved.stet checks from a reader's side that a retry isn't blamed on a bystander, that an operation changes no count outside it, and that setting a count changes no other and adds no retries to a backtrace.
 
 **Proved,** for any sequence of calls:
 - **No unrelated history.** A new request has none. A task that's scheduled or retried starts with its caller's true history, and that one step. After that, its history grows only when a branch joins it, or when it calls `retry_as_supervisor` itself. `retry` leaves the true history and the count of its caller as they were, and those of every other task. Every step, stack and branch in a backtrace comes from that task's true history, in order. So it shows a retry only if that retry led to the task, came in by a join, or was made as supervisor by the task, or by an ancestor before it handed the work on.
-- **Exact counts.** By either call, a retry has the name of its caller's innermost operation, if there is one. Its number is one more than that chain's count, and is the new task's count. Only `retry_as_supervisor` raises the caller's own, and `begin_retries` sets it to 0. `retry_counts` gives those counts whatever has been cut.
-- **Exact folds.** A fold has exactly the steps, the retries of its own chain and the inner retries that it stands for, and hides no retry of an outer chain. It stands for what led up to a retry that's listed, from retry 1 of the same chain on. So the fold under retry 1,000 has 999 retries of its own, and never the first attempt or anything before it.
+- **Exact counts.** By either call, a retry has the name of its caller's innermost operation, if there is one. Its number is one more than that chain's count, and is the new task's count. Of the two, only `retry_as_supervisor` raises the caller's own, and `begin_retries` sets it to 0. `retry_counts` gives those counts whatever has been cut.
+- **Exact folds.** A fold has exactly the steps, the retries of its own chain and the inner retries that it stands for, and hides no retry of an outer chain. It stands for what led up to a retry that's listed, from the first retry of the same chain on. So the fold under retry 1,000 has 999 retries of its own, or 958 if the chain began from a count of 41, and never the first attempt or anything before it.
 - **Operations.** Opening an operation, retrying it, beginning its count anew or closing it never changes a count outside it. Opening and closing change no history, no stack and no other task. A new task has its caller's operations and outer counts, a join passes none, and no task has more than 8 open.
+- **Set counts.** `set_retry_count` gives the task's innermost chain that count, and changes no other count, no history, no stack and no other task. If the chain already had that count, nothing at all changes, and otherwise a new chain begins from it. No number makes it panic.
 - **Every cut is marked.** On each branch, every step is listed, counted in a fold or a cut, or found where the branch says that it continues. A captured stack has as many of its innermost frames as the budget allows, and counts the rest. A branch that joined within a fold or a cut counts as one step.
 - **No cut without cause.** A step is shown as cut only if a call has found the budget full since that step was recorded.
 - **Reference counts.** A stored fragment's count is exactly the number of tasks and fragments that point to it. It's stored only while an unfinished task leads to it, so none is left when all have finished.
-- **Finished handles.** No call revives one, or gives it to another task. A call fails just if it's given one, is a `leave` too many, opens a ninth operation or closes one that isn't open, and then it changes nothing.
+- **Finished handles.** No call revives one, or gives it to another task. A call fails just if it's given one, is a `leave` too many, opens a ninth operation, closes one that isn't open or sets a count that's out of range, and then it changes nothing.
 - **The budget.** There are never more fragments than the budget, or more captured frames than `fragments` times `frames`, and the lists that keep track of them are bounded too. There are never more task slots than there have been unfinished tasks at one time.
 
-**Where the proofs stop.** They're about calls that return, and don't show that a call ends or never panics. Indexes and counters that aren't proved safe are checked at run time. They assume that a handle is used with its own stitcher. They're for frames that are Ints, and your own build doesn't repeat them for your type. They end at the backtrace's data. They count items and not bytes.
+**Where the proofs stop.** They're about calls that return, and don't show that a call ends, or that any but `set_retry_count` never panics. Indexes and counters that aren't proved safe are checked at run time. They assume that a handle is used with its own stitcher. They're for frames that are Ints, and your own build doesn't repeat them for your type. They end at the backtrace's data. They count items and not bytes.
 
 **Only tested:**
 - That retries are folded at all, that the attempt that failed last is kept, and so that an endless chain of them doesn't grow, with or without inner chains.
@@ -159,4 +195,4 @@ The proofs compare the stitcher with each task's true history, in which nothing 
 - That a shared step is stored and listed once, the order of the branches, `unfinished()` and `render()`.
 - The memory in bytes. test/memory.stet fills the default budget, and checks that it takes under 24 MB, that two million more rounds of work and as many of nested retries add under 1 MB, and that deep stacks are given back.
 
-The tests in tests/ run random work, with nested operations and finished handles too, and compare every task's backtrace after every action with a plain version that forgets nothing.
+The tests in tests/ run random work, with nested operations, set counts and finished handles too, and compare every task's backtrace after every action with a plain version that forgets nothing.

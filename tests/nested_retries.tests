@@ -252,3 +252,16 @@ test "an inner chain is counted and folded only if its attempts don't open the o
   ])
   expect line.stitcher.fragment_count() == if opens_outer { 100 } else { 2 }
 }
+
+test "a handler can read the counts to see whether the outer operation is already open" {
+  var line = Line.new()
+  for _ in 0..100 {
+    counts = line.stitcher.retry_counts(line.task)
+    if not counts.operations.any(open => open.name == :route) { line.open(:route) }
+    line.open(:bank)
+    line.retry()
+  }
+
+  expect_counts(line.stitcher, line.task, 0, [(:route, 0), (:bank, 100)])
+  expect line.stitcher.fragment_count() == 2
+}

@@ -193,3 +193,16 @@ test "a set count is exact whatever is cut, and a cut has only the retries that 
 
     """
 }
+
+// This shows a limit that README.md gives.
+test "attempts that each set a different count are separate chains, which grow until they're cut" {
+  stride = each(0, 2)
+  var line = Line.new(Budget { fragments: 30 })
+  for attempt in 0..100 {
+    line.set_count(41 + attempt * stride)
+    line.retry()
+  }
+
+  expect line.stitcher.fragment_count() == 30
+  expect line.stitcher.backtrace(line.task).own().end == :cut(Gap { steps: 70, retries: 70 })
+}
