@@ -173,25 +173,28 @@ History is removed in three ways, and each leaves a mark with an exact count.
 Recording takes amortized constant time, and a steady turnover of tasks doesn't allocate unless their stacks pass 64 frames. In test/load.stet, which runs ten million steps at a time, four `enter`s, a `schedule` and a `finish` take 30 to 50 ns together on one core. With 8 operations open, a step takes about half as long again. A backtrace takes 100 to 200 ns for each step that it lists.
 
 ## What's proved and what's tested
-The proofs compare the stitcher with each task's true history, in which nothing is ever folded or cut (spec/truth.stet). The claims in stitcher.stet say what each call adds to that, and spec/faithful.stet says what a backtrace has to show of it. proved.stet checks from a reader's side that a retry isn't blamed on a bystander, that an operation changes no count outside it, and that setting a count changes no other and adds no retries to a backtrace.
+The proofs compare the stitcher with each task's true history, in which nothing is ever folded or cut (spec/truth.stet). A backtrace may show less of that over time, even if its task does nothing, since other tasks' calls can fold or cut its steps.
+
+The claims in stitcher.stet say what each call adds to that, and spec/faithful.stet says what a backtrace has to show of it. proved.stet checks from a reader's side that a retry isn't blamed on a bystander, that an operation changes no count outside it, and that setting a count changes no other and adds no retries to a backtrace.
 
 **Proved,** for any sequence of calls:
 - **No unrelated history.** A new request has none. A task that's scheduled or retried starts with its caller's true history, and that one step. After that, its history grows only when a branch joins it, or when it calls `retry_as_supervisor` itself. `retry` leaves the true history and the count of its caller as they were, and those of every other task. Every step, stack and branch in a backtrace comes from that task's true history, in order. So it shows a retry only if that retry led to the task, came in by a join, or was made as supervisor by the task, or by an ancestor before it handed the work on.
 - **Exact counts.** By either call, a retry has the name of its caller's innermost operation, if there is one. Its number is one more than that chain's count, and is the new task's count. Of the two, only `retry_as_supervisor` raises the caller's own, and `begin_retries` sets it to 0. `retry_counts` gives those counts whatever has been cut.
-- **Exact folds.** A fold has exactly the steps, the retries of its own chain and the inner retries that it stands for, and hides no retry of an outer chain. It stands for what led up to a retry that's listed, from the first retry of the same chain on. So the fold under retry 1,000 has 999 retries of its own, or 958 if the chain began from a count of 41, and never the first attempt or anything before it.
+- **Exact folds.** A fold gives the exact numbers of steps, retries and inner retries that it hides. It's listed just under a retry, and hides all the earlier retries of that chain. So a fold just under retry 999 has 998 retries, or 957 if the chain began from a count of 41. It never hides the chain's first attempt, anything before that, or a retry of an outer chain.
 - **Operations.** Opening an operation, retrying it, beginning its count anew or closing it never changes a count outside it. Opening and closing change no history, no stack and no other task. A new task has its caller's operations and outer counts, a join passes none, and no task has more than 8 open.
 - **Set counts.** `set_retry_count` gives the task's innermost chain that count, and changes no other count, no history, no stack and no other task. If the chain already had that count, nothing at all changes, and otherwise a new chain begins from it. No number makes it panic.
 - **Every cut is marked.** On each branch, every step is listed, counted in a fold or a cut, or found where the branch says that it continues. A captured stack has as many of its innermost frames as the budget allows, and counts the rest. A branch that joined within a fold or a cut counts as one step.
-- **No cut without cause.** A step is shown as cut only if a call has found the budget full since that step was recorded.
+- **No cut without cause.** A step is shown as cut only if a call has found the budget full since that step was recorded. That doesn't limit how much is cut once it has been full.
 - **Reference counts.** A stored fragment's count is exactly the number of tasks and fragments that point to it. It's stored only while an unfinished task leads to it, so none is left when all have finished.
-- **Finished handles.** No call revives one, or gives it to another task. A call fails just if it's given one, is a `leave` too many, opens a ninth operation, closes one that isn't open or sets a count that's out of range, and then it changes nothing.
-- **The budget.** There are never more fragments than the budget, or more captured frames than `fragments` times `frames`, and the lists that keep track of them are bounded too. There are never more task slots than there have been unfinished tasks at one time.
+- **Finished handles.** No call revives a finished task, or gives its handle to another.
+- **Failures.** A call fails just if it's given a finished task, is a `leave` too many, opens a ninth operation, closes one that isn't open or sets a count that's out of range. A call that fails changes nothing.
+- **The budget.** There are never more fragments than the budget, or more captured frames than `fragments` times `frames`, and the lists that keep track of them are bounded too. The stitcher never keeps entries for more tasks than have been unfinished at one time.
 
 **Where the proofs stop.** They're about calls that return, and don't show that a call ends, or that any but `set_retry_count` never panics. Indexes and counters that aren't proved safe are checked at run time. They assume that a handle is used with its own stitcher. They're for frames that are Ints, and your own build doesn't repeat them for your type. They end at the backtrace's data. They count items and not bytes.
 
 **Only tested:**
 - That retries are folded at all, that the attempt that failed last is kept, and so that an endless chain of them doesn't grow, with or without inner chains.
-- Which step is cut, and what `short_chain` spares. Choosing among the near and the far fragments is proved, but ranking them, and cutting only the chosen one, are tested.
+- That a cut takes only one step and what only that step led to, and so that a runaway chain doesn't push out ordinary requests. The rule that picks the step is proved, but working out whether a step is within `short_chain` of its start is only tested.
 - That a shared step is stored and listed once, the order of the branches, `unfinished()` and `render()`.
 - The memory in bytes. test/memory.stet fills the default budget, and checks that it takes under 24 MB, that two million more rounds of work and as many of nested retries add under 1 MB, and that deep stacks are given back.
 
