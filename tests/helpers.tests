@@ -15,6 +15,24 @@ pub fn expect_counts(
   expect stitcher.retry_counts(task) == Counts { unnamed, operations }
 }
 
+// Has the task schedule its successor and finish, that many times, and returns the last task.
+pub fn hand_on(edit stitcher: Stitcher<Frame>, task: Task, steps: Int = 1) -> Task {
+  var last = task
+  for _ in 0..steps { stitcher.finish(replace(edit last, stitcher.schedule(last, :queue))) }
+  last
+}
+
+// A new request takes that many steps, and then waits.
+pub fn waiting_line(edit stitcher: Stitcher<Frame>, steps: Int) -> Task {
+  hand_on(edit stitcher, stitcher.start(1), steps)
+}
+
+// The branch joins the task, and finishes.
+pub fn arrive(edit stitcher: Stitcher<Frame>, branch: Task, into: Task) {
+  stitcher.join(branch, into)
+  stitcher.finish(branch)
+}
+
 // A line of tasks, each of which finishes as soon as it has made the next.
 pub data Line { stitcher: Stitcher<Frame>, task: Task }
 

@@ -1,0 +1,65 @@
+// Whose history is cut when the budget is full.
+
+import ../backtrace { End, Gap, Stack, Step }
+import ../stitcher { Budget, Stitcher, Task }
+import ./helpers { Frame, arrive, hand_on, waiting_line }
+
+// The task lists this many steps by queue, and then counts this many as cut.
+fn expect_line(stitcher: Stitcher<Frame>, task: Task, listed: Size, cut: Int = 0) {
+  own = stitcher.backtrace(task).own()
+  expect own.end == if cut == 0 { End.start } else { End.cut(Gap { steps: cut, retries: 0 }) }
+  expect own.steps == List.filled<Step<Frame>>(listed, :scheduled(:queue, Stack { frames: [] }))
+}
+
+test "a runaway chain takes only the room that 20,000 waiting requests leave" {
+  var stitcher = Stitcher<Frame>.new()
+  waiting = List.filled_by(20_000, _ => waiting_line(edit stitcher, 3))
+  runaway = waiting_line(edit stitcher, 100_000)
+  for task in waiting { expect_line(stitcher, task, listed: 3) }
+  expect_line(stitcher, runaway, listed: 5536, cut: 94_464)
+  expect stitcher.fragment_count() == 65_536
+}
+
+test "520 heartbeats take nothing from a waiting request" {
+  var stitcher = Stitcher<Frame>.new()
+  waiting = waiting_line(edit stitcher, 3)
+  var heartbeats = List.filled_by(520, request => stitcher.start(request))
+  for _ in 0..200 {
+    for edit task in heartbeats { task = hand_on(edit stitcher, task) }
+  }
+
+  expect_line(stitcher, waiting, listed: 3)
+}
+
+test "a busy collector takes nothing from a waiting request" {
+  (branches, steps) = each((33_000, 2), (5000, 64))
+  var stitcher = Stitcher<Frame>.new()
+  waiting = waiting_line(edit stitcher, 3)
+  collector = stitcher.start(2)
+  for _ in 0..branches {
+    arrive(edit stitcher, waiting_line(edit stitcher, steps), into: collector)
+  }
+
+  expect_line(stitcher, waiting, listed: 3)
+}
+
+test "near steps that fill exactly 99% of the budget are spared" {
+  var stitcher = Stitcher<Frame>.new(Budget { fragments: 200, short_chain: 1 })
+  var waiting = List.filled_by(197, _ => waiting_line(edit stitcher, 1))
+  long = waiting_line(edit stitcher, 3)
+  waiting.push(waiting_line(edit stitcher, 1))
+  for task in waiting { expect_line(stitcher, task, listed: 1) }
+  expect_line(stitcher, long, listed: 1, cut: 2)
+  expect stitcher.fragment_count() == 199
+}
+
+test "near steps that fill more than 99% of the budget give up their oldest" {
+  var stitcher = Stitcher<Frame>.new(Budget { fragments: 200, short_chain: 1 })
+  var waiting = List.filled_by(198, _ => waiting_line(edit stitcher, 1))
+  long = waiting_line(edit stitcher, 2)
+  waiting.push(waiting_line(edit stitcher, 1))
+  expect_line(stitcher, waiting[0], listed: 0, cut: 1)
+  for task in waiting[1..] { expect_line(stitcher, task, listed: 1) }
+  expect_line(stitcher, long, listed: 2)
+  expect stitcher.fragment_count() == 200
+}
