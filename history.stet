@@ -8,7 +8,7 @@
 // The functions here and in ages, frames and stitch are `internal`. If one with a `proved require`
 // were `pub`, each user's release would have to prove the whole package again.
 
-part spec/journal, spec/references
+part spec/cuts, spec/journal, spec/references
 
 import ./backtrace { Stack, Via }
 import ./ages { Ages, Queued, Rank }
@@ -321,6 +321,17 @@ fn History.cut(edit self) {
     and @next_serial == old @next_serial
     and identical(@journal, old @journal)
 
+  // While near steps fill at most 99% of the budget, a task that has no others loses nothing.
+  claim every id: Id {
+    if 100 * (old self).count(:near) <= 99 * @capacity
+        and (old self).held(id) > 0
+        and (old self).has_only_near_steps(id) {
+      @is_intact(old self, id)
+    }
+  } by {
+    near_steps_are_intact(old self, self, id)
+  }
+
   @last_full = proof_only(@next_serial)
   @release(@discard(@next_to_cut()))
 }
@@ -390,10 +401,12 @@ internal fn History.release(edit self, id: Id) {
   claim @fragments.size == old @fragments.size and @vacant.size >= old @vacant.size
   claim @capacity == old @capacity and @is_settled()
   claim @has_traded(old self, gained: none, lost: id) and @has_same_steps(old self)
+  claim @has_freed_only_unused(old self, gained: none, lost: id)
 
   @release_line(id)
   while @unreleased.pop() is some(branch) {
     invariant @has_traded(old self, gained: none, lost: id) and @has_same_steps(old self)
+    invariant @has_freed_only_unused(old self, gained: none, lost: id)
 
     @release_line(branch)
   }
@@ -404,10 +417,12 @@ fn History.release_line(edit self, id: Id) {
   claim @has_traded(old self, gained: none, lost: id) and @has_same_steps(old self)
   claim @fragments.size == old @fragments.size and @vacant.size >= old @vacant.size
   claim @capacity == old @capacity
+  claim @has_freed_only_unused(old self, gained: none, lost: id)
 
   var next = id
   while @get(next) is not none {
     invariant @has_traded(old self, gained: next, lost: id) and @has_same_steps(old self)
+    invariant @has_freed_only_unused(old self, gained: next, lost: id)
 
     edit fragment = @fragments[next.index]
     if fragment.references > 1 {
@@ -427,6 +442,11 @@ fn History.discard(edit self, index: u32) -> Id {
   proved require index < @fragments.size and @fragments[index].is_stored()
   proved require id.serial < @last_full or (was.references == 1 and @held(id) > 0)
   claim @has_traded(old self, gained: result, lost: id) and @has_same_steps(old self)
+  claim every other: Id {
+    identical(@get(other), if other == id { none } else { (old self).get(other) })
+  }
+
+  claim if was.references == 1 { @held(id) == (old self).held(id) - 1 }
 
   edit fragment = @fragments[index]
   fragment.serial = vacant_serial

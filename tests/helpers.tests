@@ -18,7 +18,10 @@ pub fn expect_counts(
 // Has the task schedule its successor and finish, that many times, and returns the last task.
 pub fn hand_on(edit stitcher: Stitcher<Frame>, task: Task, steps: Int = 1) -> Task {
   var last = task
-  for _ in 0..steps { stitcher.finish(replace(edit last, stitcher.schedule(last, :queue))) }
+  for _ in 0..steps {
+    stitcher.finish(replace(edit last, stitcher.schedule(last, :queue)))
+  }
+
   last
 }
 

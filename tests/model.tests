@@ -129,6 +129,13 @@ fn Model.cut_one(edit self) {
   @sweep()
 }
 
+// How many of the stored steps are within `short_chain` of their starts.
+pub fn Model.near_count(self) -> Int { @stored.count(id => @depth(id) <= @budget.short_chain) }
+
+pub fn Model.has_only_near_steps(self, task: Int) -> Bool {
+  @reached([@tasks[task].line]).all(id => @depth(id) <= @budget.short_chain)
+}
+
 // How far down its chain an event is, without the attempts between the first and the present one.
 fn Model.depth(self, id: Int) -> Int {
   var depth = 0, next: Int? = id
@@ -145,8 +152,11 @@ fn Event.shown_before(self) -> Line {
   if @is_folded and @kind is :retried(retry) { retry.first_attempt } else { @before }
 }
 
-fn Model.sweep(edit self) {
-  var reached = Set<Int>(), lines = @tasks.map(task => task.line)
+fn Model.sweep(edit self) { @stored = @reached(@tasks.map(task => task.line)) }
+
+// The stored events that these lines lead to.
+fn Model.reached(self, from: [Line]) -> Set<Int> {
+  var reached = Set<Int>(), lines = copy from
   while lines.pop() is some(line) {
     id = line.last else continue
     if reached.has(id) or not @stored.has(id) { continue }
@@ -155,7 +165,7 @@ fn Model.sweep(edit self) {
     if @events[id].kind is :joined(branch) { lines.push(branch) }
   }
 
-  @stored = reached
+  reached
 }
 
 // Counts the events from `newest` back to `end`, which isn't included. For a fold, `chain` has the

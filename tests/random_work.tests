@@ -260,8 +260,29 @@ fn World.check(self) {
   }
 }
 
+fn World.is_uncut(self, handle: Task) -> Bool {
+  @real.backtrace(handle).branches.all(branch => branch.end is not :cut(_))
+}
+
+// The tasks that a full budget mustn't cost anything, whichever step the action chooses to cut.
+// That leaves out one that's about to be joined, since the branch may bring a cut with it.
+fn World.spared(self, action: Action) -> List<Task> {
+  fragments = @model.budget.fragments
+  if @model.stored.size < fragments or 100 * @model.near_count() > 99 * fragments { return [] }
+
+  var spared = List<Task>()
+  for at, task in @tasks {
+    if action is :join(_, into) and @pick(into) == at { continue }
+    if @model.has_only_near_steps(at) and @is_uncut(task.handle) { spared.push(task.handle) }
+  }
+
+  spared
+}
+
 fn World.run(edit self, action: Action) {
+  spared = @spared(action)
   @apply(action)
+  for handle in spared { expect @finished.has(handle) or @is_uncut(handle) }
   @check()
 }
 
