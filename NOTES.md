@@ -16,6 +16,7 @@ None.
 10. A task's counts are exact whatever has been cut, and a call that fails changes nothing.
 11. Setting a count changes only that one count of that one task, and no number that it's given stops the program.
 12. A program that never sets a count gets the same answers as if there were no such call, at about the same speed and memory.
+13. While steps within the short-chain distance fill at most 99% of the budget, no cut touches a backtrace that has only such steps.
 
 ## Other rules
 - Tasks that fork count their retries on separately.

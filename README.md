@@ -167,7 +167,15 @@ History is removed in three ways, and each leaves a mark with an exact count.
 
 - **`... cut: 3 outer frames`.** A fragment keeps only the innermost `frames` of a stack.
 - **`... folded: 998 retries in 998 steps`.** A chain of retries keeps its first attempt, the one that failed last, and the present one. Those keep their inner chains, each folded likewise. A folded attempt takes its inner retries with it, and the mark sums those over every depth.
-- **`... cut to save space: 25 steps`.** When all the `fragments` are in use, one is cut, even if a waiting task needs it, so no call is refused for lack of room. All that only it led to goes with it. It's the oldest step that's more than `short_chain` steps from its request's start, unless the nearer steps fill more than half of the budget, and then it's the oldest of those. Attempts between the first and the present one, at any depth, don't count toward that distance. So a runaway chain of `schedule` calls doesn't push out ordinary requests. That chain itself keeps its newest steps, and loses its first. A task that's joined without end by short requests, or by every attempt of a chain that it doesn't supervise, can push them out, since those branches count as near their starts. Their cuts are marked like any other. A branch that's cut still names its request.
+- **`... cut to save space: 25 steps`.** When all the `fragments` are in use, one is cut, even if a waiting task needs it, so no call is refused for lack of room. All that only it led to goes with it. A branch that's cut still names its request.
+
+### Which step is cut
+A step is *near* if it's at most `short_chain` steps from its request's start. Attempts between the first and the present one, at any depth, don't count toward that distance. The cut takes the oldest step that isn't near, unless near steps fill more than 99% of the budget, and then it takes the oldest of those.
+
+So while near steps fill at most 99% of the budget, which is 64,880 of the default 65,536 fragments, no cut touches a backtrace that has only near steps. A runaway chain of `schedule` calls makes do with the room that's left. It keeps its newest steps, and loses its first.
+
+- **Make `short_chain` exceed your longest ordinary request, counting each join as a step.** A request of one step that then joins 64 branches has 65 steps, and beside a runaway it can lose them all.
+- **Every near step counts toward the 99%, whoever has it.** That includes the first `short_chain` steps of each runaway chain, and those of the branches that have joined a task. So ordinary requests can still be pushed out by about 1,000 endless chains side by side, or by a task that's joined without end by branches of about 90 near steps each, with the default budget. A chain of retries that grows because of its joins can do it too (see "Which call to use where"). Their cuts are marked like any other.
 
 ## Speed
 Recording takes amortized constant time, and a steady turnover of tasks doesn't allocate unless their stacks pass 64 frames. In test/load.stet, which runs ten million steps at a time, four `enter`s, a `schedule` and a `finish` take 30 to 50 ns together on one core. With 8 operations open, a step takes about half as long again. A backtrace takes 100 to 200 ns for each step that it lists.
@@ -185,6 +193,7 @@ The claims in stitcher.stet say what each call adds to that, and spec/faithful.s
 - **Set counts.** `set_retry_count` gives the task's innermost chain that count, and changes no other count, no history, no stack and no other task. If the chain already had that count, nothing at all changes, and otherwise a new chain begins from it. No number makes it panic.
 - **Every cut is marked.** On each branch, every step is listed, counted in a fold or a cut, or found where the branch says that it continues. A captured stack has as many of its innermost frames as the budget allows, and counts the rest. A branch that joined within a fold or a cut counts as one step.
 - **No cut without cause.** A step is shown as cut only if a call has found the budget full since that step was recorded. That doesn't limit how much is cut once it has been full.
+- **Short requests are spared.** If near steps fill at most 99% of the budget when a cut is made, a task that leads only to near steps still has every one of them, on every branch.
 - **Reference counts.** A stored fragment's count is exactly the number of tasks and fragments that point to it. It's stored only while an unfinished task leads to it, so none is left when all have finished.
 - **Finished handles.** No call revives a finished task, or gives its handle to another.
 - **Failures.** A call fails just if it's given a finished task, is a `leave` too many, opens a ninth operation, closes one that isn't open or sets a count that's out of range. A call that fails changes nothing.
@@ -194,7 +203,7 @@ The claims in stitcher.stet say what each call adds to that, and spec/faithful.s
 
 **Only tested:**
 - That retries are folded at all, that the attempt that failed last is kept, and so that an endless chain of them doesn't grow, with or without inner chains.
-- That a cut takes only one step and what only that step led to, and so that a runaway chain doesn't push out ordinary requests. The rule that picks the step is proved, but working out whether a step is within `short_chain` of its start is only tested.
+- Working out whether a step is near, and that a cut takes no more from a longer request than one step and what only that step led to. The rule that picks the step is proved.
 - That a shared step is stored and listed once, the order of the branches, `unfinished()` and `render()`.
 - The memory in bytes. test/memory.stet fills the default budget, and checks that it takes under 24 MB, that two million more rounds of work and as many of nested retries add under 1 MB, and that deep stacks are given back.
 

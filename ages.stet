@@ -1,8 +1,8 @@
 // Decides which fragment to cut when the budget is full.
 //
 // Cutting the oldest of all would let one runaway chain wipe out the history of every request that
-// is quietly waiting. So fragments that are far down a chain queue apart from the others, and the
-// longer queue gives up its oldest.
+// is quietly waiting. So fragments that are far down a chain queue apart from the others, and give
+// up their oldest unless they have less than 1% of the budget left.
 
 // Whether a fragment is among the first few steps of its chain.
 pub type Rank = near | far
@@ -122,10 +122,10 @@ internal fn Ages.remove(edit self, fragment: u32, rank: Rank) {
 internal fn Ages.next_to_cut(self) -> u32 {
   proved require count(@queued, :near) + count(@queued, :far) > 0
 
-  // It's a near fragment just if those are more than half of all.
+  // It's a near fragment just if those are more than 99% of all.
   claim result < @queued.size
     and @queued[result] is some(chosen)
-    and (chosen.rank == :near) == (count(@queued, :near) > count(@queued, :far))
+    and (chosen.rank == :near) == (count(@queued, :near) > 99 * count(@queued, :far))
 
   // It's the oldest of its rank.
   claim every entry in @queued {
@@ -134,6 +134,6 @@ internal fn Ages.next_to_cut(self) -> u32 {
     }
   }
 
-  rank: Rank = if @sizes[Int(Rank.near)] > @sizes[Int(Rank.far)] { :near } else { :far }
+  rank: Rank = if @sizes[Int(Rank.near)] > 99 * @sizes[Int(Rank.far)] { :near } else { :far }
   @nodes[Int(rank)].newer - heads
 }

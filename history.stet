@@ -340,8 +340,8 @@ fn History.next_to_cut(self) -> u32 {
   proved require @size() == @capacity
   claim result < @fragments.size and @fragments[result].is_stored()
 
-  // It's near its request's start just if such fragments fill more than half of the budget.
-  claim (@fragments[result].rank == :near) == (2 * @count(:near) > @capacity)
+  // It's near its request's start just if such fragments fill more than 99% of the budget.
+  claim (@fragments[result].rank == :near) == (100 * @count(:near) > 99 * @capacity)
 
   // It's the oldest of its rank.
   claim every other in @fragments {

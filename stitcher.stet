@@ -67,10 +67,10 @@ pub data Budget {
   // How many of a stack's innermost frames a fragment captures.
   frames: Size = 8,
   // A step that's at most this far from its request's start is chosen for a cut only if such steps
-  // fill more than half of the budget. That protects ordinary requests from a chain that never
-  // ends, unless short branches keep joining it. It doesn't protect that chain's own first steps,
-  // which go with a later one that's cut, unless another task shares them. Attempts between the
-  // first and the present one don't count, at any depth.
+  // fill more than 99% of the budget. That protects ordinary requests from a chain that never ends,
+  // so it should exceed the longest of them, counting each join as a step. It doesn't protect that
+  // chain's own first steps, which go with a later one that's cut, unless another task shares them.
+  // Attempts between the first and the present one don't count, at any depth.
   short_chain: Size = 64,
 }
 

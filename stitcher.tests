@@ -283,15 +283,15 @@ test "a chain is spared if it has at most `short_chain` steps" {
   expect stitcher.backtrace(waiting).own().steps.size == if steps == 4 { 4 } else { 0 }
 }
 
-test "short chains are cut, oldest first, only once they fill more than half of the budget" {
-  count = each(9, 10)
-  var stitcher = Stitcher<Frame>.new(Budget { fragments: 20, short_chain: 1 })
+test "short chains are cut, oldest first, only once they fill more than 99% of the budget" {
+  count = each(98, 99)
+  var stitcher = Stitcher<Frame>.new(Budget { fragments: 100, short_chain: 1 })
   waiting = List.filled_by(count, request => chain(edit stitcher, request, 1))
 
-  // Its first step is the tenth or the eleventh that's near a start.
+  // Its first step is the 99th or the 100th that's near a start.
   _ = chain(edit stitcher, 99, 100)
   cut = waiting.filter(task => stitcher.backtrace(task).own().end != :start)
-  expect cut == waiting[..count - 9]
+  expect cut == waiting[..count - 98]
 }
 
 // An attempt sends something, and the callback schedules the next attempt.
@@ -636,17 +636,4 @@ test "attempts that each join the next grow until they're cut, unless they retry
   expect stitcher.retry_numbers(attempt) == [100, 99]
   expect stitcher.fragment_count() == if is_supervisor { 4 } else { 20 }
   expect stitcher.backtrace(attempt).branches.any(each => each.end is :cut(_)) != is_supervisor
-}
-
-test "a task that's joined by short requests without end pushes out a waiting one" {
-  var stitcher = Stitcher<Frame>.new(Budget { fragments: 20, short_chain: 4 })
-  waiting = chain(edit stitcher, 1, 1)
-  collector = stitcher.start(2)
-  for request in 3..100 {
-    branch = chain(edit stitcher, request, 2)
-    stitcher.join(branch, into: collector)
-    stitcher.finish(branch)
-  }
-
-  expect stitcher.backtrace(waiting).own().end == :cut(Gap { steps: 1, retries: 0 })
 }

@@ -63,3 +63,37 @@ test "near steps that fill more than 99% of the budget give up their oldest" {
   expect_line(stitcher, long, listed: 2)
   expect stitcher.fragment_count() == 200
 }
+
+// The tests from here on show limits that README.md gives.
+
+test "the default budget spares 64,880 near steps, and a runaway's first 64 are among them" {
+  near = each(64_880, 64_881)
+  var stitcher = Stitcher<Frame>.new()
+  waiting = List.filled_by(near - 64, _ => waiting_line(edit stitcher, 1))
+  _ = waiting_line(edit stitcher, 10_000)
+  expect waiting.count(task => stitcher.backtrace(task).own().end != :start) == near - 64_880
+}
+
+test "each join is a step, so a wide request is as long as a chain" {
+  joins = each(63, 64)
+  var stitcher = Stitcher<Frame>.new(Budget { fragments: 200 })
+  wide = waiting_line(edit stitcher, 1)
+  for _ in 0..joins { arrive(edit stitcher, stitcher.start(2), into: wide) }
+  _ = waiting_line(edit stitcher, 1000)
+  expect stitcher.backtrace(wide).own().steps.size == if joins == 63 { 64 } else { 0 }
+}
+
+test "a collector pushes out a waiting request if its branches have about 90 near steps each" {
+  steps = each(85, 95)
+  var stitcher = Stitcher<Frame>.new()
+  waiting = waiting_line(edit stitcher, 1)
+  collector = stitcher.start(2)
+  for _ in 0..1000 {
+    branch = waiting_line(edit stitcher, 50)
+    arrive(edit stitcher, waiting_line(edit stitcher, steps - 51), into: branch)
+    arrive(edit stitcher, branch, into: collector)
+  }
+
+  (listed, cut) = if steps == 85 { (1, 0) } else { (0, 1) }
+  expect_line(stitcher, waiting, listed, cut)
+}

@@ -124,7 +124,8 @@ fn Model.record(edit self, kind: Kind, before: Line, stack: [Int]) -> Line {
 fn Model.cut_one(edit self) {
   near = @stored.filter(id => @depth(id) <= @budget.short_chain).keys()
   far = @stored.filter(id => @depth(id) > @budget.short_chain).keys()
-  oldest = (if near.size > far.size { near.min() } else { far.min() }) else panic("it's full")
+  is_crowded = 100 * near.size > 99 * @budget.fragments
+  oldest = (if is_crowded { near.min() } else { far.min() }) else panic("it's full")
   _ = @stored.swap_remove(oldest)
   @sweep()
 }
