@@ -60,6 +60,9 @@ pub fn Line.supervise(edit self) {
 
 pub fn Line.schedule(edit self) { @give_way(@stitcher.schedule(@task, :queue)) }
 
+// A newly started task joins the line.
+pub fn Line.join(edit self) { arrive(edit @stitcher, @stitcher.start(2), into: @task) }
+
 fn Line.give_way(edit self, next: Task) { @stitcher.finish(replace(edit @task, next)) }
 
 pub fn Line.steps(self) -> List<Step<Frame>> { @stitcher.backtrace(@task).own().steps }
