@@ -9,12 +9,12 @@ pub type Via = queue | timer | callback
 // The frames are listed innermost first. `cut` counts the outer ones that weren't captured.
 pub data Stack<Frame: Plain> { frames: List<Frame>, cut: Size = 0 }
 
-// Exactly how many steps are missing from one branch, and how many of them were retries. Branches
-// that joined it there are missing too, but only the joins themselves are counted.
+// Exactly how many steps are missing from one branch, and how many of them were retries and joins.
+// The branches that joined it there are missing too, and nothing within them is counted.
 //
 // A fold has its own chain's retries in `retries`, and those of the operations within that chain,
 // at any depth, in `inner_retries`. A cut has all of them in `retries`.
-pub data Gap { steps: Int, retries: Int, inner_retries: Int = 0 }
+pub data Gap { steps: Int, retries: Int, inner_retries: Int = 0, joins: Int = 0 }
 
 pub type Step<Frame: Plain> =
   // A task that had this stack scheduled the work that followed.

@@ -144,6 +144,7 @@ pub spec fn shows_step<Frame: Plain>(
     :folded(gap) => line.continues(rest)
       and gap.steps == line.steps() - rest.steps() > 0
       and gap.retries + gap.inner_retries == line.retries() - rest.retries()
+      and gap.joins == line.joins() - rest.joins()
   }
 }
 
@@ -162,6 +163,7 @@ pub spec fn shows_end<Frame: Plain>(
       and gap.steps == rest.steps()
       and gap.retries == rest.retries()
       and gap.inner_retries == 0
+      and gap.joins == rest.joins()
   }
 }
 

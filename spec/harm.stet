@@ -21,11 +21,13 @@ pub spec fn names_no_stranger<Frame: Plain>(trace: Backtrace<Frame>, line: Line<
   every branch in trace.branches { involves(line, branch.request) }
 }
 
-// Counting what the task's own branch lists and marks gives the true numbers of steps and retries.
+// Counting what the task's own branch lists and marks gives the true numbers of steps, retries and
+// joins.
 pub spec fn adds_up<Frame: Plain>(trace: Backtrace<Frame>, line: Line<Frame>) -> Bool {
   own = trace.branches.first() else return false
   steps_in(own.steps) + (if own.end is :cut(gap) { gap.steps } else { 0 }) == line.steps()
     and retries_shown(trace) == line.retries()
+    and joins_in(own.steps) + (if own.end is :cut(gap) { gap.joins } else { 0 }) == line.joins()
 }
 
 // How many retries the task's own branch lists or marks as missing.
@@ -44,6 +46,10 @@ spec fn retries_in<Frame: Plain>(steps: [Step<Frame>]) -> Int {
     :retried(_, _, _) | :retried_operation(_, _, _, _) => 1
     :folded(gap) => gap.retries + gap.inner_retries
   })
+}
+
+spec fn joins_in<Frame: Plain>(steps: [Step<Frame>]) -> Int {
+  steps.sum(step => if step is :folded(gap) { gap.joins } else { Int(step is :joined(_)) })
 }
 
 pub proof fn does_no_harm<Frame: Plain>(
@@ -81,6 +87,7 @@ proof fn steps_add_up<Frame: Plain>(
   require shows_steps(steps, left, sources, limits), 0 <= count <= steps.size
   claim steps_in(steps[..count]) == left[0].steps() - left[count].steps()
   claim retries_in(steps[..count]) == left[0].retries() - left[count].retries()
+  claim joins_in(steps[..count]) == left[0].joins() - left[count].joins()
 
   if count > 0 { steps_add_up(steps, left, sources, limits, count - 1) }
 }

@@ -65,6 +65,11 @@ pub spec fn Line.retries(self) -> Int {
   if self is :step(event) { event.before.retries() + Int(event.kind is :retried(_)) } else { 0 }
 }
 
+// The joins on this line itself, and not those within its branches.
+pub spec fn Line.joins(self) -> Int {
+  if self is :step(event) { event.before.joins() + Int(event.kind is :joined(_)) } else { 0 }
+}
+
 pub spec fn Line.retries_at(self, level: Int) -> Int {
   :step(event) = self else return 0
   event.before.retries_at(level) + Int(event.kind is :retried(retry) and retry.level == level)

@@ -176,6 +176,7 @@ fn Model.between(self, newest: Int?, end: Int?, chain: List<Int>? = none) -> Gap
   while next != end {
     event = @events[next else panic("the end isn't on this line")]
     gap.steps += 1
+    if event.kind is :joined(_) { gap.joins += 1 }
     if event.kind is :retried(retry) {
       if chain is some(open) and retry.open != open {
         expect retry.open.first_items(open.size) == open  // It never hides an outer retry.

@@ -166,6 +166,7 @@ fn World.apply(edit self, action: Action) {
       @tasks[into].related.extend(@model.tasks[branch].stack)
       @tasks[into].bases = @tasks[into].bases.union(@tasks[branch].bases)
       @tasks[into].length.steps += 1
+      @tasks[into].length.joins += 1
     }
     :finish(choice) => {
       at = @pick(choice)
@@ -219,13 +220,18 @@ fn mentioned(trace: Backtrace<Int>) -> List<Int> {
 // The steps of the task's own branch that are either listed or marked as missing.
 fn accounted_for(trace: Backtrace<Int>) -> Gap {
   var parts = trace.own().steps.map(step => match step {
-    :scheduled(_, _) | :joined(_) => Gap { steps: 1, retries: 0 }
+    :scheduled(_, _) => Gap { steps: 1, retries: 0 }
+    :joined(_) => Gap { steps: 1, retries: 0, joins: 1 }
     :retried(_, _, _) | :retried_operation(_, _, _, _) => Gap { steps: 1, retries: 1 }
-    :folded(gap) => Gap { steps: gap.steps, retries: gap.retries + gap.inner_retries }
+    :folded(gap) => Gap { ..gap, retries: gap.retries + gap.inner_retries }
   })
 
   if trace.own().end is :cut(gap) { parts.push(gap) }
-  Gap { steps: parts.sum(part => part.steps), retries: parts.sum(part => part.retries) }
+  Gap {
+    steps: parts.sum(part => part.steps),
+    retries: parts.sum(part => part.retries),
+    joins: parts.sum(part => part.joins),
+  }
 }
 
 fn retry_number(step: Step<Int>) -> Int? {
