@@ -17,6 +17,7 @@ None.
 11. Setting a count changes only that one count of that one task, and no number that it's given stops the program.
 12. A program that never sets a count gets the same answers as if there were no such call, at about the same speed and memory.
 13. While steps within the short-chain distance fill at most 99% of the budget, no cut touches a backtrace that has only such steps.
+14. Every mark gives the exact number of joins that it hides on its own branch.
 
 ## Other rules
 - Tasks that fork count their retries on separately.
@@ -24,7 +25,6 @@ None.
 - A fold goes back to the first attempt even across a cut, so steps that were marked as cut may later be marked as folded, or be listed again if they're before the fold and still stored.
 - Folds and cuts count only the retries that the stitcher recorded, and not those that a set count stands for.
 - Setting a count to another number and back again still begins a new chain.
-- A mark counts the missing steps and retries of its own branch. Branches that joined within the missing part go with it, and each counts as one step.
 - The branch that joined last is listed first. A step that several branches share is listed once, and the others say where they continue.
 - A task's present stack is always shown whole.
 - Unwinding to a depth that the stack doesn't reach changes nothing.

@@ -157,8 +157,9 @@ It sets the count of the innermost open operation, or the unnamed one if there's
 
 ### If your program reads a backtrace's data
 - `Step` has a new case for a named retry, `:retried_operation(name, via, number, stack)`. A `match` that lists every case needs an arm for it, even if you open no operation. `:retried` is as it was, and is only for the unnamed chain, so once you open operations, code that looks for retries has to look for both.
-- `Gap` has a new field, `inner_retries`, so a pattern that takes one apart has to name it or end with `..`. A fold's `retries` are those of its own chain, so add the two for a total. A cut has all of its retries in `retries`.
-- If you open no operation, there's no such step, and `inner_retries` is 0. Backtraces that were saved as JSON or bytes can still be read.
+- `Gap` has two new fields, `inner_retries` and `joins`, so a pattern that takes one apart has to name them or end with `..`. A fold's `retries` are those of its own chain, so add the two for a total. A cut has all of its retries in `retries`.
+- If you open no operation, there's no such step, and `inner_retries` is 0.
+- Backtraces that an older build saved as JSON or bytes can still be read, and their marks count no joins. But an older build may refuse the bytes that a newer one saves, even if nothing joined, so allow for that before you roll back.
 
 ## The budget
 `Stitcher<Frame>.new(Budget { fragments: 65_536, frames: 8, short_chain: 64 })` shows the defaults. The memory is reserved at once, and is about 200 bytes a fragment with four-byte frames, or 13 MB in all. Each fragment has room for its `frames` and for an operation's name, and a budget that the machine can't reserve stops the program in `new`. The budget covers the fragments, which are all of the history. Unfinished tasks and their present stacks are extra, and are never limited or dropped. Each task keeps room for the deepest stack that it has had, and when it finishes, that's kept for the next task only if the stack never passed 64 frames. Each open operation takes about 100 bytes more in each task that has it open, and that room is kept for the next task too.
@@ -168,6 +169,8 @@ History is removed in three ways, and each leaves a mark with an exact count.
 - **`... cut: 3 outer frames`.** A fragment keeps only the innermost `frames` of a stack.
 - **`... folded: 998 retries in 998 steps`.** A chain of retries keeps its first attempt, the one that failed last, and the present one. Those keep their inner chains, each folded likewise. A folded attempt takes its inner retries with it, and the mark sums those over every depth.
 - **`... cut to save space: 25 steps`.** When all the `fragments` are in use, one is cut, even if a waiting task needs it, so no call is refused for lack of room. All that only it led to goes with it. A branch that's cut still names its request.
+
+A branch that joined within a fold or a cut goes with it, and the mark counts the joins among its steps, as in `... folded: 998 retries in 1,996 steps, including 998 joins`. What happened within those branches isn't counted, and that includes their inner retries. So a supervisor's fold gives no number for the retries that its attempts made before they joined it.
 
 ### Which step is cut
 A step is *near* if it's at most `short_chain` steps from its request's start. Attempts between the first and the present one, at any depth, don't count toward that distance. The cut takes the oldest step that isn't near, unless near steps fill more than 99% of the budget, and then it takes the oldest of those.
@@ -191,7 +194,7 @@ The claims in stitcher.stet say what each call adds to that, and spec/faithful.s
 - **Exact folds.** A fold gives the exact numbers of steps, retries and inner retries that it hides. It's listed just under a retry, and hides all the earlier retries of that chain. So a fold just under retry 999 has 998 retries, or 957 if the chain began from a count of 41. It never hides the chain's first attempt, anything before that, or a retry of an outer chain.
 - **Operations.** Opening an operation, retrying it, beginning its count anew or closing it never changes a count outside it. Opening and closing change no history, no stack and no other task. A new task has its caller's operations and outer counts, a join passes none, and no task has more than 8 open.
 - **Set counts.** `set_retry_count` gives the task's innermost chain that count, and changes no other count, no history, no stack and no other task. If the chain already had that count, nothing at all changes, and otherwise a new chain begins from it. No number makes it panic.
-- **Every cut is marked.** On each branch, every step is listed, counted in a fold or a cut, or found where the branch says that it continues. A captured stack has as many of its innermost frames as the budget allows, and counts the rest. A branch that joined within a fold or a cut counts as one step.
+- **Every cut is marked.** On each branch, every step is listed, counted in a fold or a cut, or found where the branch says that it continues. A captured stack has as many of its innermost frames as the budget allows, and counts the rest. Each fold and cut gives the exact number of joins that it hides on its own branch, and each of those counts as one step.
 - **No cut without cause.** A step is shown as cut only if a call has found the budget full since that step was recorded. That doesn't limit how much is cut once it has been full.
 - **Short requests are spared.** If near steps fill at most 99% of the budget when a cut is made, a task that leads only to near steps still has every one of them, on every branch.
 - **Reference counts.** A stored fragment's count is exactly the number of tasks and fragments that point to it. It's stored only while an unfinished task leads to it, so none is left when all have finished.

@@ -109,8 +109,9 @@ fn add_stack<Frame: Plain + Shown>(edit out: Text, stack: Stack<Frame>) {
 
 fn describe(gap: Gap) -> Text {
   steps = gap.steps.with_noun("step", "steps")
-  if gap.retries == 0 { return steps }
+  joins = if gap.joins == 0 { "" } else { ", including {gap.joins.with_noun("join", "joins")}" }
+  if gap.retries == 0 { return "{steps}{joins}" }
   retries = gap.retries.with_noun("retry", "retries")
-  if gap.inner_retries == 0 { return "{retries} in {steps}" }
-  "{retries} and {gap.inner_retries.with_noun("inner retry", "inner retries")} in {steps}"
+  if gap.inner_retries == 0 { return "{retries} in {steps}{joins}" }
+  "{retries} and {gap.inner_retries.with_noun("inner retry", "inner retries")} in {steps}{joins}"
 }

@@ -80,6 +80,8 @@ test "a fold and a cut both give their exact counts, however small" {
     (Gap { steps: 2, retries: 1 }, "1 retry in 2 steps"),
     (Gap { steps: 2, retries: 2 }, "2 retries in 2 steps"),
     (Gap { steps: 3000, retries: 1000 }, "1,000 retries in 3,000 steps"),
+    (Gap { steps: 1, retries: 0, joins: 1 }, "1 step, including 1 join"),
+    (Gap { steps: 1001, retries: 1, joins: 1000 }, "1 retry in 1,001 steps, including 1,000 joins"),
   )
 
   expect text_of([:folded(gap)], :cut(gap)) == """
@@ -149,4 +151,39 @@ test "a backtrace that was saved before there were operations can still be read"
   expect codec.from_hex(as_hex) is some(encoded)
     and bytes.try_decode<Saved>(encoded) is some(saved)
     and saved.trace.own().steps == steps
+}
+
+// Both of its marks hid joins, but the version that saved it didn't count them.
+test "a backtrace that was saved before marks counted joins is read with none" {
+  empty = Stack<Int> { frames: [] }
+  own = Branch<Int> {
+    request: 7,
+    stack: empty,
+    steps: [
+      :retried(:timer, 5, empty),
+      :retried(:timer, 4, empty),
+      :folded(Gap { steps: 9, retries: 3, inner_retries: 3, joins: 0 }),
+    ],
+    end: :cut(Gap { steps: 2, retries: 1, joins: 0 }),
+  }
+
+  as_json = `{"trace":{"branches":[{"request":7,"stack":{"frames":[],"cut":0},"steps":[`
+    + `{"retried":["timer",5,{"frames":[],"cut":0}]},{"retried":["timer",4,{"frames":[],"cut":0}]},`
+    + `{"folded":{"steps":9,"retries":3,"inner_retries":3}}],`
+    + `"end":{"cut":{"steps":2,"retries":1,"inner_retries":0}}}]}}`
+  expect json.decode<Saved>(as_json).trace.branches == [own]
+
+  as_hex = "8193f4810607a104ae01241f1837019d823e4995db4000c195db830c46019dc9fd0102000763c33951c04a"
+    + "b105823e4995db4000c33951c04ab104823e4995db4000c1f526830c46019dc9fd030903"
+  expect codec.from_hex(as_hex) is some(encoded)
+    and bytes.try_decode<Saved>(encoded) is some(saved)
+    and saved.trace.branches == [own]
+}
+
+test "a mark's joins are saved with it" (fold: Gap, cut: Gap) {
+  empty = Stack<Int> { frames: [] }
+  own = Branch<Int> { request: 7, stack: empty, steps: [:folded(fold)], end: :cut(cut) }
+  saved = Saved { trace: Backtrace { branches: [own] } }
+  expect json.decode<Saved>(json.encode(saved)) == saved
+  expect bytes.try_decode<Saved>(bytes.encode(saved)) == saved
 }

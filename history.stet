@@ -28,8 +28,8 @@ pub Id is Equal
 const vacant_serial = -1
 const no_fragment = Id { index: 0, serial: 0 }
 
-// A line's steps, and how many of them are retries of any chain.
-pub data Length { steps: Int, retries: Int }
+// A line's steps, and how many of them are retries of any chain, and joins.
+pub data Length { steps: Int = 0, retries: Int = 0, joins: Int = 0 }
 
 // Points to the newest step in a line of history.
 pub type Link {
@@ -43,7 +43,7 @@ pub type Link {
 
 // The history of a request that has only just started.
 internal fn Link.start(request: Int) -> Link {
-  Link { id: no_fragment, request, length: Length { steps: 0, retries: 0 }, folded_steps: 0 }
+  Link { id: no_fragment, request, length: Length {}, folded_steps: 0 }
 }
 
 pub const max_base = 1_000_000_000
@@ -81,7 +81,12 @@ pub type Cause<Frame: Plain> = scheduled(Via) | retried(Retry<Frame>) | joined(L
 // The link to a step after this one, which doesn't have an id yet.
 fn Link.next<Frame: Plain>(self, cause: Cause<Frame>) -> Link {
   before = if cause is :retried(retry) { retry.first_attempt } else { self }
-  length = Length { steps: @length.steps + 1, retries: @length.retries + Int(cause is :retried(_)) }
+  length = Length {
+    steps: @length.steps + 1,
+    retries: @length.retries + Int(cause is :retried(_)),
+    joins: @length.joins + Int(cause is :joined(_)),
+  }
+
   Link { id: no_fragment, request: @request, length, folded_steps: before.folded_steps + 1 }
 }
 

@@ -7,7 +7,7 @@ import ./spec/chains
 import ./spec/faithful {
   Limits, Reading, Route, Source, is_faithful, is_listed, joins_earlier, shows_end, shows_steps,
 }
-import ./history { Fragment, History, Id, Link }
+import ./history { Fragment, History, Id, Length, Link }
 import ./spec/truth { Line, WholeStack, shows_stack }
 
 // A branch that has been given its number, but may not have been followed yet.
@@ -134,7 +134,8 @@ fn Walk.follow(edit self, history: History<Frame>, number: Size) -> Branch<Frame
   }
 
   if link.length.steps > 0 {
-    branch.end = :cut(Gap { steps: link.length.steps, retries: link.length.retries })
+    Length { steps, retries, joins } = link.length
+    branch.end = :cut(Gap { steps, retries, joins })
   }
 
   @routes = proof_only(@routes + [Route { left }])
@@ -180,6 +181,7 @@ fn list_step<Frame: Plain>(
         steps: link.length.steps - 1 - fragment.parent.length.steps,
         retries: earlier,
         inner_retries: link.length.retries - 1 - fragment.parent.length.retries - earlier,
+        joins: link.length.joins - fragment.parent.length.joins,
       }
 
       proof chains.chain_is_whole(history.journal.line(link), retry.level)

@@ -23,6 +23,7 @@ spec fn describes<Frame: Plain>(link: Link, line: Line<Frame>) -> Bool {
   link.request == line.request()
     and link.length.steps == line.steps()
     and link.length.retries == line.retries()
+    and link.length.joins == line.joins()
 }
 
 spec fn Journal.new() -> Journal<Frame> { Journal { lines: [:start(0)], indexes: [0] } }

@@ -76,7 +76,8 @@ fn supervised_retries(count: Int) {
 
   steps = stitcher.backtrace(supervisor).own().steps
   check(steps[1] is :retried(_, number, _) and number == count, "the supervisor's count")
-  check(steps[4] == :folded(Gap { steps: 2 * (count - 2), retries: count - 2 }), "its fold")
+  gap = Gap { steps: 2 * (count - 2), retries: count - 2, joins: count - 2 }
+  check(steps[4] == :folded(gap), "its fold")
   check(stitcher.fragment_count() == 4, "the supervised retries took more than four fragments")
 }
 
@@ -190,6 +191,7 @@ fn wide_join(count: Int) {
   check(trace.render().contains("branch 1, request {count}\n"), "the last branch to arrive")
   report("a wide join", count * 2, start)
   check(trace.own().end is :cut(gap) and gap.steps + trace.branches.size - 1 == count, "the joins")
+  check(trace.own().end is :cut(gap) and gap.joins == gap.steps, "the joins that were cut")
 }
 
 fn main() {
