@@ -1,6 +1,6 @@
 // A handler that catches a failure, which skipped some calls of `leave` and `close_operation`.
 
-import ./helpers { Line, expect_counts }
+import ./helpers { Line, expect_counts, retried }
 
 // What README.md says to call where a failure is caught.
 fn Line.recover(edit self) { @stitcher.unwind(@task, 0) }
@@ -25,4 +25,34 @@ test "redeliveries after a failure aren't counted as retries of the operation th
       start of the request
 
     """
+}
+
+// There are as many names as a task can have open.
+type Name = Int where 0 <= it < 8
+type Call = enter | open(Name) | schedule | retry | supervise | begin_retries | set_count(u8)
+
+// Each delivery opens an operation, makes any calls within that, and fails.
+test "whatever a failure leaves open, the next retry is the next redelivery" (
+  deliveries: List<(Name, List<Call>)>,
+) {
+  var line = Line.new()
+  for done, (outermost, calls) in deliveries {
+    line.open(:layer(outermost))
+    for call in calls {
+      match call {
+        :enter => line.stitcher.enter(line.task, :bank)
+        :open(name) => line.open(:layer(name))
+        :schedule => line.schedule()
+        :retry => line.retry()
+        :supervise => line.supervise()
+        :begin_retries => line.stitcher.begin_retries(line.task)
+        :set_count(count) => line.stitcher.set_retry_count(line.task, count)
+      }
+    }
+
+    line.recover()
+    line.retry()
+    expect line.steps()[0] == retried(done + 1)
+    expect_counts(line.stitcher, line.task, done + 1)
+  }
 }
