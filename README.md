@@ -55,6 +55,7 @@ Tasks have no machine stack here, so your program reports its calls with `enter`
 | `begin_retries(task)` | Starts a new count. Call it when a task moves on to another operation that may be retried, or all the retries in its line are counted and folded as one chain. |
 | `set_retry_count(task, count)` | Goes on from a count that was kept elsewhere, such as in a redelivered message. The next retry is one more. |
 | `open_operation(task, name)`, `close_operation(task, name)` | Open and close an operation that has a chain of retries of its own, within the present one. The name is a frame. |
+| `close_all_operations(task)` | Closes all of a task's open operations, as closing the outermost does. If none is open, it changes nothing. |
 | `retry_counts(task)` | Returns the `unnamed` count, and the `name` and `count` of each of the open `operations`, outermost first. They're exact whatever has been cut. |
 | `join(branch, into: task)` | Adds a branch's stack and history to the task that waited for it. |
 | `finish(task)` | Forgets a task, and frees the history that no other shares. Call it for every task. |
@@ -120,6 +121,50 @@ Both kinds of retry, `begin_retries` and `set_retry_count` act on the innermost 
 - **Closing an operation closes any within it,** since a failure may have skipped those. Their counts end, and the chain outside goes on where it left off.
 - **Operations within one another need different names.** Opening a name that's already open keeps its count, and closes the operations within it. That lets a handler open its operation on every attempt.
 - **In an attempt of an inner operation, don't open the outer one again,** unless you're done with the inner one. That closes it, so its next retry is number 1 of a new chain. Separate chains aren't folded together, however they began, so an endless run of them within one attempt grows until it's cut. A handler can read the counts to see whether the outer operation is already open, as in `stitcher.retry_counts(task).operations.any(open => open.name == :route)`.
+
+### Where you catch a failure
+A failure skips calls of `leave` and `close_operation`. If you want its backtrace, take that first, while the stack still shows where it happened. Then call both `unwind` and `close_all_operations`, or the redelivery counts as a retry of the operation that failed.
+
+```stet
+import local/stitcher { Stitcher, Task }
+
+type Frame = deliver | bank
+
+data Declined {}
+
+fn deliver(edit stitcher: Stitcher<Frame>, task: Task) {
+  stitcher.enter(task, :deliver)
+  stitcher.open_operation(task, :bank)
+  fail Declined {}
+}
+
+fn main() {
+  var stitcher = Stitcher<Frame>.new()
+  var task = stitcher.start(4711)
+
+  for _ in 0..5 {
+    depth = stitcher.depth(task)
+    deliver(edit stitcher, task) catch Declined(_) {
+      stitcher.unwind(task, depth)
+      stitcher.close_all_operations(task)
+      redelivery = stitcher.retry(task, :queue)
+      stitcher.finish(task)
+      task = redelivery
+    }
+  }
+
+  Console.print(stitcher.backtrace(task).render())
+}
+```
+```text
+request 4711
+  #0 retry 5 by queue
+  #1 retry 4 by queue
+  #2 ... folded: 3 retries in 3 steps
+  start of the request
+```
+
+If the handler goes on with a named chain, open that operation again in place of `close_all_operations`. That keeps its count, and closes just those within it.
 
 ### Going on from a message's count
 A payment that's redelivered after a restart begins as a new task. Give it the count that its message carries, and its retries' numbers will agree with the queue's log.
@@ -192,7 +237,7 @@ The claims in stitcher.stet say what each call adds to that, and spec/faithful.s
 - **No unrelated history.** A new request has none. A task that's scheduled or retried starts with its caller's true history, and that one step. After that, its history grows only when a branch joins it, or when it calls `retry_as_supervisor` itself. `retry` leaves the true history and the count of its caller as they were, and those of every other task. Every step, stack and branch in a backtrace comes from that task's true history, in order. So it shows a retry only if that retry led to the task, came in by a join, or was made as supervisor by the task, or by an ancestor before it handed the work on.
 - **Exact counts.** By either call, a retry has the name of its caller's innermost operation, if there is one. Its number is one more than that chain's count, and is the new task's count. Of the two, only `retry_as_supervisor` raises the caller's own, and `begin_retries` sets it to 0. `retry_counts` gives those counts whatever has been cut.
 - **Exact folds.** A fold gives the exact numbers of steps, retries and inner retries that it hides. It's listed just under a retry, and hides all the earlier retries of that chain. So a fold just under retry 999 has 998 retries, or 957 if the chain began from a count of 41. It never hides the chain's first attempt, anything before that, or a retry of an outer chain.
-- **Operations.** Opening an operation, retrying it, beginning its count anew or closing it never changes a count outside it. Opening and closing change no history, no stack and no other task. A new task has its caller's operations and outer counts, a join passes none, and no task has more than 8 open.
+- **Operations.** Opening an operation, retrying it, beginning its count anew or closing it never changes a count outside it. Opening and closing change no history, no stack and no other task. `close_all_operations` leaves none open and brings back the unnamed chain, and if none was open, nothing at all changes. A new task has its caller's operations and outer counts, a join passes none, and no task has more than 8 open.
 - **Set counts.** `set_retry_count` gives the task's innermost chain that count, and changes no other count, no history, no stack and no other task. If the chain already had that count, nothing at all changes, and otherwise a new chain begins from it. No number makes it panic.
 - **Every cut is marked.** On each branch, every step is listed, counted in a fold or a cut, or found where the branch says that it continues. A captured stack has as many of its innermost frames as the budget allows, and counts the rest. Each fold and cut gives the exact number of joins that it hides on its own branch, and each of those counts as one step.
 - **No cut without cause.** A step is shown as cut only if a call has found the budget full since that step was recorded. That doesn't limit how much is cut once it has been full.

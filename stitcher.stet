@@ -192,7 +192,7 @@ pub fn Stitcher.depth(self, task: Task) -> Size fails Finished {
 }
 
 // Leaves every function beyond `depth`. Call it where you catch a failure that skipped some
-// calls of `leave`.
+// calls of `leave`. It closes no operation.
 pub fn Stitcher.unwind(edit self, task: Task, depth: Size) fails Finished {
   spec was = (old self).truth(task)
 
@@ -369,6 +369,20 @@ pub fn Stitcher.close_operation<Frame: Plain + Equal>(edit self, task: Task, nam
   edit entry = @tasks.get(task) else fail Finished {}
   at = entry.operations.find_where(open => open.name == name) else fail NotOpen {}
   close_within(edit entry.operations, edit entry.state.retries, kept: at)
+}
+
+// Closes every operation that the task has open, if any, so that the unnamed chain goes on where it
+// left off. Call it where you catch a failure that may have skipped some `close_operation`s.
+pub fn Stitcher.close_all_operations(edit self, task: Task) fails Finished {
+  spec was = (old self).truth(task)
+
+  claim succeeds == (old self).is_unfinished(task)
+  claim @changed_only(old self, [task]) and identical(@history, old @history)
+  claim if succeeds { @has(task, was.closed_within(0)) }
+  claim if was.operations.is_empty() { identical(self, old self) }
+
+  edit entry = @tasks.get(task) else fail Finished {}
+  close_within(edit entry.operations, edit entry.state.retries, kept: 0)
 }
 
 // The task's unnamed count, and that of each open operation. They're exact whatever has been cut.

@@ -1,9 +1,13 @@
 // A handler that catches a failure, which skipped some calls of `leave` and `close_operation`.
 
+import ../stitcher { Finished }
 import ./helpers { Line, expect_counts, retried }
 
 // What README.md says to call where a failure is caught.
-fn Line.recover(edit self) { @stitcher.unwind(@task, 0) }
+fn Line.recover(edit self) {
+  @stitcher.unwind(@task, 0)
+  @stitcher.close_all_operations(@task)
+}
 
 test "redeliveries after a failure aren't counted as retries of the operation that failed" {
   var line = Line.new()
@@ -25,6 +29,22 @@ test "redeliveries after a failure aren't counted as retries of the operation th
       start of the request
 
     """
+}
+
+test "closing all operations changes nothing if none is open, and fails for a finished task" {
+  var line = Line.new()
+  first = line.task
+  line.retry(5)
+  line.stitcher.enter(line.task, :route)
+  before = line.render()
+  line.open(:bank)
+  for _ in 0..2 {
+    line.stitcher.close_all_operations(line.task)
+    expect_counts(line.stitcher, line.task, 5)
+    expect line.render() == before
+  }
+
+  expect line.stitcher.close_all_operations(first) fails Finished {}
 }
 
 // There are as many names as a task can have open.

@@ -91,6 +91,10 @@ pub fn ModelTask.close_operation(edit self, name: Int) -> Bool {
   was_open
 }
 
+pub fn ModelTask.close_all_operations(edit self) {
+  if @open.first() is some(outermost) { _ = @close_operation(outermost) }
+}
+
 fn ModelTask.close_innermost(edit self) {
   _ = @open.pop()
   _ = @chains.pop()

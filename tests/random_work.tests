@@ -28,6 +28,7 @@ type Action =
   | set_count(u8, NewCount)
   | open(u8, Name)
   | close(u8, Name)
+  | close_all(u8)
   | join(u8, u8)
   | finish(u8)
   | finish_all(u8)
@@ -158,6 +159,12 @@ fn World.apply(edit self, action: Action) {
         expect @real.close_operation(@tasks[at].handle, name) fails NotOpen {}
       }
     }
+    :close_all(choice) => {
+      at = @pick(choice)
+      @real.close_all_operations(@tasks[at].handle)
+      @model.tasks[at].close_all_operations()
+      @tasks[at].counts.truncate(1)
+    }
     :join(first, second) => {
       (branch, into) = (@pick(first), @pick(second))
       @real.join(@tasks[branch].handle, into: @tasks[into].handle)
@@ -194,6 +201,7 @@ fn World.expect_refused(edit self, finished: Task, unfinished: Task) {
   expect @real.set_retry_count(finished, @next_number) fails Finished {}
   expect @real.open_operation(finished, 0) fails Finished {}
   expect @real.close_operation(finished, 0) fails Finished {}
+  expect @real.close_all_operations(finished) fails Finished {}
   expect @real.retry_counts(finished) fails Finished {}
   expect @real.join(finished, into: unfinished) fails Finished {}
   expect @real.join(unfinished, into: finished) fails Finished {}
@@ -315,7 +323,7 @@ fn busy_action(edit rng: random.Rng, task_count: Int) -> Action {
   (task, other) = (u8(rng.below(8)), u8(rng.below(8)))
   via = Via.all[rng.below(3)]
   if task_count > 5 { return :finish(u8(rng.below(3))) }
-  match rng.below(42) {
+  match rng.below(43) {
     0 => :start
     1..=2 => :begin_retries(task)
     3..=4 => :finish(task)
@@ -325,6 +333,7 @@ fn busy_action(edit rng: random.Rng, task_count: Int) -> Action {
     21..=30 => :schedule(task, via)
     31 => :unwind(task, rng.below(3))
     32 => :use_finished(u8(rng.below(256)))
+    33 => :close_all(task)
     else => :retry(task, via, Caller.all[rng.below(2)])
   }
 }
