@@ -71,6 +71,7 @@ A retry is whatever your program reports as one. An endless chain of `schedule` 
 - **Use `retry_as_supervisor` in a task that makes every attempt of one operation.** The retry becomes part of that task's history too, and of all that it schedules afterward, so it should serve only that operation. One chain may use both calls, and their steps look the same in a backtrace.
 - **Supervisors that call `retry` have to switch to `retry_as_supervisor`.** They still compile, but all their retries have the same number, and aren't folded together.
 - **Keep the chain on one line of tasks.** A count passes to what a task schedules or retries, and not through a `join`. So a task that waits for a retry and then makes the next has to be the one that called `retry_as_supervisor`, or be scheduled by it after that call. Otherwise the number never rises, and the chain is cut and not folded.
+- **A supervisor should join before it retries, even if the attempt is still unfinished.** A join belongs to the attempt that's under way when it's made. So on a timeout, join the attempt and any timer as they stand, then retry, and don't join them again when they answer. Joining afterward can lose the first failure, or make the history grow (see "The budget").
 - **Don't join each attempt into the next.** That keeps every earlier attempt as a branch, so the history grows until it's cut, and can push out other requests. So does joining each attempt with work that the one before it scheduled. If a task has to join its own retry, make that with `retry_as_supervisor`.
 
 ### Retries within retries
@@ -212,7 +213,9 @@ It sets the count of the innermost open operation, or the unnamed one if there's
 History is removed in three ways, and each leaves a mark with an exact count.
 
 - **`... cut: 3 outer frames`.** A fragment keeps only the innermost `frames` of a stack.
-- **`... folded: 998 retries in 998 steps`.** A chain of retries keeps its first attempt, the one that failed last, and the present one. Those keep their inner chains, each folded likewise. A folded attempt takes its inner retries with it, and the mark sums those over every depth.
+- **`... folded: 998 retries in 998 steps`.** A chain of retries keeps its first attempt, the one that failed last, and the present one. Those keep their inner chains, each folded likewise. A folded attempt takes its inner retries with it, and the mark sums those over every depth. But a join belongs to the attempt that's under way when it's made, whichever attempt the branch came from. That has two effects on a supervisor that retries first and joins afterward, so join before you retry:
+  - If it joins a late attempt, the first failure's stack belongs to the second attempt, and is folded away with that at the third retry.
+  - If it joins each round's timer, every attempt leads back to the one before it. So the history grows until it's cut, and can push out other requests.
 - **`... cut to save space: 25 steps`.** When all the `fragments` are in use, one is cut, even if a waiting task needs it, so no call is refused for lack of room. All that only it led to goes with it. A branch that's cut still names its request.
 
 A branch that joined within a fold or a cut goes with it, and the mark counts the joins among its steps, as in `... folded: 998 retries in 1,996 steps, including 998 joins`. What happened within those branches isn't counted, and that includes their inner retries. So a supervisor's fold gives no number for the retries that its attempts made before they joined it.
@@ -250,7 +253,7 @@ The claims in stitcher.stet say what each call adds to that, and spec/faithful.s
 **Where the proofs stop.** They're about calls that return, and don't show that a call ends, or that any but `set_retry_count` never panics. Indexes and counters that aren't proved safe are checked at run time. They assume that a handle is used with its own stitcher. They're for frames that are Ints, and your own build doesn't repeat them for your type. They end at the backtrace's data. They count items and not bytes.
 
 **Only tested:**
-- That retries are folded at all, that the attempt that failed last is kept, and so that an endless chain of them doesn't grow, with or without inner chains.
+- That retries are folded at all, that the attempt that failed last is kept, and so that an endless chain of them doesn't grow, with or without inner chains. Likewise, that a supervisor that joins before it retries keeps its first failure.
 - Working out whether a step is near, and that a cut takes no more from a longer request than one step and what only that step led to. The rule that picks the step is proved.
 - That a shared step is stored and listed once, the order of the branches, `unfinished()` and `render()`.
 - The memory in bytes. test/memory.stet fills the default budget, and checks that it takes under 24 MB, that two million more rounds of work and as many of nested retries add under 1 MB, and that deep stacks are given back.

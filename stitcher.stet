@@ -257,6 +257,8 @@ pub fn Stitcher.retry(edit self, task: Task, via: Via) -> Task fails Finished {
 // Like `retry`, for a task that supervises every attempt of one operation. The retry joins the
 // history of `task` too, and so of all that it schedules from now on, and its count goes up.
 // Otherwise it would never get past retry 1. So use a task that serves only this operation.
+// Join the failed attempt first, even if it's unfinished, since a later join belongs to the new
+// one.
 pub fn Stitcher.retry_as_supervisor(edit self, task: Task, via: Via) -> Task fails Finished {
   spec was = (old self).truth(task)
   spec chain = TrueChain { ..was.chain, count: was.chain.count + 1 }
