@@ -194,6 +194,38 @@ fn wide_join(count: Int) {
   check(trace.own().end is :cut(gap) and gap.joins == gap.steps, "the joins that were cut")
 }
 
+// The best of several tries, since the machine may be busy with other work.
+fn listing_ns(stitcher: Stitcher<u32>, expected: [Task]) -> F64 {
+  var best = F64.infinity()
+  for _ in 0..20 {
+    start = Clock.monotonic()
+    for _ in 0..200 {
+      check(stitcher.unfinished() == expected, "the unfinished tasks")
+    }
+
+    best = min(best, (Clock.monotonic() - start).float_seconds() * 1e9 / 200.0)
+  }
+
+  best
+}
+
+// Many tasks wait and finish between three that stay, which are then listed as fast as ever.
+fn listing_after_burst(count: Int) {
+  var quiet = Stitcher<u32>.new()
+  three = List.filled_by(3, request => quiet.start(request))
+
+  var stitcher = Stitcher<u32>.new()
+  first = stitcher.start(0)
+  burst = List.filled_by(count, request => stitcher.start(request))
+  second = stitcher.start(1)
+  for task in burst { stitcher.finish(task) }
+  third = stitcher.start(2)
+
+  (usual, after) = (listing_ns(quiet, three), listing_ns(stitcher, [first, second, third]))
+  Console.print("listing 3 tasks: {usual.to_fixed(0)} ns, or {after.to_fixed(0)} ns after a burst")
+  check(after <= 5.0 * usual, "the time to list the tasks after a burst")
+}
+
 fn main() {
   payments(2_000_000)
   retries(5_000_000)
@@ -204,4 +236,5 @@ fn main() {
   runaway(10_000_000, Budget {}.fragments)
   runaway(10_000_000, 1_000_000)
   wide_join(1_000_000)
+  listing_after_burst(1_000_000)
 }
