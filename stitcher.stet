@@ -8,6 +8,7 @@ pub module
 
 part spec/calls
 
+import cost
 import ./backtrace { Backtrace, Via }
 import ./spec/faithful { is_faithful }
 import ./spec/harm { adds_up, names_no_stranger }
@@ -436,7 +437,14 @@ pub fn Stitcher.finish(edit self, task: Task) fails Finished {
 }
 
 // Every running or waiting task, oldest first.
-pub fn Stitcher.unfinished(self) -> List<Task> { @tasks.list() }
+pub fn Stitcher.unfinished(self) -> List<Task> {
+  claim every task: Task { result.has(task) == @is_unfinished(task) }
+
+  // The work depends on how many are unfinished now, and not on how many there have been.
+  claim result.size == @tasks.size() and cost.steps() <= 1000 * (result.size + 1)
+
+  @tasks.list()
+}
 
 // The logical backtrace of a running or waiting task.
 pub fn Stitcher.backtrace(self, task: Task) -> Backtrace<Frame> fails Finished {
