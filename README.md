@@ -60,7 +60,7 @@ Tasks have no machine stack here, so your program reports its calls with `enter`
 | `join(branch, into: task)` | Adds a branch's stack and history to the task that waited for it. |
 | `finish(task)` | Forgets a task, and frees the history that no other shares. Call it for every task. |
 | `backtrace(task)` | Returns the logical backtrace as data (backtrace.stet), which `render()` turns into text. |
-| `unfinished()`, `fragment_count()` | Return the running and waiting tasks, and how much of the budget is in use. |
+| `unfinished()`, `fragment_count()` | Return the running and waiting tasks, oldest first, and how much of the budget is in use. |
 
 A call that's given a finished task fails with `Finished`, and a `leave` too many fails with `EmptyStack`. Opening a ninth operation fails with `TooManyOperations`, and closing one that isn't open fails with `NotOpen`. Setting an unfinished task's count below 0 or above 1,000,000,000 fails with `CountOutOfRange`. A task is a plain handle, to be used only with the stitcher that made it. That isn't checked, so another stitcher may take it for one of its own, and answer with a stranger's history.
 
@@ -229,7 +229,7 @@ So while near steps fill at most 99% of the budget, which is 64,880 of the defau
 - **Every near step counts toward the 99%, whoever has it.** That includes the first `short_chain` steps of each runaway chain, and those of the branches that have joined a task. So ordinary requests can still be pushed out by about 1,000 endless chains side by side, or by a task that's joined without end by branches of about 90 near steps each, with the default budget. A chain of retries that grows because of its joins can do it too (see "Which call to use where"). Their cuts are marked like any other.
 
 ## Speed
-Recording takes amortized constant time, and a steady turnover of tasks doesn't allocate unless their stacks pass 64 frames. In test/load.stet, which runs ten million steps at a time, four `enter`s, a `schedule` and a `finish` take 30 to 50 ns together on one core. With 8 operations open, a step takes about half as long again. A backtrace takes 100 to 200 ns for each step that it lists.
+Recording takes amortized constant time, and a steady turnover of tasks doesn't allocate unless their stacks pass 64 frames. In test/load.stet, which runs ten million steps at a time, four `enter`s, a `schedule` and a `finish` take 30 to 50 ns together on one core. With 8 operations open, a step takes about half as long again. A backtrace takes 100 to 200 ns for each step that it lists. The time of `unfinished()` depends on how many tasks are unfinished now, however many there have been.
 
 ## What's proved and what's tested
 The proofs compare the stitcher with each task's true history, in which nothing is ever folded or cut (spec/truth.stet). A backtrace may show less of that over time, even if its task does nothing, since other tasks' calls can fold or cut its steps.
@@ -247,6 +247,7 @@ The claims in stitcher.stet say what each call adds to that, and spec/faithful.s
 - **Short requests are spared.** If near steps fill at most 99% of the budget when a cut is made, a task that leads only to near steps still has every one of them, on every branch.
 - **Reference counts.** A stored fragment's count is exactly the number of tasks and fragments that point to it. It's stored only while an unfinished task leads to it, so none is left when all have finished.
 - **Finished handles.** No call revives a finished task, or gives its handle to another.
+- **Unfinished tasks.** `unfinished()` lists just those, and its work, as Stet's model of cost counts it, is at most in proportion to how many there are.
 - **Failures.** A call fails just if it's given a finished task, is a `leave` too many, opens a ninth operation, closes one that isn't open or sets a count that's out of range. A call that fails changes nothing.
 - **The budget.** There are never more fragments than the budget, or more captured frames than `fragments` times `frames`, and the lists that keep track of them are bounded too. The stitcher never keeps entries for more tasks than have been unfinished at one time.
 
@@ -255,7 +256,7 @@ The claims in stitcher.stet say what each call adds to that, and spec/faithful.s
 **Only tested:**
 - That retries are folded at all, that the attempt that failed last is kept, and so that an endless chain of them doesn't grow, with or without inner chains. Likewise, that a supervisor that joins before it retries keeps its first failure.
 - Working out whether a step is near, and that a cut takes no more from a longer request than one step and what only that step led to. The rule that picks the step is proved.
-- That a shared step is stored and listed once, the order of the branches, `unfinished()` and `render()`.
+- That a shared step is stored and listed once, the order of the branches and of the unfinished tasks, and `render()`.
 - The memory in bytes. test/memory.stet fills the default budget, and checks that it takes under 24 MB, that two million more rounds of work and as many of nested retries add under 1 MB, and that deep stacks are given back.
 
 The tests in tests/ run random work, with nested operations, set counts and finished handles too, and compare every task's backtrace after every action with a plain version that forgets nothing.

@@ -39,23 +39,25 @@ pub fn Entry.push(edit self, frame: Frame) {
 // The name of the innermost open operation.
 pub fn Entry.operation(self) -> Frame? { @operations.last()?.name }
 
-// A vacant slot has no serial number, and keeps its entry only for its buffers.
-type Slot<Frame: Plain, State: Plain> { serial: Int?, entry: Entry<Frame, State> }
+// A vacant slot has no serial number, and keeps its entry only for its buffers. `place` is where
+// the slot is in the table's `order`.
+type Slot<Frame: Plain, State: Plain> { serial: Int?, place: Size, entry: Entry<Frame, State> }
 
 pub type Tasks<Frame: Plain, State: Plain> {
   slots: List<Slot<Frame, State>>,
-  vacant: List<Size>,
+  // Every slot's index. The first `used` have tasks, so those are found without passing the others.
+  order: List<Size>,
+  used: Size,
   next_serial: Int,
 }
   claim every slot in @slots {
     if slot.serial is some(serial) { serial < @next_serial }
   }
-  claim every index in @vacant { index < @slots.size and @slots[index].serial is none }
-  claim every i in 0..@vacant.size {
-    every j in 0..i { @vacant[i] != @vacant[j] }
-  }
+  claim @order.size == @slots.size and @used == @slots.count(slot => slot.serial is not none)
+  claim every place, index in @order { index < @slots.size and @slots[index].place == place }
+  claim every index, slot in @slots { slot.place < @order.size and @order[slot.place] == index }
   // Every vacant slot is offered for reuse.
-  claim @vacant.size == @slots.count(slot => slot.serial is none)
+  claim every slot in @slots { (slot.serial is none) == (slot.place >= @used) }
   // So there are never more slots than there have been unfinished tasks at one time.
   claim every method except [get] { @room() == max((old self).room(), @size()) }
   claim every method except [get] {
@@ -67,7 +69,7 @@ pub type Tasks<Frame: Plain, State: Plain> {
 pub fn Tasks.new() -> Tasks<Frame, State> {
   claim result.room() == 0
 
-  Tasks { slots: [], vacant: [], next_serial: 0 }
+  Tasks { slots: [], order: [], used: 0, next_serial: 0 }
 }
 
 // Adds a task whose stack is empty, and that has no operation open.
@@ -79,11 +81,13 @@ pub fn Tasks.add(edit self, state: State) -> Task {
     other == result or identical(@get(other), (old self).get(other))
   }
 
-  serial = @next_serial
+  (serial, place) = (@next_serial, @used)
   @next_serial += 1
+  @used += 1
 
-  index = @vacant.pop() else {
-    @slots.push(Slot { serial, entry: Entry { state } })
+  index = @order.get(place) else {
+    @order.push(@slots.size)
+    @slots.push(Slot { serial, place, entry: Entry { state } })
     return Task { index: @slots.size - 1, serial }
   }
 
@@ -131,7 +135,12 @@ pub fn Tasks.remove(edit self, task: Task) -> State? {
   edit slot = @slots[task.index]
   slot.serial = none
   if slot.entry.has_been_deep { slot.entry = Entry { state } }
-  @vacant.push(task.index)
+
+  // It trades places with the last slot in use, and so is the next to be reused.
+  @used -= 1
+  place = replace(edit slot.place, @used)
+  @slots[@order[@used]].place = place
+  @order.swap(place, @used)
   state
 }
 
@@ -140,10 +149,10 @@ pub fn Tasks.list(self) -> List<Task> {
   claim result.size == @size() and cost.steps() <= 1000 * (result.size + 1)
   claim every task: Task { result.has(task) == (@get(task) is not none) }
 
-  var found = List<Task>()
-  for index, slot in @slots {
-    if slot.serial is some(serial) { found.push(Task { index, serial }) }
-  }
+  var found = @order[..@used].map(index => Task {
+    index,
+    serial: @slots[index].serial else panic("the slot is in use"),
+  })
 
   found.sort_by_int(task => task.serial)
   found
