@@ -208,7 +208,7 @@ It sets the count of the innermost open operation, or the unnamed one if there's
 - Backtraces that an older build saved as JSON or bytes can still be read, and their marks count no joins. But an older build may refuse the bytes that a newer one saves, even if nothing joined, so allow for that before you roll back.
 
 ## The budget
-`Stitcher<Frame>.new(Budget { fragments: 65_536, frames: 8, short_chain: 64 })` shows the defaults. The memory is reserved at once, and is about 200 bytes a fragment with four-byte frames, or 13 MB in all. Each fragment has room for its `frames` and for an operation's name, and a budget that the machine can't reserve stops the program in `new`. The budget covers the fragments, which are all of the history. Unfinished tasks and their present stacks are extra, and are never limited or dropped. Each task keeps room for the deepest stack that it has had, and when it finishes, that's kept for the next task only if the stack never passed 64 frames. Each open operation takes about 100 bytes more in each task that has it open, and that room is kept for the next task too.
+`Stitcher<Frame>.new(Budget { fragments: 65_536, frames: 8, short_chain: 64 })` shows the defaults. The memory is reserved at once, and is about 220 bytes a fragment with four-byte frames, or 14 MB in all. Each fragment has room for its `frames` and for an operation's name, and a budget that the machine can't reserve stops the program in `new`. The budget covers the fragments, which are all of the history. Unfinished tasks and their present stacks are extra, and are never limited or dropped. Each task keeps room for the deepest stack that it has had, and when it finishes, that's kept for the next task only if the stack never passed 64 frames. Each open operation takes about 100 bytes more in each task that has it open, and that room is kept for the next task too.
 
 History is removed in three ways, and each leaves a mark with an exact count.
 

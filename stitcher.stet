@@ -488,8 +488,13 @@ pub fn Stitcher.fragment_count(self) -> Size {
   @history.size()
 }
 
-// The new task takes over a reference to its newest step.
-fn add_task<Frame: Plain>(edit tasks: Tasks<Frame, Past>, past: Past, caller: Task?) -> Task {
+// The new task takes over a reference to its newest step. It's inline since a Past is costly to
+// copy.
+inline fn add_task<Frame: Plain>(
+  edit tasks: Tasks<Frame, Past>,
+  past: Past,
+  caller: Task?,
+) -> Task {
   claim every id: Id {
     holders(tasks, id) == holders(old tasks, id) + Int(id == past.newest.id)
   }
