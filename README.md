@@ -247,7 +247,7 @@ The claims in stitcher.stet say what each call adds to that, and spec/faithful.s
 - **Short requests are spared.** If near steps fill at most 99% of the budget when a cut is made, a task that leads only to near steps still has every one of them, on every branch.
 - **Reference counts.** A stored fragment's count is exactly the number of tasks and fragments that point to it. It's stored only while an unfinished task leads to it, so none is left when all have finished.
 - **Finished handles.** No call revives a finished task, or gives its handle to another.
-- **Unfinished tasks.** `unfinished()` lists just those, and its work, as Stet's model of cost counts it, is at most in proportion to how many there are.
+- **Unfinished tasks.** `unfinished()` lists just those, each once.
 - **Failures.** A call fails just if it's given a finished task, is a `leave` too many, opens a ninth operation, closes one that isn't open or sets a count that's out of range. A call that fails changes nothing.
 - **The budget.** There are never more fragments than the budget, or more captured frames than `fragments` times `frames`, and the lists that keep track of them are bounded too. The stitcher never keeps entries for more tasks than have been unfinished at one time.
 
@@ -257,6 +257,7 @@ The claims in stitcher.stet say what each call adds to that, and spec/faithful.s
 - That retries are folded at all, that the attempt that failed last is kept, and so that an endless chain of them doesn't grow, with or without inner chains. Likewise, that a supervisor that joins before it retries keeps its first failure.
 - Working out whether a step is near, and that a cut takes no more from a longer request than one step and what only that step led to. The rule that picks the step is proved.
 - That a shared step is stored and listed once, the order of the branches and of the unfinished tasks, and `render()`.
+- The time of `unfinished()`. test/load.stet checks that it's about the same after bursts of many kinds as with none.
 - The memory in bytes. test/memory.stet fills the default budget, and checks that it takes under 24 MB, that two million more rounds of work and as many of nested retries add under 1 MB, and that deep stacks are given back.
 
 The tests in tests/ run random work, with nested operations, set counts and finished handles too, and compare every task's backtrace after every action with a plain version that forgets nothing.

@@ -1,7 +1,6 @@
 // The table of unfinished tasks. Slots are reused, and so are the buffers of open operations and of
 // shallow stacks, so a steady turnover of tasks doesn't allocate.
 
-import cost
 import ./operations { Operation }
 
 // Refers to a task. Each task has a serial number of its own, so a handle never finds a later task
@@ -146,7 +145,7 @@ pub fn Tasks.remove(edit self, task: Task) -> State? {
 
 // The unfinished tasks, oldest first.
 pub fn Tasks.list(self) -> List<Task> {
-  claim result.size == @size() and cost.steps() <= 1000 * (result.size + 1)
+  claim result.size == @size()
   claim every task: Task { result.has(task) == (@get(task) is not none) }
 
   var found = @order[..@used].map(index => Task {

@@ -1,6 +1,7 @@
 // Runs long loads through the built package, checks what's left of them, and prints their times.
 
 import backtrace { Gap, Stack, Step }
+import random
 import stitcher { Budget, Stitcher, Task }
 
 data WrongAnswer { what: Text }
@@ -194,36 +195,64 @@ fn wide_join(count: Int) {
   check(trace.own().end is :cut(gap) and gap.joins == gap.steps, "the joins that were cut")
 }
 
-// The best of several tries, since the machine may be busy with other work.
+// The best of several tries, since the machine may be busy with other work. Each has to last many
+// microseconds, or the clock could round it down to nothing.
 fn listing_ns(stitcher: Stitcher<u32>, expected: [Task]) -> F64 {
   var best = F64.infinity()
-  for _ in 0..20 {
+  for _ in 0..10 {
     start = Clock.monotonic()
-    for _ in 0..200 {
+    for _ in 0..2000 {
       check(stitcher.unfinished() == expected, "the unfinished tasks")
     }
 
-    best = min(best, (Clock.monotonic() - start).float_seconds() * 1e9 / 200.0)
+    best = min(best, (Clock.monotonic() - start).float_seconds() * 1e9 / 2000.0)
   }
 
   best
 }
 
-// Many tasks wait and finish between three that stay, which are then listed as fast as ever.
-fn listing_after_burst(count: Int) {
+// They're listed about as fast as in a stitcher that has never had any more.
+fn check_listing(name: Str, stitcher: Stitcher<u32>, expected: [Task]) {
   var quiet = Stitcher<u32>.new()
-  three = List.filled_by(3, request => quiet.start(request))
+  as_many = List.filled_by(expected.size, request => quiet.start(request))
+  (usual, time) = (listing_ns(quiet, as_many), listing_ns(stitcher, expected))
+  Console.print("listing after {name}: {time.to_fixed(0)} ns, against {usual.to_fixed(0)} ns")
+  check(time <= 5.0 * usual, "the time to list the tasks after {name}")
+}
 
+// Many tasks wait and finish between three that stay.
+fn listing_after_burst(count: Int) {
   var stitcher = Stitcher<u32>.new()
   first = stitcher.start(0)
   burst = List.filled_by(count, request => stitcher.start(request))
   second = stitcher.start(1)
   for task in burst { stitcher.finish(task) }
   third = stitcher.start(2)
+  check_listing("a burst", stitcher, [first, second, third])
+}
 
-  (usual, after) = (listing_ns(quiet, three), listing_ns(stitcher, [first, second, third]))
-  Console.print("listing 3 tasks: {usual.to_fixed(0)} ns, or {after.to_fixed(0)} ns after a burst")
-  check(after <= 5.0 * usual, "the time to list the tasks after a burst")
+// Each burst's tasks are made by any call and finish in any order, and any one of them stays.
+fn listing_after_any_bursts(count: Int) {
+  var stitcher = Stitcher<u32>.new(), rng = random.new(1)
+  var staying: List<Task> = [stitcher.start(0)]
+  for round in 0..6 {
+    var burst = List.filled_by(count, request => match rng.below(4) {
+      0 => stitcher.start(request)
+      1 => stitcher.schedule(staying[round], :queue)
+      2 => stitcher.retry(staying[round], :timer)
+      else => stitcher.retry_as_supervisor(staying[round], :timer)
+    })
+
+    match round % 3 {
+      0 => {}
+      1 => burst.reverse()
+      else => rng.shuffle(edit burst)
+    }
+
+    staying.push(burst.remove(rng.below(count)))
+    for task in burst { stitcher.finish(task) }
+    check_listing("mixed burst {round + 1}", stitcher, staying)
+  }
 }
 
 fn main() {
@@ -237,4 +266,5 @@ fn main() {
   runaway(10_000_000, 1_000_000)
   wide_join(1_000_000)
   listing_after_burst(1_000_000)
+  listing_after_any_bursts(100_000)
 }
