@@ -1,25 +1,25 @@
 // A handler that catches a failure, which skipped some calls of `leave` and `close_operation`.
 
-import ../stitcher { Finished }
-import ./helpers { Line, expect_counts, retried }
+import ../stitcher { Finished, Stitcher, Task }
+import ./helpers { Frame, expect_counts, retried, retry_next, schedule_next, supervise }
 
 // What README.md says to call where a failure is caught.
-fn Line.recover(edit self) {
-  @stitcher.unwind(@task, 0)
-  @stitcher.close_all_operations(@task)
+fn recover(edit stitcher: Stitcher<Frame>, task: Task) {
+  stitcher.unwind(task, 0)
+  stitcher.close_all_operations(task)
 }
 
 test "redeliveries after a failure aren't counted as retries of the operation that failed" {
-  var line = Line.new()
+  var stitcher = Stitcher<Frame>.new(), task = stitcher.start(1)
   for _ in 0..5 {
-    line.open(:bank)
-    line.retry()
-    line.recover()
-    line.retry(via: :queue)
+    stitcher.open_operation(task, :bank)
+    retry_next(edit stitcher, edit task)
+    recover(edit stitcher, task)
+    retry_next(edit stitcher, edit task, via: :queue)
   }
 
-  expect_counts(line.stitcher, line.task, 5)
-  expect line.render() == """
+  expect_counts(stitcher, task, 5)
+  expect stitcher.backtrace(task).render() == """
     request 1
       #0 retry 5 by queue
       #1 retry 1 of bank by timer
@@ -32,19 +32,19 @@ test "redeliveries after a failure aren't counted as retries of the operation th
 }
 
 test "closing all operations changes nothing if none is open, and fails for a finished task" {
-  var line = Line.new()
-  first = line.task
-  line.retry(5)
-  line.stitcher.enter(line.task, :route)
-  before = line.render()
-  line.open(:bank)
+  var stitcher = Stitcher<Frame>.new(), task = stitcher.start(1)
+  first = task
+  retry_next(edit stitcher, edit task, times: 5)
+  stitcher.enter(task, :route)
+  before = stitcher.backtrace(task).render()
+  stitcher.open_operation(task, :bank)
   for _ in 0..2 {
-    line.stitcher.close_all_operations(line.task)
-    expect_counts(line.stitcher, line.task, 5)
-    expect line.render() == before
+    stitcher.close_all_operations(task)
+    expect_counts(stitcher, task, 5)
+    expect stitcher.backtrace(task).render() == before
   }
 
-  expect line.stitcher.close_all_operations(first) fails Finished {}
+  expect stitcher.close_all_operations(first) fails Finished {}
 }
 
 // There are as many names as a task can have open.
@@ -55,24 +55,24 @@ type Call = enter | open(Name) | schedule | retry | supervise | begin_retries | 
 test "whatever a failure leaves open, the next retry is the next redelivery" (
   deliveries: List<(Name, List<Call>)>,
 ) {
-  var line = Line.new()
+  var stitcher = Stitcher<Frame>.new(), task = stitcher.start(1)
   for done, (outermost, calls) in deliveries {
-    line.open(:layer(outermost))
+    stitcher.open_operation(task, :layer(outermost))
     for call in calls {
       match call {
-        :enter => line.stitcher.enter(line.task, :bank)
-        :open(name) => line.open(:layer(name))
-        :schedule => line.schedule()
-        :retry => line.retry()
-        :supervise => line.supervise()
-        :begin_retries => line.stitcher.begin_retries(line.task)
-        :set_count(count) => line.stitcher.set_retry_count(line.task, count)
+        :enter => stitcher.enter(task, :bank)
+        :open(name) => stitcher.open_operation(task, :layer(name))
+        :schedule => schedule_next(edit stitcher, edit task)
+        :retry => retry_next(edit stitcher, edit task)
+        :supervise => supervise(edit stitcher, task)
+        :begin_retries => stitcher.begin_retries(task)
+        :set_count(count) => stitcher.set_retry_count(task, count)
       }
     }
 
-    line.recover()
-    line.retry()
-    expect line.steps()[0] == retried(done + 1)
-    expect_counts(line.stitcher, line.task, done + 1)
+    recover(edit stitcher, task)
+    retry_next(edit stitcher, edit task)
+    expect stitcher.backtrace(task).own().steps[0] == retried(done + 1)
+    expect_counts(stitcher, task, done + 1)
   }
 }

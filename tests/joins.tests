@@ -1,15 +1,15 @@
 // What becomes of a join when its attempt is folded, or its step is cut.
 
 import ../stitcher { Budget, Stitcher, Task }
-import ./helpers { Frame, Line, arrive, hand_on, waiting_line }
+import ./helpers { Frame, arrive, retry_next, schedule_next, waiting_line }
 
 test "a fold says that a branch went with it" {
-  var line = Line.new()
-  line.retry()
-  branch = hand_on(edit line.stitcher, line.stitcher.start(77))
-  arrive(edit line.stitcher, branch, into: line.task)
-  line.retry(2)
-  expect line.render() == """
+  var stitcher = Stitcher<Frame>.new(), task = stitcher.start(1)
+  retry_next(edit stitcher, edit task)
+  branch = waiting_line(edit stitcher, steps: 1, request: 77)
+  arrive(edit stitcher, branch, into: task)
+  retry_next(edit stitcher, edit task, times: 2)
+  expect stitcher.backtrace(task).render() == """
     request 1
       #0 retry 3 by timer
       #1 retry 2 by timer
@@ -20,41 +20,41 @@ test "a fold says that a branch went with it" {
 }
 
 test "a supervisor's fold counts the attempts that joined it, and nothing within them" {
-  var line = Line.new()
-  supervisor = line.task
-  line.task = line.stitcher.schedule(supervisor, :queue)
+  var stitcher = Stitcher<Frame>.new()
+  supervisor = stitcher.start(1)
+  var task = stitcher.schedule(supervisor, :queue)
   for _ in 0..1000 {
-    line.open(:bank)
-    line.retry(3)
-    line.close(:bank)
-    arrive(edit line.stitcher, line.task, into: supervisor)
-    line.task = line.stitcher.retry_as_supervisor(supervisor, :timer)
+    stitcher.open_operation(task, :bank)
+    retry_next(edit stitcher, edit task, times: 3)
+    stitcher.close_operation(task, :bank)
+    arrive(edit stitcher, task, into: supervisor)
+    task = stitcher.retry_as_supervisor(supervisor, :timer)
   }
 
-  expect line.stitcher.backtrace(supervisor).render().lines()[4]
+  expect stitcher.backtrace(supervisor).render().lines()[4]
     == "  #3 ... folded: 998 retries in 1,996 steps, including 998 joins"
 }
 
 test "a fold counts its joins beside its inner retries" {
-  var line = Line.new()
+  var stitcher = Stitcher<Frame>.new(), task = stitcher.start(1)
   for _ in 0..1000 {
-    line.open(:bank)
-    line.retry(3)
-    line.close(:bank)
-    line.join()
-    line.retry(via: :queue)
+    stitcher.open_operation(task, :bank)
+    retry_next(edit stitcher, edit task, times: 3)
+    stitcher.close_operation(task, :bank)
+    arrive(edit stitcher, stitcher.start(2), into: task)
+    retry_next(edit stitcher, edit task, via: :queue)
   }
 
-  expect line.render().lines()[7]
+  expect stitcher.backtrace(task).render().lines()[7]
     == "  #6 ... folded: 998 retries and 2,994 inner retries in 4,990 steps, including 998 joins"
 }
 
 test "a cut counts its joins" {
-  var line = Line.new(Budget { fragments: 1 })
-  line.retry()
-  for _ in 0..2 { line.join() }
-  line.schedule()
-  expect line.render() == """
+  var stitcher = Stitcher<Frame>.new(Budget { fragments: 1 }), task = stitcher.start(1)
+  retry_next(edit stitcher, edit task)
+  for _ in 0..2 { arrive(edit stitcher, stitcher.start(2), into: task) }
+  schedule_next(edit stitcher, edit task)
+  expect stitcher.backtrace(task).render() == """
     request 1
       #0 scheduled by queue
       ... cut to save space: 1 retry in 3 steps, including 2 joins
@@ -117,7 +117,7 @@ test "a supervisor that joins each attempt after it retries has the first failur
 test "a supervisor that joins its timers pushes out a request, unless it joins before it retries" {
   join_time = each(JoinTime.all)
   var stitcher = Stitcher<Frame>.new()
-  waiting = waiting_line(edit stitcher, 3)
+  waiting = waiting_line(edit stitcher, steps: 3)
   supervisor = stitcher.start(2)
   for _ in 0..30_000 {
     timer = stitcher.schedule(supervisor, :timer)

@@ -2,30 +2,33 @@
 
 import sim
 import ../backtrace { Gap }
-import ../stitcher { Budget, Finished, NotOpen, Stitcher, TooManyOperations }
-import ./helpers { Frame, Line, expect_counts, retried, retried_bank }
+import ../stitcher { Budget, Finished, NotOpen, Stitcher, Task, TooManyOperations }
+import ./helpers {
+  Frame, expect_counts, retried, retried_bank, retry_next, schedule_next, supervise, waiting_line,
+}
 
 // A queue redelivers a payment 1,000 times, and each delivery retries its call to the bank.
-fn redeliveries(budget: Budget) -> Line {
-  var line = Line.new(budget)
-  line.schedule()
+fn redeliveries(edit stitcher: Stitcher<Frame>) -> Task {
+  var task = stitcher.start(1)
+  schedule_next(edit stitcher, edit task)
   for _ in 0..1000 {
-    line.open(:bank)
-    line.retry(3)
-    line.close(:bank)
-    line.retry(via: :queue)
+    stitcher.open_operation(task, :bank)
+    retry_next(edit stitcher, edit task, times: 3)
+    stitcher.close_operation(task, :bank)
+    retry_next(edit stitcher, edit task, via: :queue)
   }
 
-  line.open(:bank)
-  line.retry()
-  line
+  stitcher.open_operation(task, :bank)
+  retry_next(edit stitcher, edit task)
+  task
 }
 
 test "the attempts that are kept keep their inner chains, and a fold counts those of the rest" {
-  line = redeliveries(Budget {})
-  expect_counts(line.stitcher, line.task, 1000, [(:bank, 1)])
-  expect line.stitcher.fragment_count() == 8
-  expect line.render() == """
+  var stitcher = Stitcher<Frame>.new()
+  task = redeliveries(edit stitcher)
+  expect_counts(stitcher, task, 1000, [(:bank, 1)])
+  expect stitcher.fragment_count() == 8
+  expect stitcher.backtrace(task).render() == """
     request 1
       #0 retry 1 of bank by timer
       #1 retry 1,000 by queue
@@ -44,9 +47,10 @@ test "the attempts that are kept keep their inner chains, and a fold counts thos
 }
 
 test "the counts are exact whatever is cut, and a cut counts all retries together" {
-  line = redeliveries(Budget { fragments: 1 })
-  expect_counts(line.stitcher, line.task, 1000, [(:bank, 1)])
-  expect line.render() == """
+  var stitcher = Stitcher<Frame>.new(Budget { fragments: 1 })
+  task = redeliveries(edit stitcher)
+  expect_counts(stitcher, task, 1000, [(:bank, 1)])
+  expect stitcher.backtrace(task).render() == """
     request 1
       #0 retry 1 of bank by timer
       ... cut to save space: 4,000 retries in 4,001 steps
@@ -57,28 +61,28 @@ test "the counts are exact whatever is cut, and a cut counts all retries togethe
 // The newest is fourth, after the schedule, one retry of the bank and one by the queue.
 test "a step's distance from its start leaves out the attempts in between, at any depth" {
   short_chain = each(3, 4)
-  var line = redeliveries(Budget { fragments: 30, short_chain })
-  waiting = replace(edit line.task, line.stitcher.start(2))
-  for _ in 0..100 { line.schedule() }
-  expect line.stitcher.backtrace(waiting).own().steps.size == if short_chain == 4 { 11 } else { 0 }
+  var stitcher = Stitcher<Frame>.new(Budget { fragments: 30, short_chain })
+  waiting = redeliveries(edit stitcher)
+  _ = waiting_line(edit stitcher, steps: 100, request: 2)
+  expect stitcher.backtrace(waiting).own().steps.size == if short_chain == 4 { 11 } else { 0 }
 }
 
 test "opening an operation again keeps its count, and closes those within it" {
-  var line = Line.new()
+  var stitcher = Stitcher<Frame>.new(), task = stitcher.start(1)
   for name in [Frame.route, :bank] {
-    line.open(name)
-    line.retry()
+    stitcher.open_operation(task, name)
+    retry_next(edit stitcher, edit task)
   }
 
-  expect_counts(line.stitcher, line.task, 0, [(:route, 1), (:bank, 1)])
+  expect_counts(stitcher, task, 0, [(:route, 1), (:bank, 1)])
   for _ in 0..2 {
-    line.open(:route)
-    line.retry()
+    stitcher.open_operation(task, :route)
+    retry_next(edit stitcher, edit task)
   }
 
-  expect_counts(line.stitcher, line.task, 0, [(:route, 3)])
-  expect line.stitcher.fragment_count() == 2
-  expect line.render() == """
+  expect_counts(stitcher, task, 0, [(:route, 3)])
+  expect stitcher.fragment_count() == 2
+  expect stitcher.backtrace(task).render() == """
     request 1
       #0 retry 3 of route by timer
       #1 retry 2 of route by timer
@@ -89,19 +93,19 @@ test "opening an operation again keeps its count, and closes those within it" {
 }
 
 test "a new count is the innermost's, and closing an operation closes those within it" {
-  var line = Line.new()
-  line.retry()
-  line.open(:route)
-  line.retry(2)
-  line.open(:bank)
-  line.retry()
-  expect_counts(line.stitcher, line.task, 1, [(:route, 2), (:bank, 1)])
-  line.stitcher.begin_retries(line.task)
-  expect_counts(line.stitcher, line.task, 1, [(:route, 2), (:bank, 0)])
-  line.close(:route)
-  expect_counts(line.stitcher, line.task, 1)
-  line.retry(2)
-  expect line.steps()
+  var stitcher = Stitcher<Frame>.new(), task = stitcher.start(1)
+  retry_next(edit stitcher, edit task)
+  stitcher.open_operation(task, :route)
+  retry_next(edit stitcher, edit task, times: 2)
+  stitcher.open_operation(task, :bank)
+  retry_next(edit stitcher, edit task)
+  expect_counts(stitcher, task, 1, [(:route, 2), (:bank, 1)])
+  stitcher.begin_retries(task)
+  expect_counts(stitcher, task, 1, [(:route, 2), (:bank, 0)])
+  stitcher.close_operation(task, :route)
+  expect_counts(stitcher, task, 1)
+  retry_next(edit stitcher, edit task, times: 2)
+  expect stitcher.backtrace(task).own().steps
     == [retried(3), retried(2), :folded(Gap { steps: 4, retries: 1, inner_retries: 3 })]
 }
 
@@ -125,112 +129,113 @@ test "a task starts with its caller's operations, which are then its own, and a 
 }
 
 test "a supervisor retries its innermost operation" {
-  var line = Line.new()
-  line.supervise()
-  line.open(:bank)
-  for _ in 0..2 { line.supervise() }
-  line.close(:bank)
-  line.supervise()
-  expect_counts(line.stitcher, line.task, 2)
-  expect line.steps() == [retried(2), retried_bank(2), retried_bank(1), retried(1)]
+  var stitcher = Stitcher<Frame>.new(), task = stitcher.start(1)
+  supervise(edit stitcher, task)
+  stitcher.open_operation(task, :bank)
+  for _ in 0..2 { supervise(edit stitcher, task) }
+  stitcher.close_operation(task, :bank)
+  supervise(edit stitcher, task)
+  expect_counts(stitcher, task, 2)
+  expect stitcher.backtrace(task).own().steps
+    == [retried(2), retried_bank(2), retried_bank(1), retried(1)]
 }
 
 test "a fold sums its inner retries over every depth" {
-  var line = Line.new()
+  var stitcher = Stitcher<Frame>.new(), task = stitcher.start(1)
   for _ in 0..100 {
-    line.open(:route)
+    stitcher.open_operation(task, :route)
     for _ in 0..100 {
-      line.open(:bank)
-      line.retry(100)
-      line.close(:bank)
-      line.retry()
+      stitcher.open_operation(task, :bank)
+      retry_next(edit stitcher, edit task, times: 100)
+      stitcher.close_operation(task, :bank)
+      retry_next(edit stitcher, edit task)
     }
 
-    line.close(:route)
-    line.retry()
+    stitcher.close_operation(task, :route)
+    retry_next(edit stitcher, edit task)
   }
 
-  expect_counts(line.stitcher, line.task, 100)
-  expect line.stitcher.fragment_count() == 14
-  steps = line.steps()
+  expect_counts(stitcher, task, 100)
+  expect stitcher.fragment_count() == 14
+  steps = stitcher.backtrace(task).own().steps
   expect steps.find(retried(99)) is some(at)
     and steps[at + 1] == :folded(Gap { steps: 989_898, retries: 98, inner_retries: 989_800 })
 }
 
 // The present chain fails this many times, and in each attempt so does every layer from `depth` on.
-fn Line.fail_every_layer(edit self, depth: Int, times: Int) {
+fn fail_every_layer(edit stitcher: Stitcher<Frame>, edit task: Task, depth: Int, times: Int) {
   for _ in 0..times {
     if depth < 8 {
-      @open(:layer(depth))
-      @fail_every_layer(depth + 1, times)
-      @close(:layer(depth))
+      stitcher.open_operation(task, :layer(depth))
+      fail_every_layer(edit stitcher, edit task, depth + 1, times)
+      stitcher.close_operation(task, :layer(depth))
     }
 
-    @retry()
+    retry_next(edit stitcher, edit task)
   }
 }
 
 // Each of the nine chains keeps two retries, and two attempts that have an inner chain.
 test "more retries at all 8 depths take no more fragments" {
-  var line = Line.new()
-  line.fail_every_layer(0, times: each(2, 3, 4))
-  expect line.stitcher.fragment_count() == 1022
+  var stitcher = Stitcher<Frame>.new(), task = stitcher.start(1)
+  fail_every_layer(edit stitcher, edit task, 0, times: each(2, 3, 4))
+  expect stitcher.fragment_count() == 1022
 }
 
 test "at most 8 operations are open, and each failure has its own error" {
-  var line = Line.new()
+  var stitcher = Stitcher<Frame>.new(), task = stitcher.start(1)
   layers = List.filled_by(8, at => (Frame.layer(at), 0))
-  for (name, _) in layers { line.open(name) }
-  expect line.open(:layer(8)) fails TooManyOperations {}
-  expect line.close(:layer(8)) fails NotOpen {}
-  expect_counts(line.stitcher, line.task, 0, layers)
+  for (name, _) in layers { stitcher.open_operation(task, name) }
+  expect stitcher.open_operation(task, :layer(8)) fails TooManyOperations {}
+  expect stitcher.close_operation(task, :layer(8)) fails NotOpen {}
+  expect_counts(stitcher, task, 0, layers)
 
-  line.open(:layer(2))
-  expect_counts(line.stitcher, line.task, 0, layers[..3])
-  expect line.stitcher.fragment_count() == 0
+  stitcher.open_operation(task, :layer(2))
+  expect_counts(stitcher, task, 0, layers[..3])
+  expect stitcher.fragment_count() == 0
 
-  line.stitcher.finish(line.task)
-  expect line.open(:layer(0)) fails Finished {}
-  expect line.close(:layer(0)) fails Finished {}
-  expect line.stitcher.retry_counts(line.task) fails Finished {}
+  stitcher.finish(task)
+  expect stitcher.open_operation(task, :layer(0)) fails Finished {}
+  expect stitcher.close_operation(task, :layer(0)) fails Finished {}
+  expect stitcher.retry_counts(task) fails Finished {}
 }
 
 expect "{TooManyOperations {}}" == "the task already has 8 operations open"
 expect "{NotOpen {}}" == "the task has no open operation with that name"
 
 test "operations and the stack leave each other alone" {
-  var line = Line.new()
+  var stitcher = Stitcher<Frame>.new(), task = stitcher.start(1)
   for frame in [Frame.route, :bank] {
-    line.stitcher.enter(line.task, frame)
-    line.open(frame)
+    stitcher.enter(task, frame)
+    stitcher.open_operation(task, frame)
   }
 
-  line.close(:bank)
-  expect line.stitcher.backtrace(line.task).own().stack.frames == [:bank, :route]
-  line.open(:bank)
-  line.stitcher.leave(line.task)
-  line.stitcher.unwind(line.task, 0)
-  expect_counts(line.stitcher, line.task, 0, [(:route, 0), (:bank, 0)])
+  stitcher.close_operation(task, :bank)
+  expect stitcher.backtrace(task).own().stack.frames == [:bank, :route]
+  stitcher.open_operation(task, :bank)
+  stitcher.leave(task)
+  stitcher.unwind(task, 0)
+  expect_counts(stitcher, task, 0, [(:route, 0), (:bank, 0)])
 }
 
 test "a new request has none of the operations of the task whose slot it takes" {
-  var line = Line.new()
-  line.open(:bank)
-  line.retry()
-  next = line.stitcher.start(2)
-  expect_counts(line.stitcher, next, 0)
+  var stitcher = Stitcher<Frame>.new(), task = stitcher.start(1)
+  stitcher.open_operation(task, :bank)
+  retry_next(edit stitcher, edit task)
+  next = stitcher.start(2)
+  expect_counts(stitcher, next, 0)
 }
 
 test "a steady turnover of tasks with open operations doesn't allocate" {
-  var line = Line.new()
-  for at in 0..8 { line.open(:layer(at)) }
-  line.retry(2)
+  var stitcher = Stitcher<Frame>.new(), task = stitcher.start(1)
+  for at in 0..8 { stitcher.open_operation(task, :layer(at)) }
+  retry_next(edit stitcher, edit task, times: 2)
   expect sim.bytes_allocated(
     () => for _ in 0..100 {
-      line.close(:layer(7))
-      line.retry()
-      line.open(:layer(7))
-      line.retry(3)
+      stitcher.close_operation(task, :layer(7))
+      retry_next(edit stitcher, edit task)
+      stitcher.open_operation(task, :layer(7))
+      retry_next(edit stitcher, edit task, times: 3)
     }
   ) == 0
 }
@@ -238,30 +243,30 @@ test "a steady turnover of tasks with open operations doesn't allocate" {
 // This shows a limit that README.md gives.
 test "an inner chain is counted and folded only if its attempts don't open the outer operation again" {
   opens_outer = each(false, true)
-  var line = Line.new()
-  line.open(:route)
+  var stitcher = Stitcher<Frame>.new(), task = stitcher.start(1)
+  stitcher.open_operation(task, :route)
   for _ in 0..100 {
-    if opens_outer { line.open(:route) }
-    line.open(:bank)
-    line.retry()
+    if opens_outer { stitcher.open_operation(task, :route) }
+    stitcher.open_operation(task, :bank)
+    retry_next(edit stitcher, edit task)
   }
 
-  expect_counts(line.stitcher, line.task, 0, [
-    (:route, 0),
-    (:bank, if opens_outer { 1 } else { 100 }),
-  ])
-  expect line.stitcher.fragment_count() == if opens_outer { 100 } else { 2 }
+  expect_counts(stitcher, task, 0, [(:route, 0), (:bank, if opens_outer { 1 } else { 100 })])
+  expect stitcher.fragment_count() == if opens_outer { 100 } else { 2 }
 }
 
 test "a handler can read the counts to see whether the outer operation is already open" {
-  var line = Line.new()
+  var stitcher = Stitcher<Frame>.new(), task = stitcher.start(1)
   for _ in 0..100 {
-    counts = line.stitcher.retry_counts(line.task)
-    if not counts.operations.any(open => open.name == :route) { line.open(:route) }
-    line.open(:bank)
-    line.retry()
+    counts = stitcher.retry_counts(task)
+    if not counts.operations.any(open => open.name == :route) {
+      stitcher.open_operation(task, :route)
+    }
+
+    stitcher.open_operation(task, :bank)
+    retry_next(edit stitcher, edit task)
   }
 
-  expect_counts(line.stitcher, line.task, 0, [(:route, 0), (:bank, 100)])
-  expect line.stitcher.fragment_count() == 2
+  expect_counts(stitcher, task, 0, [(:route, 0), (:bank, 100)])
+  expect stitcher.fragment_count() == 2
 }
