@@ -1,16 +1,8 @@
 import sim
 import ./backtrace { Branch, Gap, Position, Stack, Step }
-
-type Frame =
-  | accept
-  | route
-  | authorize
-  | send
-  | on_reply
-  | back_off
-  | settle
-  | resend(Int)
-  | send_receipt
+import ./tests/helpers {
+  Frame, arrive, retried, retry_next, schedule_next, stack, supervise, waiting_line,
+}
 
 test "each task has a stack of its own" {
   var stitcher = Stitcher<Frame>.new()
@@ -88,22 +80,12 @@ fn serve(edit stitcher: Stitcher<Frame>, depth: Int) {
   stitcher.finish(task)
 }
 
-fn stack(frames: [Frame]) -> Stack<Frame> { Stack { frames: copy frames } }
-
-// Has a task schedule its successor from inside `frame`, and finish.
-fn Stitcher.hand_on(edit self, task: Task, frame: Frame, via: Via) -> Task {
-  @enter(task, frame)
-  next = @schedule(task, via)
-  @finish(task)
-  next
-}
-
 test "a backtrace crosses queues, timers and callbacks" {
   var stitcher = Stitcher<Frame>.new(), task = stitcher.start(7)
   stitcher.enter(task, :accept)
-  task = stitcher.hand_on(task, :route, :queue)
-  task = stitcher.hand_on(task, :authorize, :timer)
-  task = stitcher.hand_on(task, :send, :callback)
+  schedule_next(edit stitcher, edit task, from: :route)
+  schedule_next(edit stitcher, edit task, via: :timer, from: :authorize)
+  schedule_next(edit stitcher, edit task, via: :callback, from: :send)
   expect stitcher.backtrace(task).own().request == 7
   expect stitcher.backtrace(task).own().steps == [
     :scheduled(:callback, stack([:send])),
@@ -126,20 +108,22 @@ test "a deep stack keeps its innermost frames, and counts the rest" {
 
 test "siblings share their history until the last of them finishes" {
   var stitcher = Stitcher<Frame>.new()
-  parent = stitcher.hand_on(stitcher.start(1), :accept, :queue)
-  first = stitcher.schedule(parent, :timer)
-  second = stitcher.hand_on(parent, :send, :callback)
+  var task = waiting_line(edit stitcher, steps: 1, from: :accept)
+  sibling = stitcher.schedule(task, :timer)
+  schedule_next(edit stitcher, edit task, via: :callback, from: :send)
   expect stitcher.fragment_count() == 3
-  stitcher.finish(first)
-  expect stitcher.fragment_count() == 2 and stitcher.backtrace(second).own().steps.size == 2
-  stitcher.finish(second)
+  stitcher.finish(sibling)
+  expect stitcher.fragment_count() == 2 and stitcher.backtrace(task).own().steps.size == 2
+  stitcher.finish(task)
   expect stitcher.fragment_count() == 0
 }
 
 test "a new request inherits nothing from the work that ran before it" {
   var stitcher = Stitcher<Frame>.new()
-  earlier = stitcher.hand_on(stitcher.start(1), :settle, :timer)
-  stitcher.finish(stitcher.hand_on(earlier, :send, :callback))
+  var earlier = stitcher.start(1)
+  schedule_next(edit stitcher, edit earlier, via: :timer, from: :settle)
+  schedule_next(edit stitcher, edit earlier, via: :callback, from: :send)
+  stitcher.finish(earlier)
   task = stitcher.start(2)
   expect stitcher.backtrace(task).own().steps.is_empty()
   expect stitcher.backtrace(stitcher.schedule(task, :queue)).own().steps
@@ -148,15 +132,12 @@ test "a new request inherits nothing from the work that ran before it" {
 
 test "a join shows each branch, and lists what they share once" {
   var stitcher = Stitcher<Frame>.new()
-  task = stitcher.hand_on(stitcher.start(1), :accept, :queue)
+  task = waiting_line(edit stitcher, steps: 1, from: :accept)
   related = stitcher.schedule(task, :timer)
   stranger = stitcher.start(2)
   stitcher.enter(related, :on_reply)
   stitcher.enter(stranger, :settle)
-  for branch in [related, stranger] {
-    stitcher.join(branch, into: task)
-    stitcher.finish(branch)
-  }
+  for branch in [related, stranger] { arrive(edit stitcher, branch, into: task) }
 
   expect stitcher.backtrace(task).branches == [
     Branch {
@@ -180,9 +161,9 @@ test "a join shows each branch, and lists what they share once" {
 
 test "a join doesn't reach the branch, or work that was scheduled before it" {
   var stitcher = Stitcher<Frame>.new()
-  task = stitcher.hand_on(stitcher.start(1), :accept, :queue)
+  task = waiting_line(edit stitcher, steps: 1, from: :accept)
   child = stitcher.schedule(task, :timer)
-  branch = stitcher.hand_on(stitcher.start(2), :settle, :queue)
+  branch = waiting_line(edit stitcher, steps: 1, request: 2, from: :settle)
   before = (stitcher.backtrace(child), stitcher.backtrace(branch))
   stitcher.join(branch, into: task)
   expect (stitcher.backtrace(child), stitcher.backtrace(branch)) == before
@@ -194,8 +175,7 @@ test "branches that fork and meet again and again are listed and freed without r
   for _ in 0..10_000 {
     side = stitcher.schedule(task, :queue)
     stitcher.join(task, into: side)
-    stitcher.join(side, into: task)
-    stitcher.finish(side)
+    arrive(edit stitcher, side, into: task)
   }
 
   expect stitcher.backtrace(task).branches.sum(branch => branch.steps.size) == 30_000
@@ -207,10 +187,10 @@ test "a chain that outgrows the budget keeps its newest steps, and marks the cut
   capacity = each(1, 2, 10)
   var stitcher = Stitcher<Frame>.new(Budget { fragments: capacity, short_chain: 0 })
   var task = stitcher.start(7)
-  for _ in 0..capacity { task = stitcher.hand_on(task, :route, :queue) }
+  schedule_next(edit stitcher, edit task, times: capacity, from: :route)
   expect stitcher.backtrace(task).own().end == :start
 
-  for _ in 0..25 { task = stitcher.hand_on(task, :send, :timer) }
+  schedule_next(edit stitcher, edit task, times: 25, via: :timer, from: :send)
   expect stitcher.backtrace(task).own() == Branch {
     request: 7,
     stack: stack([]),
@@ -221,8 +201,9 @@ test "a chain that outgrows the budget keeps its newest steps, and marks the cut
 
 test "a task whose history was cut doesn't inherit what took its place" {
   var stitcher = Stitcher<Frame>.new(Budget { fragments: 1 })
-  waiting = stitcher.hand_on(stitcher.start(1), :accept, :queue)
-  other = stitcher.hand_on(stitcher.start(2), :settle, :timer)
+  waiting = waiting_line(edit stitcher, steps: 1, from: :accept)
+  var other = stitcher.start(2)
+  schedule_next(edit stitcher, edit other, via: :timer, from: :settle)
   expect stitcher.backtrace(waiting).own()
     == Branch { request: 1, stack: stack([]), steps: [], end: :cut(Gap { steps: 1, retries: 0 }) }
 
@@ -232,8 +213,8 @@ test "a task whose history was cut doesn't inherit what took its place" {
 
 test "a cut is marked on the branch that it's in" {
   var stitcher = Stitcher<Frame>.new(Budget { fragments: 2 })
-  branch = stitcher.hand_on(stitcher.start(2), :settle, :queue)
-  task = stitcher.hand_on(stitcher.start(1), :accept, :queue)
+  branch = waiting_line(edit stitcher, steps: 1, request: 2, from: :settle)
+  task = waiting_line(edit stitcher, steps: 1, from: :accept)
   stitcher.join(branch, into: task)
   expect stitcher.backtrace(task).branches.map(each => (each.request, each.end))
     == [(1, :start), (2, :cut(Gap { steps: 1, retries: 0 }))]
@@ -241,28 +222,23 @@ test "a cut is marked on the branch that it's in" {
 
 test "a runaway chain doesn't push out the history of a waiting request" {
   var stitcher = Stitcher<Frame>.new(Budget { fragments: 200 })
-  waiting = stitcher.hand_on(stitcher.hand_on(stitcher.start(1), :accept, :queue), :send, :callback)
+  var waiting = waiting_line(edit stitcher, steps: 1, from: :accept)
+  schedule_next(edit stitcher, edit waiting, via: :callback, from: :send)
   before = stitcher.backtrace(waiting)
   var runaway = stitcher.start(2)
-  for _ in 0..5000 { runaway = stitcher.hand_on(runaway, :settle, :timer) }
+  schedule_next(edit stitcher, edit runaway, times: 5000, via: :timer, from: :settle)
   expect stitcher.backtrace(waiting) == before
   expect stitcher.backtrace(runaway).own().end == :cut(Gap { steps: 5000 - 198, retries: 0 })
-}
-
-fn chain(edit stitcher: Stitcher<Frame>, request: Int, steps: Int) -> Task {
-  var task = stitcher.start(request)
-  for _ in 0..steps { task = stitcher.hand_on(task, :route, :queue) }
-  task
 }
 
 test "a runaway chain loses its own first steps, but a task that shares them doesn't" {
   is_shared = each(false, true)
   var stitcher = Stitcher<Frame>.new(Budget { fragments: 20, short_chain: 4 })
-  var runaway = chain(edit stitcher, 1, 3)
+  var runaway = waiting_line(edit stitcher, steps: 3, from: :route)
   sibling = stitcher.schedule(runaway, :queue)
   before = stitcher.backtrace(sibling)
   if not is_shared { stitcher.finish(sibling) }
-  for _ in 3..100 { runaway = stitcher.hand_on(runaway, :settle, :timer) }
+  schedule_next(edit stitcher, edit runaway, times: 97, via: :timer, from: :settle)
 
   kept = if is_shared { 16 } else { 20 }
   expect stitcher.backtrace(runaway).own() == Branch {
@@ -278,18 +254,18 @@ test "a runaway chain loses its own first steps, but a task that shares them doe
 test "a chain is spared if it has at most `short_chain` steps" {
   steps = each(4, 5)
   var stitcher = Stitcher<Frame>.new(Budget { fragments: 20, short_chain: 4 })
-  waiting = chain(edit stitcher, 1, steps)
-  _ = chain(edit stitcher, 2, 100)
+  waiting = waiting_line(edit stitcher, steps, from: :route)
+  _ = waiting_line(edit stitcher, steps: 100, request: 2, from: :route)
   expect stitcher.backtrace(waiting).own().steps.size == if steps == 4 { 4 } else { 0 }
 }
 
 test "short chains are cut, oldest first, only once they fill more than 99% of the budget" {
   count = each(98, 99)
   var stitcher = Stitcher<Frame>.new(Budget { fragments: 100, short_chain: 1 })
-  waiting = List.filled_by(count, request => chain(edit stitcher, request, 1))
+  waiting = List.filled_by(count, request => waiting_line(edit stitcher, 1, request, :route))
 
   // Its first step is the 99th or the 100th that's near a start.
-  _ = chain(edit stitcher, 99, 100)
+  _ = waiting_line(edit stitcher, steps: 100, request: 99, from: :route)
   cut = waiting.filter(task => stitcher.backtrace(task).own().end != :start)
   expect cut == waiting[..count - 98]
 }
@@ -298,23 +274,22 @@ test "short chains are cut, oldest first, only once they fill more than 99% of t
 fn fail_attempts(edit stitcher: Stitcher<Frame>, first: Task, count: Int) -> Task {
   var attempt = first
   for _ in 0..count {
-    reply = stitcher.hand_on(attempt, :send, :callback)
-    stitcher.enter(reply, :back_off)
-    attempt = stitcher.retry(reply, :timer)
-    stitcher.finish(reply)
+    schedule_next(edit stitcher, edit attempt, via: :callback, from: :send)
+    retry_next(edit stitcher, edit attempt, from: :back_off)
   }
 
   attempt
 }
 
 // The retries' numbers, newest first.
-fn Stitcher.retry_numbers(self, task: Task) -> List<Int> {
-  @backtrace(task).own().steps.filter_map(step => if step is :retried(_, n, _) { n } else { none })
+fn retry_numbers(trace: Backtrace<Frame>) -> List<Int> {
+  trace.own().steps.filter_map(step => if step is :retried(_, n, _) { n } else { none })
 }
 
 test "endless retries keep the first attempt, the last, and an exact count of the rest" {
   var stitcher = Stitcher<Frame>.new(Budget { fragments: 6 })
-  task = fail_attempts(edit stitcher, stitcher.hand_on(stitcher.start(7), :accept, :queue), 10_000)
+  first = waiting_line(edit stitcher, steps: 1, request: 7, from: :accept)
+  task = fail_attempts(edit stitcher, first, 10_000)
   expect stitcher.backtrace(task).own().steps == [
     :retried(:timer, 10_000, stack([:back_off])),
     :scheduled(:callback, stack([:send])),
@@ -334,23 +309,23 @@ test "a straggler from an earlier attempt keeps its own count" {
   fifth = fail_attempts(edit stitcher, stitcher.start(1), 5)
   straggler = stitcher.schedule(fifth, :timer)
   latest = fail_attempts(edit stitcher, fifth, 95)
-  expect stitcher.retry_numbers(straggler) == [5]
-  expect stitcher.retry_numbers(stitcher.retry(straggler, :queue)) == [6, 5]
-  expect stitcher.retry_numbers(latest) == [100, 99]
+  expect retry_numbers(stitcher.backtrace(straggler)) == [5]
+  expect retry_numbers(stitcher.backtrace(stitcher.retry(straggler, :queue))) == [6, 5]
+  expect retry_numbers(stitcher.backtrace(latest)) == [100, 99]
 }
 
 test "attempts that fork and join are folded too" {
   var stitcher = Stitcher<Frame>.new(), attempt = stitcher.start(1)
   for _ in 0..1000 {
     for branch in [stitcher.schedule(attempt, :queue), stitcher.schedule(attempt, :timer)] {
-      stitcher.join(branch, into: attempt)
-      stitcher.finish(branch)
+      arrive(edit stitcher, branch, into: attempt)
     }
 
     attempt = fail_attempts(edit stitcher, attempt, 1)
   }
 
-  expect stitcher.retry_numbers(attempt) == [1000, 999] and stitcher.fragment_count() == 12
+  expect retry_numbers(stitcher.backtrace(attempt)) == [1000, 999]
+  expect stitcher.fragment_count() == 12
 }
 
 test "a supervisor that waits for each attempt has its retries counted and folded" {
@@ -358,13 +333,12 @@ test "a supervisor that waits for each attempt has its retries counted and folde
   supervisor = stitcher.start(1)
   var attempt = stitcher.schedule(supervisor, :queue)
   for _ in 0..1000 {
-    stitcher.join(attempt, into: supervisor)
-    stitcher.finish(attempt)
+    arrive(edit stitcher, attempt, into: supervisor)
     attempt = stitcher.retry_as_supervisor(supervisor, :timer)
   }
 
-  expect stitcher.retry_numbers(attempt) == [1000, 999]
-  expect stitcher.retry_numbers(supervisor) == [1000, 999]
+  expect retry_numbers(stitcher.backtrace(attempt)) == [1000, 999]
+  expect retry_numbers(stitcher.backtrace(supervisor)) == [1000, 999]
   expect stitcher.fragment_count() == 5
 }
 
@@ -373,9 +347,6 @@ fn expect_steps(stitcher: Stitcher<Frame>, task: Task, steps: [Step<Frame>]) {
   expect stitcher.backtrace(task).branches
     == [Branch { request: 1, stack: stack([]), steps: copy steps, end: :start }]
 }
-
-// A retry by timer, from an empty stack.
-fn retried(number: Int) -> Step<Frame> { :retried(:timer, number, stack([])) }
 
 // A fold of attempts that did nothing but retry.
 fn folded(retries: Int) -> Step<Frame> { :folded(Gap { steps: retries, retries }) }
@@ -408,16 +379,9 @@ test "a timer that retries many payments keeps each out of the others, and out o
   expect stitcher.fragment_count() == 1
 }
 
-// Has an attempt retry from an empty stack, and finish.
-fn give_way(edit stitcher: Stitcher<Frame>, attempt: Task, via: Via) -> Task {
-  next = stitcher.retry(attempt, via)
-  stitcher.finish(attempt)
-  next
-}
-
 test "two retries by one task have the same number, and each counts on separately" {
   var stitcher = Stitcher<Frame>.new(), fifth = stitcher.start(1)
-  for _ in 0..5 { fifth = give_way(edit stitcher, fifth, :timer) }
+  retry_next(edit stitcher, edit fifth, times: 5)
   (sixth, other_sixth) = (stitcher.retry(fifth, :timer), stitcher.retry(fifth, :timer))
   seventh = stitcher.retry(sixth, :timer)
   expect_steps(stitcher, fifth, [retried(5), folded(4)])
@@ -427,7 +391,7 @@ test "two retries by one task have the same number, and each counts on separatel
 
 test "the text says how each retry was made, and counts a fold of just one" {
   var stitcher = Stitcher<Frame>.new(), attempt = stitcher.start(1)
-  for via in [Via.timer, :queue, :callback] { attempt = give_way(edit stitcher, attempt, via) }
+  for via in [Via.timer, :queue, :callback] { retry_next(edit stitcher, edit attempt, via: via) }
   expect stitcher.backtrace(attempt).render() == """
     request 1
       #0 retry 3 by callback
@@ -447,7 +411,7 @@ test "a retry that joins its caller is on a branch, and doesn't add to the calle
     Branch { request: 1, stack: stack([]), steps: [retried(1)], end: :start },
   ]
 
-  expect stitcher.retry_numbers(stitcher.retry(task, :timer)) == [1]
+  expect retry_numbers(stitcher.backtrace(stitcher.retry(task, :timer))) == [1]
 }
 
 test "one chain may use both calls, and only the supervisor's adds to its caller's count" {
@@ -469,9 +433,7 @@ test "one chain may use both calls, and only the supervisor's adds to its caller
 test "a supervisor shows the same retries as its last attempt" {
   var stitcher = Stitcher<Frame>.new()
   supervisor = stitcher.start(1)
-  for _ in 0..999 {
-    stitcher.finish(stitcher.retry_as_supervisor(supervisor, :timer))
-  }
+  for _ in 0..999 { supervise(edit stitcher, supervisor) }
 
   last = stitcher.retry_as_supervisor(supervisor, :timer)
   for task in [supervisor, last] {
@@ -510,7 +472,8 @@ test "work that a supervisor schedules has only the retries that came before it"
   before = stitcher.schedule(task, :queue)
   _ = stitcher.retry_as_supervisor(task, :timer)
   after = stitcher.schedule(task, :queue)
-  expect [before, task, after].map(each => stitcher.retry_numbers(each)) == [[], [1], [1]]
+  expect [before, task, after].map(each => retry_numbers(stitcher.backtrace(each)))
+    == [[], [1], [1]]
 }
 
 test "a supervisor that has finished can't retry" {
@@ -523,11 +486,11 @@ test "a supervisor that has finished can't retry" {
 
 test "separate operations count their retries separately" {
   var stitcher = Stitcher<Frame>.new()
-  authorized = fail_attempts(edit stitcher, stitcher.start(1), 30)
-  settling = stitcher.hand_on(authorized, :settle, :queue)
-  stitcher.begin_retries(settling)
-  task = fail_attempts(edit stitcher, settling, 4)
-  expect stitcher.retry_numbers(task) == [4, 3, 30, 29]
+  var task = fail_attempts(edit stitcher, stitcher.start(1), 30)
+  schedule_next(edit stitcher, edit task, from: :settle)
+  stitcher.begin_retries(task)
+  task = fail_attempts(edit stitcher, task, 4)
+  expect retry_numbers(stitcher.backtrace(task)) == [4, 3, 30, 29]
   expect stitcher.backtrace(task).own().steps.has(:scheduled(:queue, stack([:settle])))
 }
 
@@ -537,14 +500,13 @@ test "a count stays exact even if all of the chain's fragments are cut" {
   for request in 2..6 { _ = stitcher.schedule(stitcher.start(request), :queue) }
   expect stitcher.backtrace(waiting).own().steps.is_empty()
   expect stitcher.backtrace(waiting).own().end == :cut(Gap { steps: 100, retries: 50 })
-  expect stitcher.retry_numbers(fail_attempts(edit stitcher, waiting, 1)) == [51]
+  expect retry_numbers(stitcher.backtrace(fail_attempts(edit stitcher, waiting, 1))) == [51]
 }
 
 // Other requests fill the budget for a moment, which cuts all that's older.
 fn burst(edit stitcher: Stitcher<Frame>, fragments: Int) {
-  for task in List.filled_by(fragments, request => chain(edit stitcher, request, 1)) {
-    stitcher.finish(task)
-  }
+  waiting = List.filled_by(fragments, request => waiting_line(edit stitcher, 1, request, :route))
+  for task in waiting { stitcher.finish(task) }
 }
 
 test "a runaway chain doesn't push out a short chain of retries that was cut earlier" {
@@ -556,19 +518,19 @@ test "a runaway chain doesn't push out a short chain of retries that was cut ear
   }
 
   attempt = fail_attempts(edit stitcher, attempt, 5)
-  _ = chain(edit stitcher, 2, 100)
-  expect stitcher.retry_numbers(attempt) == [8, 7]
+  _ = waiting_line(edit stitcher, steps: 100, request: 2, from: :route)
+  expect retry_numbers(stitcher.backtrace(attempt)) == [8, 7]
 }
 
 test "retries go back to their first attempt after a later one was cut, if it's still stored" {
   var stitcher = Stitcher<Frame>.new(Budget { fragments: 20, short_chain: 4 })
-  first = stitcher.hand_on(stitcher.start(1), :accept, :queue)
+  first = waiting_line(edit stitcher, steps: 1, from: :accept)
   _straggler = stitcher.schedule(first, :callback)
   var attempt = stitcher.retry(first, :timer)
   stitcher.finish(first)
 
   // The second attempt is so long that retry 1 is cut.
-  for _ in 0..100 { attempt = stitcher.hand_on(attempt, :route, :queue) }
+  schedule_next(edit stitcher, edit attempt, times: 100, from: :route)
   attempt = fail_attempts(edit stitcher, attempt, 2)
   expect stitcher.backtrace(attempt).own().steps[2..] == [
     :retried(:timer, 2, stack([:back_off])),
@@ -585,12 +547,12 @@ test "retries within each attempt leave the outer count alone, if they're on a b
     var inner = stitcher.schedule(attempt, :queue)
     stitcher.begin_retries(inner)
     inner = fail_attempts(edit stitcher, inner, 3)
-    stitcher.join(inner, into: attempt)
-    stitcher.finish(inner)
+    arrive(edit stitcher, inner, into: attempt)
     attempt = fail_attempts(edit stitcher, attempt, 1)
   }
 
-  expect stitcher.retry_numbers(attempt) == [1000, 999] and stitcher.fragment_count() == 16
+  expect retry_numbers(stitcher.backtrace(attempt)) == [1000, 999]
+  expect stitcher.fragment_count() == 16
 }
 
 // The tests from here on show limits that README.md gives.
@@ -611,7 +573,8 @@ test "a task goes on with a supervisor's count only if it was scheduled after th
   }
 
   expect stitcher.fragment_count() == if is_after { 6 } else { 300 }
-  expect stitcher.retry_numbers(stitcher.retry(task, :timer))[0] == if is_after { 101 } else { 1 }
+  expect retry_numbers(stitcher.backtrace(stitcher.retry(task, :timer)))[0]
+    == if is_after { 101 } else { 1 }
 }
 
 test "a count doesn't outlast `begin_retries`, by either call" {
@@ -619,7 +582,7 @@ test "a count doesn't outlast `begin_retries`, by either call" {
   task = fail_attempts(edit stitcher, stitcher.start(1), 2)
   stitcher.begin_retries(task)
   for attempt in [stitcher.retry(task, :timer), stitcher.retry_as_supervisor(task, :timer)] {
-    expect stitcher.retry_numbers(attempt) == [1, 2, 1]
+    expect retry_numbers(stitcher.backtrace(attempt)) == [1, 2, 1]
   }
 }
 
@@ -628,12 +591,11 @@ test "attempts that each join the next grow until they're cut, unless they retry
   var stitcher = Stitcher<Frame>.new(Budget { fragments: 20 }), attempt = stitcher.start(1)
   for _ in 0..100 {
     next = retry_by(edit stitcher, attempt, is_supervisor)
-    stitcher.join(attempt, into: next)
-    stitcher.finish(attempt)
+    arrive(edit stitcher, attempt, into: next)
     attempt = next
   }
 
-  expect stitcher.retry_numbers(attempt) == [100, 99]
+  expect retry_numbers(stitcher.backtrace(attempt)) == [100, 99]
   expect stitcher.fragment_count() == if is_supervisor { 4 } else { 20 }
   expect stitcher.backtrace(attempt).branches.any(each => each.end is :cut(_)) != is_supervisor
 }

@@ -4,7 +4,18 @@
 import ../backtrace { Stack, Step, Via }
 import ../stitcher { Counts, OperationCount, Stitcher, Task }
 
-pub type Frame = route | bank | layer(Int)
+pub type Frame =
+  | accept
+  | route
+  | authorize
+  | send
+  | on_reply
+  | back_off
+  | settle
+  | resend(Int)
+  | send_receipt
+  | bank
+  | layer(Int)
 
 // The task enters `from`, if that's given, schedules the next of its line, and finishes. Then
 // `task` is that next one.
@@ -68,9 +79,12 @@ pub fn expect_counts(
   expect stitcher.retry_counts(task) == Counts { unnamed, operations }
 }
 
+// A stack with no frames cut, innermost first.
+pub fn stack(frames: [Frame]) -> Stack<Frame> { Stack { frames: copy frames } }
+
 // These are retries by timer, from an empty stack.
-pub fn retried(number: Int) -> Step<Frame> { :retried(:timer, number, Stack { frames: [] }) }
+pub fn retried(number: Int) -> Step<Frame> { :retried(:timer, number, stack([])) }
 
 pub fn retried_bank(number: Int) -> Step<Frame> {
-  :retried_operation(:bank, :timer, number, Stack { frames: [] })
+  :retried_operation(:bank, :timer, number, stack([]))
 }

@@ -1,7 +1,7 @@
 // What becomes of a join when its attempt is folded, or its step is cut.
 
 import ../stitcher { Budget, Stitcher, Task }
-import ./helpers { Frame, arrive, retry_next, schedule_next, waiting_line }
+import ./helpers { Frame, arrive, retry_next, schedule_next, supervise, waiting_line }
 
 test "a fold says that a branch went with it" {
   var stitcher = Stitcher<Frame>.new(), task = stitcher.start(1)
@@ -122,7 +122,7 @@ test "a supervisor that joins its timers pushes out a request, unless it joins b
   for _ in 0..30_000 {
     timer = stitcher.schedule(supervisor, :timer)
     if join_time is :before_retry { stitcher.join(timer, into: supervisor) }
-    stitcher.finish(stitcher.retry_as_supervisor(supervisor, :timer))
+    supervise(edit stitcher, supervisor)
     if join_time is :after_retry { stitcher.join(timer, into: supervisor) }
     stitcher.finish(timer)
   }
