@@ -1,7 +1,8 @@
 import sim
 import ./backtrace { Branch, Gap, Position, Stack, Step }
 import ./tests/helpers {
-  Frame, arrive, retried, retry_next, schedule_next, stack, supervise, waiting_line,
+  Frame, arrive, fail_attempts, retried, retry_next, retry_numbers, schedule_next, stack, supervise,
+  waiting_line,
 }
 
 test "each task has a stack of its own" {
@@ -181,109 +182,6 @@ test "branches that fork and meet again and again are listed and freed without r
   expect stitcher.backtrace(task).branches.sum(branch => branch.steps.size) == 30_000
   stitcher.finish(task)
   expect stitcher.fragment_count() == 0
-}
-
-test "a chain that outgrows the budget keeps its newest steps, and marks the cut" {
-  capacity = each(1, 2, 10)
-  var stitcher = Stitcher<Frame>.new(Budget { fragments: capacity, short_chain: 0 })
-  var task = stitcher.start(7)
-  schedule_next(edit stitcher, edit task, times: capacity, from: :route)
-  expect stitcher.backtrace(task).own().end == :start
-
-  schedule_next(edit stitcher, edit task, times: 25, via: :timer, from: :send)
-  expect stitcher.backtrace(task).own() == Branch {
-    request: 7,
-    stack: stack([]),
-    steps: List.filled<Step<Frame>>(capacity, :scheduled(:timer, stack([:send]))),
-    end: :cut(Gap { steps: 25, retries: 0 }),
-  }
-}
-
-test "a task whose history was cut doesn't inherit what took its place" {
-  var stitcher = Stitcher<Frame>.new(Budget { fragments: 1 })
-  waiting = waiting_line(edit stitcher, steps: 1, from: :accept)
-  var other = stitcher.start(2)
-  schedule_next(edit stitcher, edit other, via: :timer, from: :settle)
-  expect stitcher.backtrace(waiting).own()
-    == Branch { request: 1, stack: stack([]), steps: [], end: :cut(Gap { steps: 1, retries: 0 }) }
-
-  stitcher.finish(waiting)
-  expect stitcher.backtrace(other).own().steps == [:scheduled(:timer, stack([:settle]))]
-}
-
-test "a cut is marked on the branch that it's in" {
-  var stitcher = Stitcher<Frame>.new(Budget { fragments: 2 })
-  branch = waiting_line(edit stitcher, steps: 1, request: 2, from: :settle)
-  task = waiting_line(edit stitcher, steps: 1, from: :accept)
-  stitcher.join(branch, into: task)
-  expect stitcher.backtrace(task).branches.map(each => (each.request, each.end))
-    == [(1, :start), (2, :cut(Gap { steps: 1, retries: 0 }))]
-}
-
-test "a runaway chain doesn't push out the history of a waiting request" {
-  var stitcher = Stitcher<Frame>.new(Budget { fragments: 200 })
-  var waiting = waiting_line(edit stitcher, steps: 1, from: :accept)
-  schedule_next(edit stitcher, edit waiting, via: :callback, from: :send)
-  before = stitcher.backtrace(waiting)
-  var runaway = stitcher.start(2)
-  schedule_next(edit stitcher, edit runaway, times: 5000, via: :timer, from: :settle)
-  expect stitcher.backtrace(waiting) == before
-  expect stitcher.backtrace(runaway).own().end == :cut(Gap { steps: 5000 - 198, retries: 0 })
-}
-
-test "a runaway chain loses its own first steps, but a task that shares them doesn't" {
-  is_shared = each(false, true)
-  var stitcher = Stitcher<Frame>.new(Budget { fragments: 20, short_chain: 4 })
-  var runaway = waiting_line(edit stitcher, steps: 3, from: :route)
-  sibling = stitcher.schedule(runaway, :queue)
-  before = stitcher.backtrace(sibling)
-  if not is_shared { stitcher.finish(sibling) }
-  schedule_next(edit stitcher, edit runaway, times: 97, via: :timer, from: :settle)
-
-  kept = if is_shared { 16 } else { 20 }
-  expect stitcher.backtrace(runaway).own() == Branch {
-    request: 1,
-    stack: stack([]),
-    steps: List.filled<Step<Frame>>(kept, :scheduled(:timer, stack([:settle]))),
-    end: :cut(Gap { steps: 100 - kept, retries: 0 }),
-  }
-
-  if is_shared { expect stitcher.backtrace(sibling) == before }
-}
-
-test "a chain is spared if it has at most `short_chain` steps" {
-  steps = each(4, 5)
-  var stitcher = Stitcher<Frame>.new(Budget { fragments: 20, short_chain: 4 })
-  waiting = waiting_line(edit stitcher, steps, from: :route)
-  _ = waiting_line(edit stitcher, steps: 100, request: 2, from: :route)
-  expect stitcher.backtrace(waiting).own().steps.size == if steps == 4 { 4 } else { 0 }
-}
-
-test "short chains are cut, oldest first, only once they fill more than 99% of the budget" {
-  count = each(98, 99)
-  var stitcher = Stitcher<Frame>.new(Budget { fragments: 100, short_chain: 1 })
-  waiting = List.filled_by(count, request => waiting_line(edit stitcher, 1, request, :route))
-
-  // Its first step is the 99th or the 100th that's near a start.
-  _ = waiting_line(edit stitcher, steps: 100, request: 99, from: :route)
-  cut = waiting.filter(task => stitcher.backtrace(task).own().end != :start)
-  expect cut == waiting[..count - 98]
-}
-
-// An attempt sends something, and the callback schedules the next attempt.
-fn fail_attempts(edit stitcher: Stitcher<Frame>, first: Task, count: Int) -> Task {
-  var attempt = first
-  for _ in 0..count {
-    schedule_next(edit stitcher, edit attempt, via: :callback, from: :send)
-    retry_next(edit stitcher, edit attempt, from: :back_off)
-  }
-
-  attempt
-}
-
-// The retries' numbers, newest first.
-fn retry_numbers(trace: Backtrace<Frame>) -> List<Int> {
-  trace.own().steps.filter_map(step => if step is :retried(_, n, _) { n } else { none })
 }
 
 test "endless retries keep the first attempt, the last, and an exact count of the rest" {
@@ -492,53 +390,6 @@ test "separate operations count their retries separately" {
   task = fail_attempts(edit stitcher, task, 4)
   expect retry_numbers(stitcher.backtrace(task)) == [4, 3, 30, 29]
   expect stitcher.backtrace(task).own().steps.has(:scheduled(:queue, stack([:settle])))
-}
-
-test "a count stays exact even if all of the chain's fragments are cut" {
-  var stitcher = Stitcher<Frame>.new(Budget { fragments: 4 })
-  waiting = fail_attempts(edit stitcher, stitcher.start(1), 50)
-  for request in 2..6 { _ = stitcher.schedule(stitcher.start(request), :queue) }
-  expect stitcher.backtrace(waiting).own().steps.is_empty()
-  expect stitcher.backtrace(waiting).own().end == :cut(Gap { steps: 100, retries: 50 })
-  expect retry_numbers(stitcher.backtrace(fail_attempts(edit stitcher, waiting, 1))) == [51]
-}
-
-// Other requests fill the budget for a moment, which cuts all that's older.
-fn burst(edit stitcher: Stitcher<Frame>, fragments: Int) {
-  waiting = List.filled_by(fragments, request => waiting_line(edit stitcher, 1, request, :route))
-  for task in waiting { stitcher.finish(task) }
-}
-
-test "a runaway chain doesn't push out a short chain of retries that was cut earlier" {
-  var stitcher = Stitcher<Frame>.new(Budget { fragments: 20, short_chain: 4 })
-  var attempt = stitcher.start(1)
-  for _ in 0..3 {
-    attempt = fail_attempts(edit stitcher, attempt, 1)
-    burst(edit stitcher, 20)
-  }
-
-  attempt = fail_attempts(edit stitcher, attempt, 5)
-  _ = waiting_line(edit stitcher, steps: 100, request: 2, from: :route)
-  expect retry_numbers(stitcher.backtrace(attempt)) == [8, 7]
-}
-
-test "retries go back to their first attempt after a later one was cut, if it's still stored" {
-  var stitcher = Stitcher<Frame>.new(Budget { fragments: 20, short_chain: 4 })
-  first = waiting_line(edit stitcher, steps: 1, from: :accept)
-  _straggler = stitcher.schedule(first, :callback)
-  var attempt = stitcher.retry(first, :timer)
-  stitcher.finish(first)
-
-  // The second attempt is so long that retry 1 is cut.
-  schedule_next(edit stitcher, edit attempt, times: 100, from: :route)
-  attempt = fail_attempts(edit stitcher, attempt, 2)
-  expect stitcher.backtrace(attempt).own().steps[2..] == [
-    :retried(:timer, 2, stack([:back_off])),
-    :folded(Gap { steps: 102, retries: 1 }),
-    :scheduled(:queue, stack([:accept])),
-  ]
-
-  expect stitcher.backtrace(attempt).own().end == :start
 }
 
 test "retries within each attempt leave the outer count alone, if they're on a branch" {

@@ -1,7 +1,7 @@
 // The helpers that the tests share. A line is a request's tasks, each of which finishes as soon as
 // it has scheduled or retried to make the next.
 
-import ../backtrace { Stack, Step, Via }
+import ../backtrace { Backtrace, Stack, Step, Via }
 import ../stitcher { Counts, OperationCount, Stitcher, Task }
 
 pub type Frame =
@@ -58,6 +58,17 @@ pub fn waiting_line<F: Plain>(
   task
 }
 
+// An attempt sends something, and the callback schedules the next attempt.
+pub fn fail_attempts(edit stitcher: Stitcher<Frame>, first: Task, count: Int) -> Task {
+  var attempt = first
+  for _ in 0..count {
+    schedule_next(edit stitcher, edit attempt, via: :callback, from: :send)
+    retry_next(edit stitcher, edit attempt, from: :back_off)
+  }
+
+  attempt
+}
+
 // The supervisor retries and stays, and its attempt finishes.
 pub fn supervise(edit stitcher: Stitcher<Frame>, supervisor: Task) {
   stitcher.finish(stitcher.retry_as_supervisor(supervisor, :timer))
@@ -67,6 +78,11 @@ pub fn supervise(edit stitcher: Stitcher<Frame>, supervisor: Task) {
 pub fn arrive<F: Plain>(edit stitcher: Stitcher<F>, branch: Task, into: Task) {
   stitcher.join(branch, into)
   stitcher.finish(branch)
+}
+
+// The retries' numbers, newest first.
+pub fn retry_numbers(trace: Backtrace<Frame>) -> List<Int> {
+  trace.own().steps.filter_map(step => if step is :retried(_, n, _) { n } else { none })
 }
 
 pub fn expect_counts(
