@@ -1,8 +1,8 @@
 import sim
 import ./backtrace { Branch, Gap, Position, Stack, Step }
 import ./tests/helpers {
-  Frame, arrive, fail_attempts, retried, retry_next, retry_numbers, schedule_next, stack, supervise,
-  waiting_line,
+  Frame, arrive, fail_attempts, retried, retry_by, retry_next, retry_numbers, schedule_next, stack,
+  supervise, waiting_line,
 }
 
 test "each task has a stack of its own" {
@@ -131,59 +131,6 @@ test "a new request inherits nothing from the work that ran before it" {
     == [:scheduled(:queue, stack([]))]
 }
 
-test "a join shows each branch, and lists what they share once" {
-  var stitcher = Stitcher<Frame>.new()
-  task = waiting_line(edit stitcher, steps: 1, from: :accept)
-  related = stitcher.schedule(task, :timer)
-  stranger = stitcher.start(2)
-  stitcher.enter(related, :on_reply)
-  stitcher.enter(stranger, :settle)
-  for branch in [related, stranger] { arrive(edit stitcher, branch, into: task) }
-
-  expect stitcher.backtrace(task).branches == [
-    Branch {
-      request: 1,
-      stack: stack([]),
-      steps: [:joined(1), :joined(2), :scheduled(:queue, stack([:accept]))],
-      end: :start,
-    },
-    Branch { request: 2, stack: stack([:settle]), steps: [], end: :start },
-    Branch {
-      request: 1,
-      stack: stack([:on_reply]),
-      steps: [:scheduled(:timer, stack([]))],
-      end: :shared(Position { branch: 0, step: 2 }),
-    },
-  ]
-
-  stitcher.finish(task)
-  expect stitcher.fragment_count() == 0
-}
-
-test "a join doesn't reach the branch, or work that was scheduled before it" {
-  var stitcher = Stitcher<Frame>.new()
-  task = waiting_line(edit stitcher, steps: 1, from: :accept)
-  child = stitcher.schedule(task, :timer)
-  branch = waiting_line(edit stitcher, steps: 1, request: 2, from: :settle)
-  before = (stitcher.backtrace(child), stitcher.backtrace(branch))
-  stitcher.join(branch, into: task)
-  expect (stitcher.backtrace(child), stitcher.backtrace(branch)) == before
-}
-
-// As a tree, this history would have 2^10000 leaves.
-test "branches that fork and meet again and again are listed and freed without recursion" {
-  var stitcher = Stitcher<Frame>.new(), task = stitcher.start(1)
-  for _ in 0..10_000 {
-    side = stitcher.schedule(task, :queue)
-    stitcher.join(task, into: side)
-    arrive(edit stitcher, side, into: task)
-  }
-
-  expect stitcher.backtrace(task).branches.sum(branch => branch.steps.size) == 30_000
-  stitcher.finish(task)
-  expect stitcher.fragment_count() == 0
-}
-
 test "endless retries keep the first attempt, the last, and an exact count of the rest" {
   var stitcher = Stitcher<Frame>.new(Budget { fragments: 6 })
   first = waiting_line(edit stitcher, steps: 1, request: 7, from: :accept)
@@ -210,34 +157,6 @@ test "a straggler from an earlier attempt keeps its own count" {
   expect retry_numbers(stitcher.backtrace(straggler)) == [5]
   expect retry_numbers(stitcher.backtrace(stitcher.retry(straggler, :queue))) == [6, 5]
   expect retry_numbers(stitcher.backtrace(latest)) == [100, 99]
-}
-
-test "attempts that fork and join are folded too" {
-  var stitcher = Stitcher<Frame>.new(), attempt = stitcher.start(1)
-  for _ in 0..1000 {
-    for branch in [stitcher.schedule(attempt, :queue), stitcher.schedule(attempt, :timer)] {
-      arrive(edit stitcher, branch, into: attempt)
-    }
-
-    attempt = fail_attempts(edit stitcher, attempt, 1)
-  }
-
-  expect retry_numbers(stitcher.backtrace(attempt)) == [1000, 999]
-  expect stitcher.fragment_count() == 12
-}
-
-test "a supervisor that waits for each attempt has its retries counted and folded" {
-  var stitcher = Stitcher<Frame>.new()
-  supervisor = stitcher.start(1)
-  var attempt = stitcher.schedule(supervisor, :queue)
-  for _ in 0..1000 {
-    arrive(edit stitcher, attempt, into: supervisor)
-    attempt = stitcher.retry_as_supervisor(supervisor, :timer)
-  }
-
-  expect retry_numbers(stitcher.backtrace(attempt)) == [1000, 999]
-  expect retry_numbers(stitcher.backtrace(supervisor)) == [1000, 999]
-  expect stitcher.fragment_count() == 5
 }
 
 // The task's backtrace has just these steps, and goes back to the start of request 1.
@@ -300,18 +219,6 @@ test "the text says how each retry was made, and counts a fold of just one" {
     """
 }
 
-test "a retry that joins its caller is on a branch, and doesn't add to the caller's count" {
-  var stitcher = Stitcher<Frame>.new()
-  task = stitcher.start(1)
-  stitcher.join(stitcher.retry(task, :timer), into: task)
-  expect stitcher.backtrace(task).branches == [
-    Branch { request: 1, stack: stack([]), steps: [:joined(1)], end: :start },
-    Branch { request: 1, stack: stack([]), steps: [retried(1)], end: :start },
-  ]
-
-  expect retry_numbers(stitcher.backtrace(stitcher.retry(task, :timer))) == [1]
-}
-
 test "one chain may use both calls, and only the supervisor's adds to its caller's count" {
   var stitcher = Stitcher<Frame>.new()
   supervisor = stitcher.start(1)
@@ -339,14 +246,6 @@ test "a supervisor shows the same retries as its last attempt" {
   }
 
   expect stitcher.fragment_count() == 2
-}
-
-fn retry_by(edit stitcher: Stitcher<Frame>, task: Task, is_supervisor: Bool) -> Task {
-  if is_supervisor {
-    stitcher.retry_as_supervisor(task, :timer)
-  } else {
-    stitcher.retry(task, :timer)
-  }
 }
 
 test "a chain along one line of tasks doesn't grow, however it mixes the two calls" (
@@ -392,20 +291,6 @@ test "separate operations count their retries separately" {
   expect stitcher.backtrace(task).own().steps.has(:scheduled(:queue, stack([:settle])))
 }
 
-test "retries within each attempt leave the outer count alone, if they're on a branch" {
-  var stitcher = Stitcher<Frame>.new(), attempt = stitcher.start(1)
-  for _ in 0..1000 {
-    var inner = stitcher.schedule(attempt, :queue)
-    stitcher.begin_retries(inner)
-    inner = fail_attempts(edit stitcher, inner, 3)
-    arrive(edit stitcher, inner, into: attempt)
-    attempt = fail_attempts(edit stitcher, attempt, 1)
-  }
-
-  expect retry_numbers(stitcher.backtrace(attempt)) == [1000, 999]
-  expect stitcher.fragment_count() == 16
-}
-
 // The tests from here on show limits that README.md gives.
 
 test "a task goes on with a supervisor's count only if it was scheduled after the retry" {
@@ -435,18 +320,4 @@ test "a count doesn't outlast `begin_retries`, by either call" {
   for attempt in [stitcher.retry(task, :timer), stitcher.retry_as_supervisor(task, :timer)] {
     expect retry_numbers(stitcher.backtrace(attempt)) == [1, 2, 1]
   }
-}
-
-test "attempts that each join the next grow until they're cut, unless they retry as supervisors" {
-  is_supervisor = each(false, true)
-  var stitcher = Stitcher<Frame>.new(Budget { fragments: 20 }), attempt = stitcher.start(1)
-  for _ in 0..100 {
-    next = retry_by(edit stitcher, attempt, is_supervisor)
-    arrive(edit stitcher, attempt, into: next)
-    attempt = next
-  }
-
-  expect retry_numbers(stitcher.backtrace(attempt)) == [100, 99]
-  expect stitcher.fragment_count() == if is_supervisor { 4 } else { 20 }
-  expect stitcher.backtrace(attempt).branches.any(each => each.end is :cut(_)) != is_supervisor
 }

@@ -69,6 +69,15 @@ pub fn fail_attempts(edit stitcher: Stitcher<Frame>, first: Task, count: Int) ->
   attempt
 }
 
+// Retries by timer, with either call, and returns the attempt.
+pub fn retry_by(edit stitcher: Stitcher<Frame>, task: Task, is_supervisor: Bool) -> Task {
+  if is_supervisor {
+    stitcher.retry_as_supervisor(task, :timer)
+  } else {
+    stitcher.retry(task, :timer)
+  }
+}
+
 // The supervisor retries and stays, and its attempt finishes.
 pub fn supervise(edit stitcher: Stitcher<Frame>, supervisor: Task) {
   stitcher.finish(stitcher.retry_as_supervisor(supervisor, :timer))

@@ -1,7 +1,118 @@
-// What becomes of a join when its attempt is folded, or its step is cut.
+// What a join shows, and what becomes of it when its attempt is folded, or its step is cut.
 
+import ../backtrace { Branch, Position }
 import ../stitcher { Budget, Stitcher, Task }
-import ./helpers { Frame, arrive, retry_next, schedule_next, supervise, waiting_line }
+import ./helpers {
+  Frame, arrive, fail_attempts, retried, retry_by, retry_next, retry_numbers, schedule_next, stack,
+  supervise, waiting_line,
+}
+
+test "a join shows each branch, and lists what they share once" {
+  var stitcher = Stitcher<Frame>.new()
+  task = waiting_line(edit stitcher, steps: 1, from: :accept)
+  related = stitcher.schedule(task, :timer)
+  stranger = stitcher.start(2)
+  stitcher.enter(related, :on_reply)
+  stitcher.enter(stranger, :settle)
+  for branch in [related, stranger] { arrive(edit stitcher, branch, into: task) }
+
+  expect stitcher.backtrace(task).branches == [
+    Branch {
+      request: 1,
+      stack: stack([]),
+      steps: [:joined(1), :joined(2), :scheduled(:queue, stack([:accept]))],
+      end: :start,
+    },
+    Branch { request: 2, stack: stack([:settle]), steps: [], end: :start },
+    Branch {
+      request: 1,
+      stack: stack([:on_reply]),
+      steps: [:scheduled(:timer, stack([]))],
+      end: :shared(Position { branch: 0, step: 2 }),
+    },
+  ]
+
+  stitcher.finish(task)
+  expect stitcher.fragment_count() == 0
+}
+
+test "a join doesn't reach the branch, or work that was scheduled before it" {
+  var stitcher = Stitcher<Frame>.new()
+  task = waiting_line(edit stitcher, steps: 1, from: :accept)
+  child = stitcher.schedule(task, :timer)
+  branch = waiting_line(edit stitcher, steps: 1, request: 2, from: :settle)
+  before = (stitcher.backtrace(child), stitcher.backtrace(branch))
+  stitcher.join(branch, into: task)
+  expect (stitcher.backtrace(child), stitcher.backtrace(branch)) == before
+}
+
+// As a tree, this history would have 2^10000 leaves.
+test "branches that fork and meet again and again are listed and freed without recursion" {
+  var stitcher = Stitcher<Frame>.new(), task = stitcher.start(1)
+  for _ in 0..10_000 {
+    side = stitcher.schedule(task, :queue)
+    stitcher.join(task, into: side)
+    arrive(edit stitcher, side, into: task)
+  }
+
+  expect stitcher.backtrace(task).branches.sum(branch => branch.steps.size) == 30_000
+  stitcher.finish(task)
+  expect stitcher.fragment_count() == 0
+}
+
+test "a retry that joins its caller is on a branch, and doesn't add to the caller's count" {
+  var stitcher = Stitcher<Frame>.new()
+  task = stitcher.start(1)
+  stitcher.join(stitcher.retry(task, :timer), into: task)
+  expect stitcher.backtrace(task).branches == [
+    Branch { request: 1, stack: stack([]), steps: [:joined(1)], end: :start },
+    Branch { request: 1, stack: stack([]), steps: [retried(1)], end: :start },
+  ]
+
+  expect retry_numbers(stitcher.backtrace(stitcher.retry(task, :timer))) == [1]
+}
+
+test "attempts that fork and join are folded too" {
+  var stitcher = Stitcher<Frame>.new(), attempt = stitcher.start(1)
+  for _ in 0..1000 {
+    for branch in [stitcher.schedule(attempt, :queue), stitcher.schedule(attempt, :timer)] {
+      arrive(edit stitcher, branch, into: attempt)
+    }
+
+    attempt = fail_attempts(edit stitcher, attempt, 1)
+  }
+
+  expect retry_numbers(stitcher.backtrace(attempt)) == [1000, 999]
+  expect stitcher.fragment_count() == 12
+}
+
+test "retries within each attempt leave the outer count alone, if they're on a branch" {
+  var stitcher = Stitcher<Frame>.new(), attempt = stitcher.start(1)
+  for _ in 0..1000 {
+    var inner = stitcher.schedule(attempt, :queue)
+    stitcher.begin_retries(inner)
+    inner = fail_attempts(edit stitcher, inner, 3)
+    arrive(edit stitcher, inner, into: attempt)
+    attempt = fail_attempts(edit stitcher, attempt, 1)
+  }
+
+  expect retry_numbers(stitcher.backtrace(attempt)) == [1000, 999]
+  expect stitcher.fragment_count() == 16
+}
+
+test "a supervisor that waits for each attempt has its retries counted and folded" {
+  var stitcher = Stitcher<Frame>.new()
+  supervisor = stitcher.start(1)
+  var attempt = stitcher.schedule(supervisor, :queue)
+  for _ in 0..1000 {
+    arrive(edit stitcher, attempt, into: supervisor)
+    attempt = stitcher.retry_as_supervisor(supervisor, :timer)
+  }
+
+  expect retry_numbers(stitcher.backtrace(attempt)) == [1000, 999]
+  expect retry_numbers(stitcher.backtrace(supervisor)) == [1000, 999]
+  expect stitcher.fragment_count() == 5
+}
 
 test "a fold says that a branch went with it" {
   var stitcher = Stitcher<Frame>.new(), task = stitcher.start(1)
@@ -62,7 +173,21 @@ test "a cut counts its joins" {
     """
 }
 
-// The tests from here on show a limit that README.md gives, and its advice.
+// The tests from here on show limits that README.md gives, and its advice.
+
+test "attempts that each join the next grow until they're cut, unless they retry as supervisors" {
+  is_supervisor = each(false, true)
+  var stitcher = Stitcher<Frame>.new(Budget { fragments: 20 }), attempt = stitcher.start(1)
+  for _ in 0..100 {
+    next = retry_by(edit stitcher, attempt, is_supervisor)
+    arrive(edit stitcher, attempt, into: next)
+    attempt = next
+  }
+
+  expect retry_numbers(stitcher.backtrace(attempt)) == [100, 99]
+  expect stitcher.fragment_count() == if is_supervisor { 4 } else { 20 }
+  expect stitcher.backtrace(attempt).branches.any(each => each.end is :cut(_)) != is_supervisor
+}
 
 type JoinTime = before_retry | after_retry
 
