@@ -3,8 +3,12 @@
 import backtrace { Gap, Stack, Step }
 import random
 import stitcher { Budget, Stitcher, Task }
+import ./steps { run_task }
 
 data WrongAnswer { what: Text }
+
+// How many functions a task enters before it hands its work on.
+const stack_depth = 4
 
 fn check(is_right: Bool, what: Str) {
   if not is_right { fail WrongAnswer { what } }
@@ -16,29 +20,21 @@ fn report(name: Str, steps: Int, start: MonotonicTime) {
   Console.print("{name}: {steps.with_commas()} steps in {time}, {each_ns.to_fixed(1)} ns each")
 }
 
-// A task enters four functions, schedules its successor, and finishes.
-fn hand_on(edit stitcher: Stitcher<u32>, task: Task, is_retry: Bool = false) -> Task {
-  for frame in 0..4 { stitcher.enter(task, u32(frame)) }
-  next = if is_retry { stitcher.retry(task, :timer) } else { stitcher.schedule(task, :queue) }
-  stitcher.finish(task)
-  next
-}
-
 // Each payment forks, joins and settles, while a thousand others wait between steps.
 fn payments(count: Int) {
   var stitcher = Stitcher<u32>.new(), waiting = Deque<(Task, Task)>()
   start = Clock.monotonic()
   for request in 0..count + 1000 {
     if request < count {
-      task = hand_on(edit stitcher, stitcher.start(request))
+      task = run_task(edit stitcher, stitcher.start(request), stack_depth)
       waiting.push_back((task, stitcher.schedule(task, :queue)))
     }
 
     if request >= 1000 and waiting.pop_front() is some((task, side)) {
-      reply = hand_on(edit stitcher, side)
+      reply = run_task(edit stitcher, side, stack_depth)
       stitcher.join(reply, into: task)
       stitcher.finish(reply)
-      stitcher.finish(hand_on(edit stitcher, task))
+      stitcher.finish(run_task(edit stitcher, task, stack_depth))
     }
   }
 
@@ -50,7 +46,12 @@ fn retries(count: Int) {
   var stitcher = Stitcher<u32>.new(), task = stitcher.start(1)
   start = Clock.monotonic()
   for _ in 0..count {
-    task = hand_on(edit stitcher, hand_on(edit stitcher, task), is_retry: true)
+    task = run_task(
+      edit stitcher,
+      run_task(edit stitcher, task, stack_depth),
+      stack_depth,
+      is_retry: true,
+    )
   }
 
   report("retries", count * 2, start)
@@ -68,7 +69,7 @@ fn supervised_retries(count: Int) {
   start = Clock.monotonic()
   for _ in 0..count {
     attempt = stitcher.retry_as_supervisor(supervisor, :timer)
-    for frame in 0..4 { stitcher.enter(attempt, u32(frame)) }
+    for frame in 0..stack_depth { stitcher.enter(attempt, u32(frame)) }
     stitcher.join(attempt, into: supervisor)
     stitcher.finish(attempt)
   }
@@ -88,7 +89,7 @@ fn redeliveries(count: Int) {
   start = Clock.monotonic()
   for carried in 1_000_000_001 - count..=1_000_000_000 {
     stitcher.set_retry_count(task, carried)
-    task = hand_on(edit stitcher, task, is_retry: true)
+    task = run_task(edit stitcher, task, stack_depth, is_retry: true)
   }
 
   report("redeliveries", count, start)
@@ -111,7 +112,7 @@ fn fail_every_layer(edit stitcher: Stitcher<u32>, edit task: Task, depth: u32, t
       stitcher.close_operation(task, depth)
     }
 
-    task = hand_on(edit stitcher, task, is_retry: true)
+    task = run_task(edit stitcher, task, stack_depth, is_retry: true)
   }
 }
 
@@ -160,7 +161,7 @@ fn sweep(count: Int) {
 fn runaway(count: Int, fragments: Int) {
   var stitcher = Stitcher<u32>.new(Budget { fragments }), task = stitcher.start(1)
   var start = Clock.monotonic()
-  for _ in 0..count { task = hand_on(edit stitcher, task) }
+  for _ in 0..count { task = run_task(edit stitcher, task, stack_depth) }
   report("a runaway chain", count, start)
 
   start = Clock.monotonic()
@@ -180,7 +181,7 @@ fn wide_join(count: Int) {
   start = Clock.monotonic()
   batch = stitcher.start(0)
   for request in 1..=count {
-    branches.push(hand_on(edit stitcher, stitcher.start(request)))
+    branches.push(run_task(edit stitcher, stitcher.start(request), stack_depth))
   }
 
   for branch in branches {

@@ -4,12 +4,16 @@
 import random
 import stitcher { Stitcher, Task }
 import unix { Process }
+import ./steps { run_task }
 
 data TooLarge { what: Text, bytes: Int }
 data NoUsage {}
 data PeakIsHidden {}
 
 const megabyte = 1_000_000
+
+// A task's stack is deeper than a fragment captures.
+const stack_depth = 10
 
 fn peak_bytes() -> Int {
   :ok(_, _, peak) = Process.resource_usage() else fail NoUsage {}
@@ -22,24 +26,16 @@ fn check_growth(what: Str, since: Int, limit: Int) {
   if bytes > limit { fail TooLarge { what, bytes } }
 }
 
-// Its stack is deeper than a fragment captures.
-fn hand_on(edit stitcher: Stitcher<u32>, task: Task, is_retry: Bool = false) -> Task {
-  for frame in 0..10 { stitcher.enter(task, u32(frame)) }
-  next = if is_retry { stitcher.retry(task, :timer) } else { stitcher.schedule(task, :queue) }
-  stitcher.finish(task)
-  next
-}
-
 // In each round a chain runs away, an attempt retries, a supervisor does too, and a short request
 // joins a collector.
 fn work(edit stitcher: Stitcher<u32>, rounds: Int) {
   var runaway = stitcher.start(-1), attempt = stitcher.start(-2)
   (collector, supervisor) = (stitcher.start(-3), stitcher.start(-4))
   for request in 0..rounds {
-    runaway = hand_on(edit stitcher, runaway)
-    attempt = hand_on(edit stitcher, attempt, is_retry: true)
+    runaway = run_task(edit stitcher, runaway, stack_depth)
+    attempt = run_task(edit stitcher, attempt, stack_depth, is_retry: true)
     stitcher.finish(stitcher.retry_as_supervisor(supervisor, :timer))
-    branch = hand_on(edit stitcher, stitcher.start(request))
+    branch = run_task(edit stitcher, stitcher.start(request), stack_depth)
     stitcher.join(branch, into: collector)
     stitcher.finish(branch)
   }
@@ -54,12 +50,12 @@ fn nested_work(edit stitcher: Stitcher<u32>, rounds: Int) {
   for round in 0..rounds {
     for name in 0..=round % 8 {
       stitcher.open_operation(task, u32(name))
-      task = hand_on(edit stitcher, task, is_retry: true)
+      task = run_task(edit stitcher, task, stack_depth, is_retry: true)
     }
 
     stitcher.finish(stitcher.schedule(task, :callback))
     stitcher.close_operation(task, 0)
-    task = hand_on(edit stitcher, task, is_retry: true)
+    task = run_task(edit stitcher, task, stack_depth, is_retry: true)
   }
 
   stitcher.finish(task)
