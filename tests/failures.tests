@@ -47,6 +47,27 @@ test "closing all operations changes nothing if none is open, and fails for a fi
   expect stitcher.close_all_operations(first) fails Finished {}
 }
 
+test "closing all operations brings back a set count, and leaves the caller's operations open" {
+  var stitcher = Stitcher<Int>.new(), caller = stitcher.start(1)
+  stitcher.set_retry_count(caller, 41)
+  stitcher.open_operation(caller, 7)
+  retry_next(edit stitcher, edit caller)
+  var task = stitcher.schedule(caller, :queue)
+  stitcher.close_all_operations(task)
+  retry_next(edit stitcher, edit task)
+
+  expect_counts(stitcher, caller, 41, [(7, 1)])
+  expect_counts(stitcher, task, 42)
+  expect stitcher.backtrace(task).render() == """
+    request 1
+      #0 retry 42 by timer
+      #1 scheduled by queue
+      #2 retry 1 of 7 by timer
+      start of the request
+
+    """
+}
+
 // There are as many names as a task can have open.
 type Name = Int where 0 <= it < 8
 type Call = enter | open(Name) | schedule | retry | supervise | begin_retries | set_count(u8)

@@ -94,11 +94,11 @@ pub fn retry_numbers(trace: Backtrace<Frame>) -> List<Int> {
   trace.own().steps.filter_map(step => if step is :retried(_, n, _) { n } else { none })
 }
 
-pub fn expect_counts(
-  stitcher: Stitcher<Frame>,
+pub fn expect_counts<F: Plain + Equal>(
+  stitcher: Stitcher<F>,
   task: Task,
   unnamed: Int,
-  named: [(Frame, Int)] = [],
+  named: [(F, Int)] = [],
 ) {
   operations = named.map(((name, count)) => OperationCount { name, count })
   expect stitcher.retry_counts(task) == Counts { unnamed, operations }

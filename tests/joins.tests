@@ -46,6 +46,56 @@ test "a join doesn't reach the branch, or work that was scheduled before it" {
   expect (stitcher.backtrace(child), stitcher.backtrace(branch)) == before
 }
 
+test "a task can join itself" {
+  var stitcher = Stitcher<Int>.new()
+  task = waiting_line(edit stitcher, steps: 1)
+  stitcher.enter(task, 10)
+  stitcher.join(task, into: task)
+  expect stitcher.fragment_count() == 2
+  expect stitcher.backtrace(task).render() == """
+    request 1
+           at 10
+      #0 joined by branch 1
+      #1 scheduled by queue
+      start of the request
+    branch 1, request 1
+           at 10
+      continues at #1 of the task itself
+
+    """
+
+  stitcher.finish(task)
+  expect stitcher.fragment_count() == 0
+}
+
+test "a branch that joins twice has a stack for each time, and its steps are listed once" {
+  var stitcher = Stitcher<Int>.new(Budget { frames: 1 })
+  task = stitcher.start(1)
+  branch = waiting_line(edit stitcher, steps: 1, request: 2)
+  for frame in [10, 11] {
+    stitcher.enter(branch, frame)
+    stitcher.join(branch, into: task)
+  }
+
+  stitcher.finish(branch)
+  expect stitcher.fragment_count() == 3
+  expect stitcher.backtrace(task).render() == """
+    request 1
+      #0 joined by branch 1
+      #1 joined by branch 2
+      start of the request
+    branch 1, request 2
+           at 11
+           ... cut: 1 outer frame
+      #0 scheduled by queue
+      start of the request
+    branch 2, request 2
+           at 10
+      continues at #0 of branch 1
+
+    """
+}
+
 // As a tree, this history would have 2^10000 leaves.
 test "branches that fork and meet again and again are listed and freed without recursion" {
   var stitcher = Stitcher<Frame>.new(), task = stitcher.start(1)
@@ -169,6 +219,32 @@ test "a cut counts its joins" {
     request 1
       #0 scheduled by queue
       ... cut to save space: 1 retry in 3 steps, including 2 joins
+
+    """
+}
+
+test "a cut counts the joins on its own branch, and none within a branch that went with it" {
+  var stitcher = Stitcher<Int>.new(Budget { fragments: 1 })
+  var task = stitcher.start(1), branch = stitcher.start(2)
+  retry_next(edit stitcher, edit branch)
+  stitcher.join(stitcher.start(3), into: branch)
+  stitcher.enter(branch, 10)
+  arrive(edit stitcher, branch, into: task)
+  expect stitcher.backtrace(task).render() == """
+    request 1
+      #0 joined by branch 1
+      start of the request
+    branch 1, request 2
+           at 10
+      ... cut to save space: 1 retry in 2 steps, including 1 join
+
+    """
+
+  schedule_next(edit stitcher, edit task)
+  expect stitcher.backtrace(task).render() == """
+    request 1
+      #0 scheduled by queue
+      ... cut to save space: 1 step, including 1 join
 
     """
 }

@@ -161,6 +161,28 @@ test "setting a count to another number and back begins a new chain" {
   expect stitcher.backtrace(task).own().steps == [retried(4), retried(3), retried(2), retried(1)]
 }
 
+test "an operation that's closed after each retry has separate chains, though its numbers run on" {
+  var stitcher = Stitcher<Int>.new(), task = stitcher.start(1)
+  for count in 0..=3 {
+    stitcher.open_operation(task, 7)
+    stitcher.set_retry_count(task, count)
+    retry_next(edit stitcher, edit task)
+    stitcher.close_operation(task, 7)
+  }
+
+  expect_counts(stitcher, task, 0)
+  expect stitcher.fragment_count() == 4
+  expect stitcher.backtrace(task).render() == """
+    request 1
+      #0 retry 4 of 7 by timer
+      #1 retry 3 of 7 by timer
+      #2 retry 2 of 7 by timer
+      #3 retry 1 of 7 by timer
+      start of the request
+
+    """
+}
+
 // A message that has been retried 41 times is redelivered ten more. Each delivery goes on from the
 // bank's retry 6, and makes two more.
 fn redeliveries(edit stitcher: Stitcher<Frame>) -> Task {

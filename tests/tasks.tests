@@ -2,7 +2,7 @@
 
 import sim
 import ../backtrace { Stack }
-import ../stitcher { Budget, EmptyStack, Finished, Stitcher }
+import ../stitcher { Budget, EmptyStack, Finished, Stitcher, Task }
 import ./helpers { Frame, schedule_next, stack, waiting_line }
 
 test "each task has a stack of its own" {
@@ -32,6 +32,31 @@ test "unwinding drops the frames that a failure skipped" {
   stitcher.enter(task, :send)
   stitcher.unwind(task, depth)
   expect stitcher.backtrace(task).own().stack.frames == [:accept]
+}
+
+// The text of what `leave` fails with, or none if it succeeds.
+fn leave_failure(edit stitcher: Stitcher<Int>, task: Task) -> Text? {
+  stitcher.leave(task) catch failure { return "{failure}" }
+  none
+}
+
+test "unwinding to a depth that isn't reached changes nothing, and `leave` says why it fails" {
+  var stitcher = Stitcher<Int>.new()
+  task = stitcher.start(-4711)
+  for frame in [10, 11] { stitcher.enter(task, frame) }
+  stitcher.unwind(task, 5)
+  expect stitcher.backtrace(task).render() == """
+    request -4711
+           at 11
+           at 10
+      start of the request
+
+    """
+
+  stitcher.unwind(task, 0)
+  expect leave_failure(edit stitcher, task) == "the task has no function to leave"
+  stitcher.finish(task)
+  expect leave_failure(edit stitcher, task) == "the task has already finished"
 }
 
 test "a task isn't mistaken for the finished one whose slot it takes" {
