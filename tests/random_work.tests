@@ -338,16 +338,6 @@ fn busy_action(edit rng: random.Rng, task_count: Int) -> Action {
   }
 }
 
-test "long runs agree with the plain version, whether or not they fill the budget" (seed: u32) {
-  set_time_limit(120s)
-  for fragments in [1, 5, 20, 1000] {
-    var rng = random.new(seed)
-    var world = World.new(Budget { fragments, frames: 2, short_chain: rng.below(12) })
-    for _ in 0..210 { world.run(busy_action(edit rng, world.tasks.size)) }
-    world.finish_all()
-  }
-}
-
 // Most of the work is done by the newest task, so that inner chains are folded within outer ones.
 fn nested_action(edit rng: random.Rng, task_count: Int, names: Int) -> Action {
   if task_count is not 1..=5 { return busy_action(edit rng, task_count) }
@@ -357,18 +347,6 @@ fn nested_action(edit rng: random.Rng, task_count: Int, names: Int) -> Action {
     2 => :close(newest, name)
     3..=8 => :retry(newest, :timer, Caller.all[rng.below(2)])
     else => busy_action(edit rng, task_count)
-  }
-}
-
-test "long runs of retries within retries agree with the plain version" (seed: u32) {
-  set_time_limit(120s)
-  for fragments in [1, 5, 20, 1000] {
-    var rng = random.new(seed)
-    var world = World.new(Budget { fragments, frames: 2, short_chain: rng.below(12) })
-    names = [2, 3, 12][rng.below(3)]
-    for name in 0..names { world.run(:open(0, name)) }
-    for _ in 0..210 { world.run(nested_action(edit rng, world.tasks.size, names)) }
-    world.finish_all()
   }
 }
 
@@ -384,12 +362,42 @@ fn redelivered_action(edit rng: random.Rng, task_count: Int) -> Action {
   })
 }
 
-test "long runs that set their counts agree with the plain version" (seed: u32) {
-  set_time_limit(120s)
+type Load = busy | nested | redelivered
+
+fn run_long(seed: u32, load: Load) {
   for fragments in [1, 5, 20, 1000] {
     var rng = random.new(seed)
     var world = World.new(Budget { fragments, frames: 2, short_chain: rng.below(12) })
-    for _ in 0..210 { world.run(redelivered_action(edit rng, world.tasks.size)) }
+
+    // A nested load begins by opening each of its names.
+    names = if load is :nested { [2, 3, 12][rng.below(3)] } else { 0 }
+    for name in 0..names { world.run(:open(0, name)) }
+
+    for _ in 0..210 {
+      action = match load {
+        :busy => busy_action(edit rng, world.tasks.size)
+        :nested => nested_action(edit rng, world.tasks.size, names)
+        :redelivered => redelivered_action(edit rng, world.tasks.size)
+      }
+
+      world.run(action)
+    }
+
     world.finish_all()
   }
+}
+
+test "long runs agree with the plain version, whether or not they fill the budget" (seed: u32) {
+  set_time_limit(120s)
+  run_long(seed, :busy)
+}
+
+test "long runs of retries within retries agree with the plain version" (seed: u32) {
+  set_time_limit(120s)
+  run_long(seed, :nested)
+}
+
+test "long runs that set their counts agree with the plain version" (seed: u32) {
+  set_time_limit(120s)
+  run_long(seed, :redelivered)
 }
