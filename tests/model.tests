@@ -3,6 +3,7 @@
 
 import ../backtrace { Backtrace, Branch, Gap, Position, Stack, Step, Via }
 import ../stitcher { Budget, Counts, OperationCount }
+import ./calls { Call, Refusal }
 
 // Events are named by their place in `Model.events`.
 data Line { request: Int, last: Int? }
@@ -29,16 +30,38 @@ pub data Model {
   stored: Set<Int> = Set(),
 }
 
-pub fn Model.start(edit self, request: Int) {
+// Makes the call, or says why it's refused.
+pub fn Model.apply(edit self, call: Call) -> Refusal? {
+  match call {
+    :start(request) => @start(request)
+    :enter(task, frame) => @tasks[task].stack.push(frame)
+    :leave(task) => if @tasks[task].stack.pop() is none { return :empty_stack }
+    :unwind(task, depth) => while @tasks[task].stack.size > depth { _ = @tasks[task].stack.pop() }
+    :schedule(task, via) => @schedule(task, via)
+    :retry(task, via, :ordinary) => @retry(task, via)
+    :retry(task, via, :supervisor) => @retry_as_supervisor(task, via)
+    :begin_retries(task) => @tasks[task].begin_retries()
+    :set_count(task, count) => if not @set_retry_count(task, count) { return :count_out_of_range }
+    :open(task, name) => if not @tasks[task].open_operation(name) { return :too_many_operations }
+    :close(task, name) => if not @tasks[task].close_operation(name) { return :not_open }
+    :close_all(task) => @tasks[task].close_all_operations()
+    :join(branch, into) => @join(branch, into)
+    :finish(task) => @finish(task)
+  }
+
+  none
+}
+
+fn Model.start(edit self, request: Int) {
   @tasks.push(ModelTask { line: Line { request, last: none } })
 }
 
-pub fn Model.schedule(edit self, task: Int, via: Via) {
+fn Model.schedule(edit self, task: Int, via: Via) {
   line = @record(:scheduled(via), @tasks[task].line, @tasks[task].stack)
   @tasks.push(ModelTask { ..@tasks[task], line, stack: [] })
 }
 
-pub fn Model.retry(edit self, task: Int, via: Via) {
+fn Model.retry(edit self, task: Int, via: Via) {
   open = @tasks[task].open
   previous = @tasks[task].chains[open.size]
   var first_attempt = @tasks[task].line
@@ -55,15 +78,15 @@ pub fn Model.retry(edit self, task: Int, via: Via) {
   @tasks.push(child)
 }
 
-pub fn Model.retry_as_supervisor(edit self, task: Int, via: Via) {
+fn Model.retry_as_supervisor(edit self, task: Int, via: Via) {
   @retry(task, via)
   @tasks[task] = ModelTask { ..@tasks[@tasks.size - 1], stack: @tasks[task].stack }
 }
 
-pub fn ModelTask.begin_retries(edit self) { @chains[@open.size] = :begun(0) }
+fn ModelTask.begin_retries(edit self) { @chains[@open.size] = :begun(0) }
 
 // Returns false if it's refused.
-pub fn Model.set_retry_count(edit self, task: Int, count: Int) -> Bool {
+fn Model.set_retry_count(edit self, task: Int, count: Int) -> Bool {
   if count < 0 or count > 1_000_000_000 { return false }
   innermost = @tasks[task].open.size
   if @count(@tasks[task].chains[innermost]) != count {
@@ -74,7 +97,7 @@ pub fn Model.set_retry_count(edit self, task: Int, count: Int) -> Bool {
 }
 
 // Returns false if it's refused, as `close_operation` does.
-pub fn ModelTask.open_operation(edit self, name: Int) -> Bool {
+fn ModelTask.open_operation(edit self, name: Int) -> Bool {
   if not @open.has(name) {
     if @open.size == 8 { return false }
     @open.push(name)
@@ -85,13 +108,13 @@ pub fn ModelTask.open_operation(edit self, name: Int) -> Bool {
   true
 }
 
-pub fn ModelTask.close_operation(edit self, name: Int) -> Bool {
+fn ModelTask.close_operation(edit self, name: Int) -> Bool {
   was_open = @open.has(name)
   while @open.has(name) { @close_innermost() }
   was_open
 }
 
-pub fn ModelTask.close_all_operations(edit self) {
+fn ModelTask.close_all_operations(edit self) {
   if @open.first() is some(outermost) { _ = @close_operation(outermost) }
 }
 
@@ -108,12 +131,12 @@ pub fn Model.retry_counts(self, task: Int) -> Counts<Int> {
   Counts { unnamed: counts[0], operations }
 }
 
-pub fn Model.join(edit self, branch: Int, into: Int) {
+fn Model.join(edit self, branch: Int, into: Int) {
   line = @record(:joined(@tasks[branch].line), @tasks[into].line, @tasks[branch].stack)
   @tasks[into].line = line
 }
 
-pub fn Model.finish(edit self, task: Int) {
+fn Model.finish(edit self, task: Int) {
   _ = @tasks.remove(task)
   @sweep()
 }

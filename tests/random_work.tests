@@ -1,13 +1,16 @@
-// Runs many tasks' work in any order, and checks every task's backtrace after every action.
+// Runs many tasks' work in any order, and checks every task's backtrace after every action,
+// against both the plain version and the record of what happened.
 
 import random
-import ../backtrace { Backtrace, Gap, Stack, Step, Via }
+import ../backtrace { Via }
 import ../stitcher {
   Budget, CountOutOfRange, EmptyStack, Finished, NotOpen, Stitcher, Task, TooManyOperations,
 }
+import ./calls { Call, Caller, Refusal }
 import ./model { Model }
+import ./record { Record }
 
-type Caller = ordinary | supervisor
+type Small = Int where 0 <= it <= 4
 
 // There are a few more names than a task can have open.
 type Name = Int where 0 <= it < 12
@@ -34,248 +37,127 @@ type Action =
   | finish_all(u8)
   | use_finished(u8)
 
-// What really led to a task. It knows nothing of fragments, folds or budgets. Every frame and every
-// request has a different number, so one that's in the wrong backtrace can't pass for another. A
-// frame is related only once a step that led to the task has captured it. `bases` has each count
-// that a related chain began from.
-data Truth {
-  handle: Task,
-  related: Set<Int>,
-  length: Gap,
-  counts: List<Int>,
-  bases: Set<Int> = Set.of([0]),
-}
+// The stitcher under test, and its tasks' handles. Those in `tasks` are unfinished, oldest first.
+data Real { stitcher: Stitcher<Int>, tasks: List<Task> = [], finished: List<Task> = [] }
 
-data World {
-  real: Stitcher<Int>,
-  model: Model,
-  tasks: List<Truth> = [],
-  finished: List<Task> = [],
-  next_number: Int = 0,
-}
-
-fn World.new(budget: Budget) -> World {
-  World { real: Stitcher.new(budget), model: Model { budget } }
-}
-
-fn World.pick(self, choice: u8) -> Int { Int(choice) % @tasks.size }
-
-fn World.apply(edit self, action: Action) {
-  if @tasks.is_empty() and action != :start { @apply(:start) }
-  @next_number += 1
-  match action {
-    :start => {
-      handle = @real.start(@next_number)
-      @model.start(@next_number)
-      length = Gap { steps: 0, retries: 0 }
-      @tasks.push(Truth { handle, related: Set.of([@next_number]), length, counts: [0] })
+// Makes the call, or says why it's refused.
+fn Real.apply(edit self, call: Call) -> Refusal? {
+  match call {
+    :start(request) => @tasks.push(@stitcher.start(request))
+    :enter(at, frame) => @stitcher.enter(@tasks[at], frame)
+    :leave(at) => @stitcher.leave(@tasks[at]) catch EmptyStack(_) { return :empty_stack }
+    :unwind(at, depth) => @stitcher.unwind(@tasks[at], depth)
+    :schedule(at, via) => @tasks.push(@stitcher.schedule(@tasks[at], via))
+    :retry(at, via, :ordinary) => @tasks.push(@stitcher.retry(@tasks[at], via))
+    :retry(at, via, :supervisor) => @tasks.push(@stitcher.retry_as_supervisor(@tasks[at], via))
+    :begin_retries(at) => @stitcher.begin_retries(@tasks[at])
+    :set_count(at, count) => @stitcher.set_retry_count(@tasks[at], count) catch CountOutOfRange(_) {
+      return :count_out_of_range
     }
-    :enter(choice) => {
-      at = @pick(choice)
-      @real.enter(@tasks[at].handle, @next_number)
-      @model.tasks[at].stack.push(@next_number)
+    :open(at, name) => @stitcher.open_operation(@tasks[at], name) catch TooManyOperations(_) {
+      return :too_many_operations
     }
-    :leave(choice) => {
-      at = @pick(choice)
-      if @model.tasks[at].stack.pop() is not none {
-        @real.leave(@tasks[at].handle)
-      } else {
-        expect @real.leave(@tasks[at].handle) fails EmptyStack {}
-      }
+    :close(at, name) => @stitcher.close_operation(@tasks[at], name) catch NotOpen(_) {
+      return :not_open
     }
-    :unwind(choice, depth) => {
-      at = @pick(choice)
-      @real.unwind(@tasks[at].handle, depth)
-      while @model.tasks[at].stack.size > depth { _ = @model.tasks[at].stack.pop() }
-    }
-    :schedule(choice, via) => {
-      at = @pick(choice)
-      var child = Truth { ..@tasks[at], handle: @real.schedule(@tasks[at].handle, via) }
-      @model.schedule(at, via)
-      child.related.extend(@model.tasks[at].stack)
-      child.length.steps += 1
-      @tasks.push(child)
-    }
-    :retry(choice, via, caller) => {
-      at = @pick(choice)
-      handle = match caller {
-        :ordinary => @real.retry(@tasks[at].handle, via)
-        :supervisor => @real.retry_as_supervisor(@tasks[at].handle, via)
-      }
-
-      match caller {
-        :ordinary => @model.retry(at, via)
-        :supervisor => @model.retry_as_supervisor(at, via)
-      }
-
-      var child = Truth { ..@tasks[at], handle }
-      child.related.extend(@model.tasks[at].stack)
-      child.length.steps += 1
-      child.length.retries += 1
-      child.counts[child.counts.size - 1] += 1
-      newest = @real.backtrace(child.handle).own().steps[0]
-      expect retry_number(newest) == child.counts.last()
-      if caller is :supervisor { @tasks[at] = Truth { ..child, handle: @tasks[at].handle } }
-      @tasks.push(child)
-    }
-    :begin_retries(choice) => {
-      at = @pick(choice)
-      @real.begin_retries(@tasks[at].handle)
-      @model.tasks[at].begin_retries()
-      @tasks[at].counts[@tasks[at].counts.size - 1] = 0
-    }
-    :set_count(choice, new_count) => {
-      at = @pick(choice)
-      innermost = @tasks[at].counts.size - 1
-      count = match new_count {
-        :exactly(number) => number
-        :nearby(offset) => @tasks[at].counts[innermost] + offset
-      }
-
-      if @model.set_retry_count(at, count) {
-        @real.set_retry_count(@tasks[at].handle, count)
-        if count != @tasks[at].counts[innermost] { @tasks[at].bases.add(count) }
-        @tasks[at].counts[innermost] = count
-      } else {
-        expect @real.set_retry_count(@tasks[at].handle, count) fails CountOutOfRange {}
-      }
-    }
-    :open(choice, name) => {
-      at = @pick(choice)
-      if @model.tasks[at].open_operation(name) {
-        @real.open_operation(@tasks[at].handle, name)
-        @tasks[at].counts.push(0)
-        @tasks[at].counts.truncate(@model.tasks[at].open.size + 1)
-      } else {
-        expect @real.open_operation(@tasks[at].handle, name) fails TooManyOperations {}
-      }
-    }
-    :close(choice, name) => {
-      at = @pick(choice)
-      if @model.tasks[at].close_operation(name) {
-        @real.close_operation(@tasks[at].handle, name)
-        @tasks[at].counts.truncate(@model.tasks[at].open.size + 1)
-      } else {
-        expect @real.close_operation(@tasks[at].handle, name) fails NotOpen {}
-      }
-    }
-    :close_all(choice) => {
-      at = @pick(choice)
-      @real.close_all_operations(@tasks[at].handle)
-      @model.tasks[at].close_all_operations()
-      @tasks[at].counts.truncate(1)
-    }
-    :join(first, second) => {
-      (branch, into) = (@pick(first), @pick(second))
-      @real.join(@tasks[branch].handle, into: @tasks[into].handle)
-      @model.join(branch, into)
-      @tasks[into].related = @tasks[into].related.union(@tasks[branch].related)
-      @tasks[into].related.extend(@model.tasks[branch].stack)
-      @tasks[into].bases = @tasks[into].bases.union(@tasks[branch].bases)
-      @tasks[into].length.steps += 1
-      @tasks[into].length.joins += 1
-    }
-    :finish(choice) => {
-      at = @pick(choice)
-      handle = @tasks.remove(at).handle
-      @real.finish(handle)
-      @model.finish(at)
-      @finished.push(handle)
-    }
-    :finish_all(choice) => while not @tasks.is_empty() { @run(:finish(choice)) }
-    :use_finished(choice) => if not @finished.is_empty() {
-      @expect_refused(@finished[Int(choice) % @finished.size], @tasks[@pick(choice)].handle)
+    :close_all(at) => @stitcher.close_all_operations(@tasks[at])
+    :join(branch, into) => @stitcher.join(@tasks[branch], into: @tasks[into])
+    :finish(at) => {
+      @stitcher.finish(@tasks[at])
+      @finished.push(@tasks.remove(at))
     }
   }
+
+  none
 }
 
 // The plain version isn't told of these calls, so the next check finds anything that they changed.
-fn World.expect_refused(edit self, finished: Task, unfinished: Task) {
-  expect @real.enter(finished, @next_number) fails Finished {}
-  expect @real.leave(finished) fails Finished {}
-  expect @real.unwind(finished, 0) fails Finished {}
-  expect @real.schedule(finished, :queue) fails Finished {}
-  expect @real.retry(finished, :timer) fails Finished {}
-  expect @real.retry_as_supervisor(finished, :timer) fails Finished {}
-  expect @real.begin_retries(finished) fails Finished {}
-  expect @real.set_retry_count(finished, @next_number) fails Finished {}
-  expect @real.open_operation(finished, 0) fails Finished {}
-  expect @real.close_operation(finished, 0) fails Finished {}
-  expect @real.close_all_operations(finished) fails Finished {}
-  expect @real.retry_counts(finished) fails Finished {}
-  expect @real.join(finished, into: unfinished) fails Finished {}
-  expect @real.join(unfinished, into: finished) fails Finished {}
-  expect @real.finish(finished) fails Finished {}
-  expect @real.backtrace(finished) fails Finished {}
+fn Real.expect_refused(edit self, finished: Task, unfinished: Task, number: Int) {
+  expect @stitcher.enter(finished, number) fails Finished {}
+  expect @stitcher.leave(finished) fails Finished {}
+  expect @stitcher.unwind(finished, 0) fails Finished {}
+  expect @stitcher.schedule(finished, :queue) fails Finished {}
+  expect @stitcher.retry(finished, :timer) fails Finished {}
+  expect @stitcher.retry_as_supervisor(finished, :timer) fails Finished {}
+  expect @stitcher.begin_retries(finished) fails Finished {}
+  expect @stitcher.set_retry_count(finished, number) fails Finished {}
+  expect @stitcher.open_operation(finished, 0) fails Finished {}
+  expect @stitcher.close_operation(finished, 0) fails Finished {}
+  expect @stitcher.close_all_operations(finished) fails Finished {}
+  expect @stitcher.retry_counts(finished) fails Finished {}
+  expect @stitcher.join(finished, into: unfinished) fails Finished {}
+  expect @stitcher.join(unfinished, into: finished) fails Finished {}
+  expect @stitcher.finish(finished) fails Finished {}
+  expect @stitcher.backtrace(finished) fails Finished {}
 }
 
-// Every request and frame that a backtrace names, apart from the task's present stack.
-fn mentioned(trace: Backtrace<Int>) -> List<Int> {
-  var numbers = List<Int>()
-  for at, branch in trace.branches {
-    numbers.push(branch.request)
-    if at > 0 { numbers.extend(branch.stack.frames) }
-    for step in branch.steps {
-      if step is :scheduled(_, stack) | :retried(_, _, stack) | :retried_operation(_, _, _, stack) {
-        numbers.extend(stack.frames)
-      }
+fn Real.is_uncut(self, task: Task) -> Bool {
+  @stitcher.backtrace(task).branches.all(branch => branch.end is not :cut(_))
+}
+
+// Each action has a number of its own, which it gives to any request or frame that it makes.
+data World { real: Real, model: Model, record: Record = Record {}, action_number: Int = 0 }
+
+fn World.new(budget: Budget) -> World {
+  World { real: Real { stitcher: Stitcher.new(budget) }, model: Model { budget } }
+}
+
+fn World.pick(self, choice: u8) -> Int { Int(choice) % @real.tasks.size }
+
+// Turns an action into calls on the tasks that it picks.
+fn World.apply(edit self, action: Action) {
+  if @real.tasks.is_empty() and action != :start { @apply(:start) }
+  @action_number += 1
+  match action {
+    :start => @make(:start(@action_number))
+    :enter(choice) => @make(:enter(@pick(choice), @action_number))
+    :leave(choice) => @make(:leave(@pick(choice)))
+    :unwind(choice, depth) => @make(:unwind(@pick(choice), depth))
+    :schedule(choice, via) => @make(:schedule(@pick(choice), via))
+    :retry(choice, via, caller) => @make(:retry(@pick(choice), via, caller))
+    :begin_retries(choice) => @make(:begin_retries(@pick(choice)))
+    :set_count(choice, :exactly(count)) => @make(:set_count(@pick(choice), count))
+    :set_count(choice, :nearby(offset)) => {
+      at = @pick(choice)
+      @make(:set_count(at, @record.tasks[at].innermost_count() + offset))
+    }
+    :open(choice, name) => @make(:open(@pick(choice), name))
+    :close(choice, name) => @make(:close(@pick(choice), name))
+    :close_all(choice) => @make(:close_all(@pick(choice)))
+    :join(branch, into) => @make(:join(@pick(branch), @pick(into)))
+    :finish(choice) => @make(:finish(@pick(choice)))
+    :finish_all(choice) => while not @real.tasks.is_empty() { @run(:finish(choice)) }
+    :use_finished(choice) => if not @real.finished.is_empty() {
+      finished = @real.finished[Int(choice) % @real.finished.size]
+      @real.expect_refused(finished, @real.tasks[@pick(choice)], @action_number)
     }
   }
-
-  numbers
 }
 
-// The steps of the task's own branch that are either listed or marked as missing.
-fn accounted_for(trace: Backtrace<Int>) -> Gap {
-  var parts = trace.own().steps.map(step => match step {
-    :scheduled(_, _) => Gap { steps: 1, retries: 0 }
-    :joined(_) => Gap { steps: 1, retries: 0, joins: 1 }
-    :retried(_, _, _) | :retried_operation(_, _, _, _) => Gap { steps: 1, retries: 1 }
-    :folded(gap) => Gap { ..gap, retries: gap.retries + gap.inner_retries }
-  })
-
-  if trace.own().end is :cut(gap) { parts.push(gap) }
-  Gap {
-    steps: parts.sum(part => part.steps),
-    retries: parts.sum(part => part.retries),
-    joins: parts.sum(part => part.joins),
-  }
-}
-
-fn retry_number(step: Step<Int>) -> Int? {
-  if step is :retried(_, number, _) | :retried_operation(_, _, number, _) { number } else { none }
-}
-
-// A fold that leads up to a retry has all the retries with lower numbers, down to its chain's base.
-fn expect_exact_folds(steps: [Step<Int>], bases: Set<Int>) {
-  for at, step in steps {
-    if step is :folded(gap) {
-      expect retry_number(steps[at - 1]) is some(number) and bases.has(number - 1 - gap.retries)
-    }
+fn World.make(edit self, call: Call) {
+  refusal = @model.apply(call)
+  expect @real.apply(call) == refusal
+  if refusal is none { @record.apply(call) }
+  if call is :retry(_, _, _) {
+    newest = @real.tasks.size - 1
+    @record.tasks[newest].expect_just_retried(@real.stitcher.backtrace(@real.tasks[newest]))
   }
 }
 
 fn World.check(self) {
-  expect @real.unfinished() == @tasks.map(task => task.handle)
-  expect @real.fragment_count() == @model.stored.size
-  expect @real.fragment_count() <= @model.budget.fragments
-  for handle in @finished { expect @real.depth(handle) fails Finished {} }
-  for at, task in @tasks {
-    expect @real.depth(task.handle) == @model.tasks[at].stack.size
-    counts = @real.retry_counts(task.handle)
+  stitcher = @real.stitcher
+  expect stitcher.unfinished() == @real.tasks
+  expect stitcher.fragment_count() == @model.stored.size
+  expect stitcher.fragment_count() <= @model.budget.fragments
+  for task in @real.finished { expect stitcher.depth(task) fails Finished {} }
+  for at, task in @real.tasks {
+    trace = stitcher.backtrace(task)
+    counts = stitcher.retry_counts(task)
+    @record.tasks[at].expect_true(trace, counts)
+    expect stitcher.depth(task) == @model.tasks[at].stack.size
     expect counts == @model.retry_counts(at)
-    expect [counts.unnamed] + counts.operations.map(open => open.count) == task.counts
-    trace = @real.backtrace(task.handle)
-    expect trace.own().stack.frames == @model.tasks[at].stack.reversed()
-    expect mentioned(trace).all(number => task.related.has(number))
-    expect accounted_for(trace) == task.length
-    for branch in trace.branches { expect_exact_folds(branch.steps, task.bases) }
     expect trace == @model.backtrace(at)
   }
-}
-
-fn World.is_uncut(self, handle: Task) -> Bool {
-  @real.backtrace(handle).branches.all(branch => branch.end is not :cut(_))
 }
 
 // The tasks that a full budget mustn't cost anything, whichever step the action chooses to cut.
@@ -285,9 +167,9 @@ fn World.spared(self, action: Action) -> List<Task> {
   if @model.stored.size < fragments or 100 * @model.near_count() > 99 * fragments { return [] }
 
   var spared = List<Task>()
-  for at, task in @tasks {
+  for at, task in @real.tasks {
     if action is :join(_, into) and @pick(into) == at { continue }
-    if @model.has_only_near_steps(at) and @is_uncut(task.handle) { spared.push(task.handle) }
+    if @model.has_only_near_steps(at) and @real.is_uncut(task) { spared.push(task) }
   }
 
   spared
@@ -296,16 +178,14 @@ fn World.spared(self, action: Action) -> List<Task> {
 fn World.run(edit self, action: Action) {
   spared = @spared(action)
   @apply(action)
-  for handle in spared { expect @finished.has(handle) or @is_uncut(handle) }
+  for task in spared { expect @real.finished.has(task) or @real.is_uncut(task) }
   @check()
 }
 
 fn World.finish_all(edit self) {
   @run(:finish_all(0))
-  expect @real.fragment_count() == 0
+  expect @real.stitcher.fragment_count() == 0
 }
-
-type Small = Int where 0 <= it <= 4
 
 test "generated work agrees with the plain version" (
   actions: List<Action>,
@@ -375,9 +255,9 @@ fn run_long(seed: u32, load: Load) {
 
     for _ in 0..210 {
       action = match load {
-        :busy => busy_action(edit rng, world.tasks.size)
-        :nested => nested_action(edit rng, world.tasks.size, names)
-        :redelivered => redelivered_action(edit rng, world.tasks.size)
+        :busy => busy_action(edit rng, world.real.tasks.size)
+        :nested => nested_action(edit rng, world.real.tasks.size, names)
+        :redelivered => redelivered_action(edit rng, world.real.tasks.size)
       }
 
       world.run(action)
