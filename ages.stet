@@ -1,11 +1,15 @@
 // Decides which fragment to cut when the budget is full.
 //
-// Cutting the oldest of all would let one runaway chain wipe out the history of every request that
-// is quietly waiting. So fragments that are far down a chain queue apart from the others, and give
-// up their oldest unless they have less than 1% of the budget left.
+// Cutting the oldest of all would let one runaway line of steps wipe out the history of every
+// request that is quietly waiting. So fragments that are far from their request's start queue apart
+// from the others, and give up their oldest unless they have less than 1% of the budget left.
 
-// Whether a fragment is among the first few steps of its chain.
+// Whether a fragment is among the first few steps of its line.
 pub type Rank = near | far
+
+// A cut is made only when the budget is full, so the near and far fragments add up to the budget.
+// Near ones then fill more than 99% of it just if there are more than 99 of them for each far one.
+const max_near_per_far = 99
 
 // Each queue is a ring. The first nodes are the rings' heads, and fragment i has node heads + i.
 type Node { older: u32, newer: u32 }
@@ -122,7 +126,7 @@ internal fn Ages.remove(edit self, fragment: u32, rank: Rank) {
 internal fn Ages.next_to_cut(self) -> u32 {
   proved require count(@queued, :near) + count(@queued, :far) > 0
 
-  // It's a near fragment just if those are more than 99% of all.
+  // It's a near fragment just if those are more than 99% of all, which is 99 for each far one.
   claim result < @queued.size
     and @queued[result] is some(chosen)
     and (chosen.rank == :near) == (count(@queued, :near) > 99 * count(@queued, :far))
@@ -134,6 +138,7 @@ internal fn Ages.next_to_cut(self) -> u32 {
     }
   }
 
-  rank: Rank = if @sizes[Int(Rank.near)] > 99 * @sizes[Int(Rank.far)] { :near } else { :far }
+  (near, far) = (@sizes[Int(Rank.near)], @sizes[Int(Rank.far)])
+  rank: Rank = if near > max_near_per_far * far { :near } else { :far }
   @nodes[Int(rank)].newer - heads
 }

@@ -37,13 +37,14 @@ pub type Link {
   pub readonly request: Int,
   // All that the line has done since its request started, whether or not that's still stored.
   pub readonly length: Length,
-  // Its steps, leaving out every attempt between the first and the present one.
-  folded_steps: Int,
+  // How far the step is from its request's start, which decides whether it's near. That's the
+  // line's steps, leaving out every attempt between the first and the present one.
+  distance: Int,
 }
 
 // The history of a request that has only just started.
 internal fn Link.start(request: Int) -> Link {
-  Link { id: no_fragment, request, length: Length {}, folded_steps: 0 }
+  Link { id: no_fragment, request, length: Length {}, distance: 0 }
 }
 
 pub const max_base = 1_000_000_000
@@ -65,10 +66,13 @@ pub type Retry<Frame: Plain> {
   first_attempt: Link,
 }
 
-// One chain's retries that have led to a task. They're kept here, in the task, so that the count
+// A chain's first retry has place 1, whatever count the chain began from.
+internal fn Retry.place(self) -> Int { @number - @base }
+
+// One chain of retries, as far as it has led to a task. It's kept in the task, so that the count
 // and the first attempt are known even if every fragment is cut. Neither link is counted as a
 // reference.
-pub data Retries {
+pub data Chain {
   base: Base = 0,
   count: Int = 0,
   latest: Id = no_fragment,
@@ -87,7 +91,7 @@ fn Link.next<Frame: Plain>(self, cause: Cause<Frame>) -> Link {
     joins: @length.joins + Int(cause is :joined(_)),
   }
 
-  Link { id: no_fragment, request: @request, length, folded_steps: before.folded_steps + 1 }
+  Link { id: no_fragment, request: @request, length, distance: before.distance + 1 }
 }
 
 pub type Fragment<Frame: Plain> {
@@ -102,7 +106,8 @@ pub type Fragment<Frame: Plain> {
 
 pub type History<Frame: Plain> {
   pub readonly capacity: Capacity,
-  short_chain: Size,
+  // A step is near if its distance is at most this.
+  near_distance: Size,
   fragments: List<Fragment<Frame>>,
   frames: Frames<Frame>,
   ages: Ages,
@@ -166,14 +171,18 @@ pub type History<Frame: Plain> {
 pub spec fn History.max_frames(self) -> Int { @frames.max_frames }
 
 // Reserves all the memory that it will ever need.
-internal fn History.new(capacity: Capacity, max_frames: Size, short_chain: Size) -> History<Frame> {
+internal fn History.new(
+  capacity: Capacity,
+  max_frames: Size,
+  near_distance: Size,
+) -> History<Frame> {
   claim result.capacity == capacity and result.size() == 0 and result.is_settled()
   claim result.max_frames() == max_frames and result.last_full == result.next_serial == 1
   claim every id: Id { result.held(id) == 0 }
 
   var history = History<Frame> {
     capacity,
-    short_chain,
+    near_distance,
     fragments: [],
     frames: Frames.new(capacity, max_frames),
     ages: Ages.new(capacity),
@@ -229,14 +238,14 @@ internal fn History.add(edit self, parent: Link, cause: Cause<Frame>, stack: [Fr
   if cause is :joined(branch) { @retain(branch.id) }
 
   link = parent.next(cause)
-  rank: Rank = if link.folded_steps <= @short_chain { :near } else { :far }
+  rank: Rank = if link.distance <= @near_distance { :near } else { :far }
   fragment = Fragment { serial, references: 1, rank, cause, parent, stack_size: stack.size }
   index = @store(fragment, stack)
   Link { ..link, id: Id { index, serial } }
 }
 
-// Adds the retry that follows `retries`, as `add` does, and folds the one before it. So a chain of
-// any length keeps three attempts: the first, the one that has just failed, and the new one.
+// Adds the chain's next retry, as `add` does, and folds the one before it. So a chain of any length
+// keeps three attempts: the first, the one that has just failed, and the new one.
 internal fn History.add_retry(
   edit self,
   parent: Link,
@@ -244,10 +253,10 @@ internal fn History.add_retry(
   level: ProofOnly<Int>,
   via: Via,
   stack: [Frame],
-  edit retries: Retries,
+  edit chain: Chain,
 ) -> Link {
   proved require @is_settled()
-  proved require @journal.allows_task(parent, level, retries) and @is_held(parent.id)
+  proved require @journal.allows_task(parent, level, chain) and @is_held(parent.id)
   claim @is_settled() and @has_traded(old self, gained: result.id, lost: none)
   claim result.id.serial == old @next_serial and @next_serial == old @next_serial + 1
   claim @last_full == old @last_full
@@ -257,29 +266,29 @@ internal fn History.add_retry(
     @journal.line(result),
     (old @journal).line_after(
       parent,
-      :retried(TrueRetry { operation, level, via, base: retries.base, number: retries.count }),
+      :retried(TrueRetry { operation, level, via, base: chain.base, number: chain.count }),
       stack,
     ),
   )
-  claim @journal.allows_task(result, level, retries)
-  claim retries.count == old retries.count + 1 and retries.base == old retries.base
+  claim @journal.allows_task(result, level, chain)
+  claim chain.count == old chain.count + 1 and chain.base == old chain.base
   claim @get(result.id) is some(added)
     and added.cause is :retried(made)
-    and made.number == retries.count
+    and made.number == chain.count
 
-  @fold(retries.latest)
+  @fold(chain.latest)
   retry = Retry {
     operation,
     level,
     via,
-    base: retries.base,
-    number: retries.count + 1,
-    first_attempt: retries.first_attempt else parent,
+    base: chain.base,
+    number: chain.count + 1,
+    first_attempt: chain.first_attempt else parent,
   }
 
   link = @add(parent, :retried(retry), stack)
-  retries = Retries {
-    ..retries,
+  chain = Chain {
+    ..chain,
     count: retry.number,
     latest: link.id,
     first_attempt: retry.first_attempt,

@@ -176,7 +176,7 @@ fn list_step<Frame: Plain>(
       // The link knows how long the line really is, so whatever the parent lacks was folded. That
       // has all the earlier retries of this chain. Any others are inner ones, since an outer chain
       // can't be retried while this one is open.
-      earlier = retry.number - 1 - retry.base
+      earlier = retry.place() - 1
       gap = Gap {
         steps: link.length.steps - 1 - fragment.parent.length.steps,
         retries: earlier,

@@ -11,7 +11,7 @@ part spec/calls
 import ./backtrace { Backtrace, Via }
 import ./spec/faithful { is_faithful }
 import ./spec/harm { adds_up, names_no_stranger }
-import ./history { Base, History, Id, Link, Retries, max_base }
+import ./history { Base, History, Id, Link, Chain, max_base }
 import ./operations { Operation, close_within, max_open }
 import ./stitch { limits_of, stitch }
 import ./tasks { Tasks }
@@ -67,15 +67,15 @@ pub data Budget {
   // How many of a stack's innermost frames a fragment captures.
   frames: Size = 8,
   // A step that's at most this far from its request's start is chosen for a cut only if such steps
-  // fill more than 99% of the budget. That protects ordinary requests from a chain that never ends,
+  // fill more than 99% of the budget. That protects ordinary requests from a line that never ends,
   // so it should exceed the longest of them, counting each join as a step. It doesn't protect that
-  // chain's own first steps, which go with a later one that's cut, unless another task shares them.
+  // line's own first steps, which go with a later one that's cut, unless another task shares them.
   // Attempts between the first and the present one don't count, at any depth.
   short_chain: Size = 64,
 }
 
 // A task holds one reference to the newest step of its history.
-data Past { newest: Link, retries: Retries = Retries {} }
+data Past { newest: Link, chain: Chain = Chain {} }
 
 // A Frame is your own name for a place in your program, such as a variant or a number.
 pub type Stitcher<Frame: Plain> { tasks: Tasks<Frame, Past>, history: History<Frame> }
@@ -87,7 +87,7 @@ pub type Stitcher<Frame: Plain> { tasks: Tasks<Frame, Past>, history: History<Fr
   }
   claim every task: Task {
     if @tasks.get(task) is some(entry) {
-      @history.journal.allows_task(entry.state.newest, entry.operations.size, entry.state.retries)
+      @history.journal.allows_task(entry.state.newest, entry.operations.size, entry.state.chain)
     }
   }
   claim every task: Task {
@@ -242,16 +242,16 @@ pub fn Stitcher.retry(edit self, task: Task, via: Via) -> Task fails Finished {
   }
 
   entry = @tasks.get(task) else fail Finished {}
-  var retries = entry.state.retries
+  var next_chain = entry.state.chain
   newest = @history.add_retry(
     entry.state.newest,
     entry.operation(),
     proof_only(entry.operations.size),
     via,
     entry.stack,
-    edit retries,
+    edit next_chain,
   )
-  add_task(edit @tasks, Past { newest, retries }, caller: task)
+  add_task(edit @tasks, Past { newest, chain: next_chain }, caller: task)
 }
 
 // Like `retry`, for a task that supervises every attempt of one operation. The retry joins the
@@ -283,7 +283,7 @@ pub fn Stitcher.retry_as_supervisor(edit self, task: Task, via: Via) -> Task fai
     proof_only(entry.operations.size),
     via,
     entry.stack,
-    edit entry.state.retries,
+    edit entry.state.chain,
   )
   @history.release(before.id)
 
@@ -307,7 +307,7 @@ pub fn Stitcher.begin_retries(edit self, task: Task) fails Finished {
   claim if succeeds { @has(task, Truth { ..was, chain: TrueChain {} }) }
 
   edit entry = @tasks.get(task) else fail Finished {}
-  entry.state.retries = Retries {}
+  entry.state.chain = Chain {}
 }
 
 // Goes on from a count that was kept elsewhere, such as in a redelivered message. If the task's
@@ -328,7 +328,7 @@ pub fn Stitcher.set_retry_count(edit self, task: Task, count: Int)
 
   edit entry = @tasks.get(task) else fail Finished {}
   base = Base.of(count) else fail CountOutOfRange {}
-  if count != entry.state.retries.count { entry.state.retries = Retries { base, count } }
+  if count != entry.state.chain.count { entry.state.chain = Chain { base, count } }
 }
 
 // Makes `name` the task's innermost operation, with a chain of retries of its own. If it's already
@@ -349,12 +349,12 @@ pub fn Stitcher.open_operation<Frame: Plain + Equal>(edit self, task: Task, name
 
   edit entry = @tasks.get(task) else fail Finished {}
   if entry.operations.find_where(open => open.name == name) is some(at) {
-    return close_within(edit entry.operations, edit entry.state.retries, kept: at + 1)
+    return close_within(edit entry.operations, edit entry.state.chain, kept: at + 1)
   }
 
   if entry.operations.size == max_open { fail TooManyOperations {} }
-  entry.operations.push(Operation { name, outer: entry.state.retries })
-  entry.state.retries = Retries {}
+  entry.operations.push(Operation { name, outer: entry.state.chain })
+  entry.state.chain = Chain {}
 }
 
 // Closes the operation and any within it. The chain outside it goes on where it left off.
@@ -370,7 +370,7 @@ pub fn Stitcher.close_operation<Frame: Plain + Equal>(edit self, task: Task, nam
 
   edit entry = @tasks.get(task) else fail Finished {}
   at = entry.operations.find_where(open => open.name == name) else fail NotOpen {}
-  close_within(edit entry.operations, edit entry.state.retries, kept: at)
+  close_within(edit entry.operations, edit entry.state.chain, kept: at)
 }
 
 // Closes every operation that the task has open, if any, so that the unnamed chain goes on where it
@@ -384,7 +384,7 @@ pub fn Stitcher.close_all_operations(edit self, task: Task) fails Finished {
   claim if was.operations.is_empty() { identical(self, old self) }
 
   edit entry = @tasks.get(task) else fail Finished {}
-  close_within(edit entry.operations, edit entry.state.retries, kept: 0)
+  close_within(edit entry.operations, edit entry.state.chain, kept: 0)
 }
 
 // The task's unnamed count, and that of each open operation. They're exact whatever has been cut.
@@ -403,7 +403,7 @@ pub fn Stitcher.retry_counts(self, task: Task) -> Counts<Frame> fails Finished {
   }
 
   entry = @tasks.get(task) else fail Finished {}
-  operations.counts(entry.operations, entry.state.retries)
+  operations.counts(entry.operations, entry.state.chain)
 }
 
 // Records that the task `into` has waited for `branch`, and adds that branch's stack and history to

@@ -14,7 +14,7 @@ spec fn Stitcher.truth(self, task: Task) -> Truth<Frame> {
   Truth {
     line: @history.journal.line(entry.state.newest),
     stack: WholeStack { frames: entry.stack },
-    chain: true_chain(entry.state.retries),
+    chain: true_chain(entry.state.chain),
     operations: entry.operations.map(open => TrueOperation {
       name: open.name,
       outer: true_chain(open.outer),
@@ -22,9 +22,7 @@ spec fn Stitcher.truth(self, task: Task) -> Truth<Frame> {
   }
 }
 
-spec fn true_chain(retries: Retries) -> TrueChain {
-  TrueChain { base: retries.base, count: retries.count }
-}
+spec fn true_chain(chain: Chain) -> TrueChain { TrueChain { base: chain.base, count: chain.count } }
 
 // The number that the next event will have.
 spec fn Stitcher.next_event(self) -> Int { @history.next_serial }

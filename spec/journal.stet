@@ -44,16 +44,24 @@ pub spec fn Journal.is_true(self, link: Link) -> Bool {
     and describes(link, @line(link))
 }
 
+// The claims take a retry's place from this, and not from the `Retry.place` that they check.
+spec fn true_retry<Frame: Plain>(retry: Retry<Frame>) -> TrueRetry<Frame> {
+  TrueRetry {
+    operation: retry.operation,
+    level: retry.level,
+    via: retry.via,
+    base: retry.base,
+    number: retry.number,
+  }
+}
+
+// The place of the chain's latest retry, or 0 if it has had none.
+spec fn Chain.latest_place(self) -> Int { @count - @base }
+
 pub spec fn Journal.kind(self, cause: Cause<Frame>) -> Kind<Frame> {
   match cause {
     :scheduled(via) => :scheduled(via)
-    :retried(retry) => :retried(TrueRetry {
-      operation: retry.operation,
-      level: retry.level,
-      via: retry.via,
-      base: retry.base,
-      number: retry.number,
-    })
+    :retried(retry) => :retried(true_retry(retry))
     :joined(branch) => :joined(@line(branch))
   }
 }
@@ -62,8 +70,11 @@ pub spec fn Journal.kind(self, cause: Cause<Frame>) -> Kind<Frame> {
 pub spec fn Journal.allows(self, parent: Link, cause: Cause<Frame>) -> Bool {
   @is_true(parent) and match cause {
     :scheduled(_) => true
-    :retried(retry) => (retry.number - retry.base == 1 and retry.first_attempt == parent)
-      or @has_chain(@line(parent), retry.level, retry.first_attempt, retry.number - retry.base - 1)
+    :retried(retry) => {
+      place = true_retry(retry).place()
+      (place == 1 and retry.first_attempt == parent)
+        or @has_chain(@line(parent), retry.level, retry.first_attempt, place - 1)
+    }
     :joined(branch) => @is_true(branch)
   }
 }
@@ -81,13 +92,13 @@ pub spec fn Journal.has_chain(
     and count == reached(line, level) > 0
 }
 
-// A task that has this as its newest step may have these retries at this level.
-pub spec fn Journal.allows_task(self, newest: Link, level: Int, retries: Retries) -> Bool {
+// A task that has this as its newest step may have this chain at this level.
+pub spec fn Journal.allows_task(self, newest: Link, level: Int, chain: Chain) -> Bool {
   @is_true(newest)
-    and if retries.first_attempt is some(first) {
-      @has_chain(@line(newest), level, first, retries.count - retries.base)
+    and if chain.first_attempt is some(first) {
+      @has_chain(@line(newest), level, first, chain.latest_place())
     } else {
-      retries.count == retries.base
+      chain.latest_place() == 0
     }
 }
 
@@ -146,7 +157,7 @@ spec fn Journal.has(self, fragment: Fragment<Frame>, stack: WholeStack<Frame>) -
           @lines[fragment.serial],
           retry.level,
           retry.first_attempt,
-          retry.number - retry.base,
+          true_retry(retry).place(),
         )
       :joined(branch) => @is_true(branch)
     }
