@@ -55,59 +55,65 @@ internal fn stitch<Frame: Plain>(
     // Each tip was found at a join that one of the branches so far lists.
     invariant has_tips(history, walk.tips, walk.sources)
       and has_listed(history, walk.listed, walk.routes)
-    invariant every number in 1..walk.sources.size {
-      joins_earlier(branches, number, walk.sources[number].joined_at)
+    invariant every branch_number in 1..walk.sources.size {
+      joins_earlier(branches, branch_number, walk.sources[branch_number].joined_at)
     }
 
     // Those branches are faithful.
-    invariant every number, branch in branches {
-      walk.reading().shows_branch(branch, number, limits)
+    invariant every branch_number, branch in branches {
+      walk.reading().shows_branch(branch, branch_number, limits)
     }
 
     spec before = walk.reading()
     spec earlier = branches
     branches.push(walk.follow(history, branches.size))
-    prove every number, branch in earlier {
-      walk.reading().shows_branch(branch, number, limits)
+    prove every branch_number, branch in earlier {
+      walk.reading().shows_branch(branch, branch_number, limits)
     } by {
-      still_shows(before, walk.reading(), branch, number, limits)
+      still_shows(before, walk.reading(), branch, branch_number, limits)
     }
   }
 
   Backtrace { branches }
 }
 
-fn Walk.follow(edit self, history: History<Frame>, number: Size) -> Branch<Frame> {
+fn Walk.follow(edit self, history: History<Frame>, branch_number: Size) -> Branch<Frame> {
   spec limits = limits_of(history)
 
   proved require has_tips(history, @tips, @sources) and has_listed(history, @listed, @routes)
-  proved require number == @routes.size < @tips.size
+  proved require branch_number == @routes.size < @tips.size
   claim has_tips(history, @tips, @sources) and has_listed(history, @listed, @routes)
   claim (old @sources).is_prefix_of(@sources)
     and (old @routes).is_prefix_of(@routes)
-    and @routes.size == number + 1
-  claim @reading().shows_branch(result, number, limits)
-  claim has_joins(result.steps, number, @sources, old @sources.size)
+    and @routes.size == branch_number + 1
+  claim @reading().shows_branch(result, branch_number, limits)
+  claim has_joins(result.steps, branch_number, @sources, old @sources.size)
 
-  var link = @tips[number].newest
-  var branch = Branch { request: link.request, stack: @tips[number].stack, steps: [], end: :start }
+  var link = @tips[branch_number].newest
+  var branch = Branch {
+    request: link.request,
+    stack: @tips[branch_number].stack,
+    steps: [],
+    end: :start,
+  }
+
   spec var left: List<Line<Frame>> = [history.journal.line(link)]
 
   while history.get(link.id) is some(fragment) {
     invariant history.can_follow(link) and has_tips(history, @tips, @sources)
     invariant (old @sources).is_prefix_of(@sources) and identical(@routes, old @routes)
     invariant has_listed(history, @listed, @routes + [Route { left }])
-    invariant branch.request == (old @tips)[number].newest.request
-      and identical(branch.stack, (old @tips)[number].stack)
+    invariant branch.request == (old @tips)[branch_number].newest.request
+      and identical(branch.stack, (old @tips)[branch_number].stack)
       and branch.end is :start
     invariant every id, position in @listed {
-      position.branch < number or id.serial > link.id.serial
+      position.branch < branch_number or id.serial > link.id.serial
     }
 
     invariant shows_steps(branch.steps, left, @sources, limits)
-    invariant identical(left[0], @sources[number].line)
+    invariant identical(left[0], @sources[branch_number].line)
       and identical(left[branch.steps.size], history.journal.line(link))
-    invariant has_joins(branch.steps, number, @sources, old @sources.size)
+    invariant has_joins(branch.steps, branch_number, @sources, old @sources.size)
 
     if @listed.get(link.id) is some(position) {
       branch.end = :shared(position)
@@ -119,17 +125,14 @@ fn Walk.follow(edit self, history: History<Frame>, number: Size) -> Branch<Frame
     spec left_before = left
     spec left = left + passed(history, link)
     proof still_listed(history, @listed, @routes, left_before, left)
-    @listed[link.id] = Position { branch: number, step: branch.steps.size }
-    list_step(
-      history,
-      link,
-      fragment,
-      number,
-      edit branch.steps,
-      edit @tips,
-      edit @sources,
-      proof_only(left_before),
-    )
+    position = Position { branch: branch_number, step: branch.steps.size }
+    @listed[link.id] = position
+    branch.steps.push(@step_for(history, link, fragment, proof_only(position)))
+    proof if fragment.cause is :retried(retry) {
+      chains.chain_is_whole(history.journal.line(link), retry.level)
+    }
+
+    if fold_under(link, fragment) is some(gap) { branch.steps.push(:folded(gap)) }
     link = fragment.parent
   }
 
@@ -142,62 +145,55 @@ fn Walk.follow(edit self, history: History<Frame>, number: Size) -> Branch<Frame
   branch
 }
 
-// Lists the stored fragment that `link` points to, and what was folded between it and its parent.
-fn list_step<Frame: Plain>(
+// The step for the stored fragment that `link` points to, which will be listed at `position`.
+fn Walk.step_for(
+  edit self,
   history: History<Frame>,
   link: Link,
   fragment: Fragment<Frame>,
-  number: Size,
-  edit steps: List<Step<Frame>>,
-  edit tips: List<Tip<Frame>>,
-  edit sources: ProofOnly<List<Source<Frame>>>,
-  left: ProofOnly<List<Line<Frame>>>,
-) {
-  spec limits = limits_of(history)
+  position: ProofOnly<Position>,
+) -> Step<Frame> {
+  proved require identical(history.get(link.id), fragment)
 
-  proved require history.can_follow(link) and identical(history.get(link.id), fragment)
-  proved require has_tips(history, tips, sources) and tips.size > 0
-  proved require shows_steps(steps, left, sources, limits)
-    and identical(left[steps.size], history.journal.line(link))
-  claim has_tips(history, tips, sources) and (old sources).is_prefix_of(sources)
-  claim (old steps).is_prefix_of(steps) and has_joins(steps, number, sources, old sources.size)
-  claim shows_steps(steps, left + passed(history, link), sources, limits)
-
-  proof history.parent_can_be_followed(link.id)
   stack = history.stack(link.id)
   match fragment.cause {
-    :scheduled(via) => steps.push(:scheduled(via, stack))
-    :retried(retry) => {
-      steps.push(match retry.operation {
-        some(name) => :retried_operation(name, retry.via, retry.number, stack)
-        none => :retried(retry.via, retry.number, stack)
-      })
-
-      // The link knows how long the line really is, so whatever the parent lacks was folded. That
-      // has all the earlier retries of this chain. Any others are inner ones, since an outer chain
-      // can't be retried while this one is open.
-      earlier = retry.place() - 1
-      gap = Gap {
-        steps: link.length.steps - 1 - fragment.parent.length.steps,
-        retries: earlier,
-        inner_retries: link.length.retries - 1 - fragment.parent.length.retries - earlier,
-        joins: link.length.joins - fragment.parent.length.joins,
-      }
-
-      proof chains.chain_is_whole(history.journal.line(link), retry.level)
-      if gap.steps > 0 { steps.push(:folded(gap)) }
+    :scheduled(via) => :scheduled(via, stack)
+    :retried(retry) => match retry.operation {
+      some(name) => :retried_operation(name, retry.via, retry.number, stack)
+      none => :retried(retry.via, retry.number, stack)
     }
     :joined(newest) => {
-      spec joined_at = Position { branch: number, step: steps.size }
       spec source = Source {
         line: history.journal.line(newest),
         stack: history.journal.stack(link.id),
-        joined_at,
+        joined_at: position,
       }
 
-      sources = proof_only(sources + [source])
-      steps.push(:joined(tips.size))
-      tips.push(Tip { stack, newest })
+      :joined(@add_branch(Tip { stack, newest }, proof_only(source)))
     }
   }
+}
+
+// Gives a branch the next number, and leaves it to be followed later.
+fn Walk.add_branch(edit self, take tip: Tip<Frame>, source: ProofOnly<Source<Frame>>) -> Size {
+  @sources = proof_only(@sources + [source])
+  @tips.push(tip)
+  @tips.size - 1
+}
+
+// What was folded between the fragment that `link` points to and its parent, if anything.
+fn fold_under<Frame: Plain>(link: Link, fragment: Fragment<Frame>) -> Gap? {
+  :retried(retry) = fragment.cause else return none
+
+  // The link knows how long the line really is, so all but the retry and its parent's line was
+  // folded.
+  (whole, kept) = (link.length, fragment.parent.length)
+  steps = whole.steps - 1 - kept.steps
+  if steps == 0 { return none }
+
+  // That has all the earlier retries of this chain. Any others are inner ones, since an outer chain
+  // can't be retried while this one is open.
+  retries = retry.place() - 1
+  inner_retries = whole.retries - 1 - kept.retries - retries
+  Gap { steps, retries, inner_retries, joins: whole.joins - kept.joins }
 }
