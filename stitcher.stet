@@ -3,6 +3,9 @@
 //
 // There's no "current task". Every call names the task that it's about, so the order in which an
 // event loop happens to run its work can't leak into anyone's history.
+//
+// The claims write 8 and 1_000_000_000 where the code has `max_open` and `max_base`. That pins the
+// limits that users are promised, so a change to either constant fails a proof.
 
 pub module
 
@@ -11,10 +14,10 @@ part spec/calls
 import ./backtrace { Backtrace, Via }
 import ./spec/faithful { is_faithful }
 import ./spec/harm { adds_up, names_no_stranger }
-import ./history { Base, History, Id, Link, Chain, max_base }
+import ./history { Base, Chain, History, Id, Link, max_base }
 import ./operations { Operation, close_within, max_open }
 import ./stitch { limits_of, stitch }
-import ./tasks { Tasks }
+import ./tasks { Entry, Tasks }
 import ./spec/truth { TrueChain, TrueOperation, Truth, WholeStack }
 
 // A handle that can be copied and stored anywhere. Use it only with the stitcher that it came from.
@@ -242,16 +245,8 @@ pub fn Stitcher.retry(edit self, task: Task, via: Via) -> Task fails Finished {
   }
 
   entry = @tasks.get(task) else fail Finished {}
-  var next_chain = entry.state.chain
-  newest = @history.add_retry(
-    entry.state.newest,
-    entry.operation(),
-    proof_only(entry.operations.size),
-    via,
-    entry.stack,
-    edit next_chain,
-  )
-  add_task(edit @tasks, Past { newest, chain: next_chain }, caller: task)
+  past = record_retry(edit @history, entry, via)
+  add_task(edit @tasks, past, caller: task)
 }
 
 // Like `retry`, for a task that supervises every attempt of one operation. The retry joins the
@@ -276,18 +271,9 @@ pub fn Stitcher.retry_as_supervisor(edit self, task: Task, via: Via) -> Task fai
   claim if succeeds { @has(task, Truth { ..was, line, chain }) }
 
   edit entry = @tasks.get(task) else fail Finished {}
-  before = entry.state.newest
-  entry.state.newest = @history.add_retry(
-    before,
-    entry.operation(),
-    proof_only(entry.operations.size),
-    via,
-    entry.stack,
-    edit entry.state.chain,
-  )
-  @history.release(before.id)
-
-  past = entry.state
+  past = record_retry(edit @history, entry, via)
+  @history.release(entry.state.newest.id)
+  entry.state = past
   prove every id: Id {
     if @history.is_counted(id) { @history.held(id) == holders(@tasks, id) }
   }
@@ -418,10 +404,10 @@ pub fn Stitcher.join(edit self, branch: Task, into: Task) fails Finished {
   claim if succeeds { @has(into, Truth { ..was, line }) }
 
   arrival = @tasks.get(branch) else fail Finished {}
-  before = @tasks.get(into)?.state.newest else fail Finished {}
+  edit entry = @tasks.get(into) else fail Finished {}
+  before = entry.state.newest
   joined = @history.add(before, :joined(arrival.state.newest), arrival.stack)
   @history.release(before.id)
-  edit entry = @tasks.get(into) else panic("it was found above")
   entry.state.newest = joined
 }
 
@@ -483,6 +469,25 @@ pub fn Stitcher.fragment_count(self) -> Size {
 
   proof if @tasks.size() > 0 { tasks.has_a_task(@tasks) }
   @history.size()
+}
+
+// Records a retry of the task's innermost chain, and returns the past of the next attempt. The
+// caller owns one reference to its newest step.
+inline fn record_retry<Frame: Plain>(
+  edit history: History<Frame>,
+  entry: Entry<Frame, Past>,
+  via: Via,
+) -> Past {
+  var chain = entry.state.chain
+  newest = history.add_retry(
+    entry.state.newest,
+    entry.operation(),
+    proof_only(entry.operations.size),
+    via,
+    entry.stack,
+    edit chain,
+  )
+  Past { newest, chain }
 }
 
 // The new task takes over a reference to its newest step. It's inline since a Past is costly to

@@ -1,5 +1,6 @@
 // What a join shows, and what becomes of it when its attempt is folded, or its step is cut.
 
+import sim
 import ../backtrace { Branch, Position }
 import ../stitcher { Budget, Stitcher, Task }
 import ./helpers {
@@ -66,6 +67,15 @@ test "a task can join itself" {
 
   stitcher.finish(task)
   expect stitcher.fragment_count() == 0
+}
+
+test "a join doesn't copy the branch's whole stack, even if a task joins itself" {
+  var stitcher = Stitcher<Int>.new()
+  (branch, other) = (stitcher.start(1), stitcher.start(2))
+  for frame in 0..1000 { stitcher.enter(branch, frame) }
+  for into in [other, branch] {
+    expect sim.bytes_allocated(() => stitcher.join(branch, into)) == 0
+  }
 }
 
 test "a branch that joins twice has a stack for each time, and its steps are listed once" {
