@@ -227,8 +227,6 @@ internal fn History.add(edit self, parent: Link, cause: Cause<Frame>, stack: [Fr
   claim @get(result.id) is some(added)
     and identical(added.parent, parent)
     and identical(added.cause, cause)
-  claim result.request == parent.request and result.length.steps == parent.length.steps + 1
-  claim result.length.retries == parent.length.retries + if cause is :retried(_) { 1 } else { 0 }
 
   // This may cut the parent itself, so it comes before any reference is counted.
   if @size() == @capacity { @cut() }

@@ -20,7 +20,8 @@ import ./stitch { limits_of, stitch }
 import ./tasks { Entry, Tasks }
 import ./spec/truth { TrueChain, TrueOperation, Truth, WholeStack }
 
-// A handle that can be copied and stored anywhere. Use it only with the stitcher that it came from.
+// A handle that can be copied, compared and kept in memory, but not saved as JSON or bytes. Use it
+// only with the stitcher that it came from.
 pub type Task = tasks.Task
 
 // What a call fails with if it's given a task that has finished.
