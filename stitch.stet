@@ -7,7 +7,7 @@ import ./spec/chains
 import ./spec/faithful {
   Limits, Reading, Route, Source, is_faithful, is_listed, joins_earlier, shows_end, shows_steps,
 }
-import ./history { Fragment, History, Id, Length, Link }
+import ./history { Fragment, History, Id, Length, Link, Retry }
 import ./spec/truth { Line, WholeStack, shows_stack }
 
 // A branch that has been given its number, but may not have been followed yet.
@@ -127,12 +127,11 @@ fn Walk.follow(edit self, history: History<Frame>, branch_number: Size) -> Branc
     proof still_listed(history, @listed, @routes, left_before, left)
     position = Position { branch: branch_number, step: branch.steps.size }
     @listed[link.id] = position
-    branch.steps.push(@step_for(history, link, fragment, proof_only(position)))
     proof if fragment.cause is :retried(retry) {
       chains.chain_is_whole(history.journal.line(link), retry.level)
     }
 
-    if fold_under(link, fragment) is some(gap) { branch.steps.push(:folded(gap)) }
+    @list_step(history, link, fragment, proof_only(position), edit branch.steps)
     link = fragment.parent
   }
 
@@ -145,22 +144,24 @@ fn Walk.follow(edit self, history: History<Frame>, branch_number: Size) -> Branc
   branch
 }
 
-// The step for the stored fragment that `link` points to, which will be listed at `position`.
-fn Walk.step_for(
+// Lists the stored fragment that `link` points to, at `position`, and then any fold under it.
+fn Walk.list_step(
   edit self,
   history: History<Frame>,
   link: Link,
   fragment: Fragment<Frame>,
   position: ProofOnly<Position>,
-) -> Step<Frame> {
+  edit steps: List<Step<Frame>>,
+) {
   proved require identical(history.get(link.id), fragment)
 
   stack = history.stack(link.id)
   match fragment.cause {
-    :scheduled(via) => :scheduled(via, stack)
-    :retried(retry) => match retry.operation {
-      some(name) => :retried_operation(name, retry.via, retry.number, stack)
-      none => :retried(retry.via, retry.number, stack)
+    :scheduled(via) => steps.push(:scheduled(via, stack))
+    :retried(retry) => {
+      steps.push(retry_step(retry, stack))
+      fold = fold_under(retry, link.length, fragment.parent.length)
+      if fold is some(gap) { steps.push(:folded(gap)) }
     }
     :joined(newest) => {
       spec source = Source {
@@ -169,7 +170,7 @@ fn Walk.step_for(
         joined_at: position,
       }
 
-      :joined(@add_branch(Tip { stack, newest }, proof_only(source)))
+      steps.push(:joined(@add_branch(Tip { stack, newest }, proof_only(source))))
     }
   }
 }
@@ -181,19 +182,26 @@ fn Walk.add_branch(edit self, take tip: Tip<Frame>, source: ProofOnly<Source<Fra
   @tips.size - 1
 }
 
-// What was folded between the fragment that `link` points to and its parent, if anything.
-fn fold_under<Frame: Plain>(link: Link, fragment: Fragment<Frame>) -> Gap? {
-  :retried(retry) = fragment.cause else return none
+fn retry_step<Frame: Plain>(retry: Retry<Frame>, take stack: Stack<Frame>) -> Step<Frame> {
+  match retry.operation {
+    some(name) => :retried_operation(name, retry.via, retry.number, stack)
+    none => :retried(retry.via, retry.number, stack)
+  }
+}
 
-  // The link knows how long the line really is, so all but the retry and its parent's line was
-  // folded.
-  (whole, kept) = (link.length, fragment.parent.length)
+// What was folded under a retry, if anything. `whole` is how long the line really is, with
+// the retry, and `kept` is how long it was at the retry's stored parent.
+fn fold_under<Frame: Plain>(retry: Retry<Frame>, whole: Length, kept: Length) -> Gap? {
   steps = whole.steps - 1 - kept.steps
   if steps == 0 { return none }
 
-  // That has all the earlier retries of this chain. Any others are inner ones, since an outer chain
-  // can't be retried while this one is open.
-  retries = retry.place() - 1
-  inner_retries = whole.retries - 1 - kept.retries - retries
-  Gap { steps, retries, inner_retries, joins: whole.joins - kept.joins }
+  // A fold has all the earlier retries of its chain. Any others are inner ones, since an outer
+  // chain can't be retried while this one is open.
+  earlier = retry.place() - 1
+  Gap {
+    steps,
+    retries: earlier,
+    inner_retries: whole.retries - 1 - kept.retries - earlier,
+    joins: whole.joins - kept.joins,
+  }
 }
