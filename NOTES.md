@@ -17,7 +17,6 @@ None.
 ## Other rules
 - Retries are folded as they happen, even if the budget has room. A fold also shows in the backtraces of the task that called `retry`, and of stragglers from earlier attempts. So `retry` may fold or cut steps that its caller already had.
 - A fold goes back to the first attempt even across a cut, so steps that were marked as cut may later be marked as folded, or be listed again if they're before the fold and still stored.
-- Setting a count to another number and back again still begins a new chain.
 - The branch that joined last is listed first. A step that several branches share is listed once, and the others say where they continue.
 - A task's present stack is always shown whole.
 - Unwinding to a depth that the stack doesn't reach changes nothing.
