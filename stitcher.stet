@@ -3,9 +3,6 @@
 //
 // There's no "current task". Every call names the task that it's about, so the order in which an
 // event loop happens to run its work can't leak into anyone's history.
-//
-// The claims write 8 and 1_000_000_000 where the code has `max_open` and `max_base`. That pins the
-// limits that users are promised, so a change to either constant fails a proof.
 
 pub module
 
@@ -101,6 +98,7 @@ pub type Stitcher<Frame: Plain> { tasks: Tasks<Frame, Past>, history: History<Fr
       }
     }
   }
+  // The claims write 8, and not `max_open`, to pin the limit: changing that constant fails a proof.
   claim every task: Task {
     if @tasks.get(task) is some(entry) { entry.operations.size <= 8 }
   }
@@ -305,6 +303,8 @@ pub fn Stitcher.set_retry_count(edit self, task: Task, count: Int)
   spec was = (old self).truth(task)
 
   claim (fails Finished) == not (old self).is_unfinished(task)
+
+  // This writes the number, and not `max_base`, to pin the limit.
   claim succeeds == ((old self).is_unfinished(task) and 0 <= count <= 1_000_000_000)
   claim never panics
   claim @changed_only(old self, [task]) and identical(@history, old @history)
